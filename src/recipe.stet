@@ -1,0 +1,53 @@
+// What it takes to print one frame, and the plain version of the printing.
+import ./color { Channel, Color, density, light_of }
+
+// Factors of two in light. A 16-bit scan spans 16 of them.
+pub type Stops = Decimal(2) where -16 <= it <= 16
+
+// The density that a dye layer gains from ten times the light. Color negative film has about 0.6.
+pub type Contrast = F64 where 0.25 <= it <= 1.5
+
+// More exposure makes a picture lighter, and more of a filter adds that color.
+pub data Correction { exposure: Stops = 0, filters: [Stops; 3] = [0, 0, 0] }
+
+pub data Recipe { base: Color, contrast: [Contrast; 3], correction: Correction }
+
+// The `scene_light` of a gray card on a well exposed negative.
+pub const standard_gray = 12.0
+
+// The print curve's terms. The first sets the shadows, and the second steepens the middle tones.
+pub const curve_linear = 0.15
+pub const curve_square = 0.123
+
+// The light that exposed the film. This undoes the film's curve, contrast * log10(1 + light), which
+// is a straight line with a soft toe. Anything clearer than the base got no light.
+pub fn scene_light(dye_density: F64, contrast: Contrast) -> F64 {
+  max(F64(10).pow(dye_density / contrast) - 1.0, 0.0)
+}
+
+// What a channel's `scene_light` is multiplied by, so that 1 prints as middle gray.
+pub fn Correction.gain(self, channel: Channel) -> F64 {
+  stops = F64(@exposure.units + @filters[channel].units) / 100.0
+  stops.exp2() / standard_gray
+}
+
+// An S-shaped curve like a paper's, from 0 for black to 1 for white. The square root encodes the
+// paper's reflectance for a screen.
+fn print_curve(light: F64) -> F64 {
+  odds = curve_linear * light + curve_square * light * light
+  (odds / (1.0 + odds)).sqrt()
+}
+
+// The level that one sample of a scan has in the picture.
+pub fn Recipe.level(self, channel: Channel, sample: u16) -> u8 {
+  dye_density = density(light_of(sample)) - density(@base[channel])
+  light = scene_light(dye_density, @contrast[channel]) * @correction.gain(channel)
+  u8((255.0 * print_curve(light)).round().to_int_clamped(0, 255))
+}
+
+// Prints little-endian 16-bit RGB samples as 8-bit levels, one at a time.
+pub fn Recipe.print_plain(self, samples: [u8], edit levels: [u8]) {
+  require samples.size == 2 * levels.size
+
+  for at in 0..levels.size { levels[at] = @level(at % 3, samples.load_le16(2 * at)) }
+}
