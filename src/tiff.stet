@@ -1,0 +1,169 @@
+// Reads a TIFF's directory, to find where its pixels are and how they're stored.
+
+pub table Problem | message: Str {
+  not_tiff        | "it isn't a TIFF file"
+  big_tiff        | "it's a BigTIFF, and only ordinary TIFF is read"
+  cut_short       | "the file is cut short"
+  damaged         | "the file is damaged"
+  not_rgb         | "it isn't an RGB scan"
+  not_16_bits     | "it isn't a raw scan with 16 bits for each channel"
+  not_strips      | "it's stored in tiles or planes, and only strips of whole pixels are read"
+  compressed      | "it's compressed"
+}
+
+pub type Extent = Int where 1 <= it < 1 << 31
+
+// One of the eight ways to turn and flip a picture, as TIFF and Exif number them.
+pub type Orientation = Int where 1 <= it <= 8
+
+// Red, green and blue, and sometimes a fourth, such as the infrared that's used to find dust.
+pub type SampleCount = Int where 3 <= it <= 4
+
+// Some whole rows, stored in `size` bytes of the file.
+pub data Strip { at: u32, size: u32, rows: Extent }
+
+pub data Layout {
+  width: Extent,
+  height: Extent,
+  orientation: Orientation,
+  is_big_endian: Bool,
+  samples_per_pixel: SampleCount,
+  strips: List<Strip>,
+}
+
+pub fn Layout.row_bytes(self) -> Int { 2 * @samples_per_pixel * @width }
+
+table Tag           | code: Int {
+  width             | 256
+  height            | 257
+  bits_per_sample   | 258
+  compression       | 259
+  photometric       | 262
+  strip_offsets     | 273
+  orientation       | 274
+  samples_per_pixel | 277
+  rows_per_strip    | 278
+  strip_sizes       | 279
+  planar            | 284
+  tile_offsets      | 324
+  sample_format     | 339
+}
+
+const entry_size = 12
+const photometric_rgb = 2
+
+// The size of each of an entry's values, if they're of an unsigned type.
+table value_size(field_type: u32) -> Int? {
+  1    => 1
+  3    => 2
+  4    => 4
+  else => none
+}
+
+fn unsigned(bytes: [u8], is_big_endian: Bool) -> u32 {
+  require bytes.size <= 4
+
+  var number: u32 = 0
+  for at, byte in bytes {
+    place = if is_big_endian { bytes.size - 1 - at } else { at }
+    number |= u32(byte) << (8 * place)
+  }
+
+  number
+}
+
+type Directory { is_big_endian: Bool, entries: Map<Tag, List<u32>> }
+
+fn Directory.read<E>(fetch: fn(Int, Int) -> List<u8> fails E) -> Directory {
+  header = fetch(0, 8)
+  is_big_endian = header.starts_with("MM")
+  if not is_big_endian and not header.starts_with("II") { fail Problem.not_tiff }
+  match unsigned(header[2..4], is_big_endian) {
+    42 => {}
+    43 => fail Problem.big_tiff
+    else => fail Problem.not_tiff
+  }
+
+  start = Int(unsigned(header[4..8], is_big_endian))
+  count = Int(unsigned(fetch(start, 2), is_big_endian))
+  listed = fetch(start + 2, count * entry_size)
+  var entries = Map<Tag, List<u32>>()
+  for entry in listed.chunks(entry_size) {
+    code = unsigned(entry[0..2], is_big_endian)
+    tag = Tag.all.first_where(known => known.code == code) else continue
+    size = value_size(unsigned(entry[2..4], is_big_endian)) else fail Problem.damaged
+    total = size * Int(unsigned(entry[4..8], is_big_endian))
+    values = if total <= 4 {
+      copy entry[8..8 + total]
+    } else {
+      fetch(unsigned(entry[8..12], is_big_endian), total)
+    }
+
+    if entries.has(tag) { fail Problem.damaged }
+    entries[tag] = values.chunks(size).map(value => unsigned(value, is_big_endian))
+  }
+
+  Directory { is_big_endian, entries }
+}
+
+fn Directory.numbers(self, tag: Tag) -> List<u32> {
+  if @entries.get(tag) is some(values) { values } else { [] }
+}
+
+fn Directory.number(self, tag: Tag) -> Int? { @numbers(tag).first().map(value => Int(value)) }
+
+// Fails unless the pixels are of the kind that a film scanner saves. The defaults are TIFF's.
+fn Directory.check_pixel_format(self) {
+  if @number(:photometric) != photometric_rgb { fail Problem.not_rgb }
+  bits = @numbers(:bits_per_sample)
+  is_unsigned = @numbers(:sample_format).all(format => format == 1)
+  if bits.is_empty() or bits.any(n => n != 16) or not is_unsigned { fail Problem.not_16_bits }
+  if @entries.has(:tile_offsets) or (@number(:planar) else 1) != 1 { fail Problem.not_strips }
+  if (@number(:compression) else 1) != 1 { fail Problem.compressed }
+}
+
+fn Directory.extent(self, tag: Tag) -> Extent {
+  Extent.of(@number(tag) else fail Problem.damaged) else fail Problem.damaged
+}
+
+fn Directory.strips(self, height: Extent) -> List<Strip> {
+  rows = Extent.of(min(@number(:rows_per_strip) else height, height)) else fail Problem.damaged
+  offsets = @numbers(:strip_offsets)
+  sizes = @numbers(:strip_sizes)
+  count = height.ceil_div(rows)
+  if offsets.size != count or sizes.size != count { fail Problem.damaged }
+  List.filled_by(count, i => Strip {
+    at: offsets[i],
+    size: sizes[i],
+    rows: min(rows, height - i * rows),
+  })
+}
+
+fn Layout.check_strip(self, strip: Strip, file_size: Size) {
+  if Int(strip.at) + Int(strip.size) > file_size { fail Problem.cut_short }
+  if Int(strip.size) / strip.rows < @row_bytes() { fail Problem.damaged }
+}
+
+// Reads the layout of a file's first picture. `read_exact(at, size)` returns that part of the file,
+// and is never asked for more than the file holds.
+pub fn Layout.read<E>(file_size: Size, read_exact: fn(Int, Int) -> List<u8>? fails E) -> Layout {
+  directory = Directory.read((at, size) => {
+    if at + size > file_size { fail Problem.cut_short }
+    read_exact(at, size) else fail Problem.cut_short
+  })
+
+  directory.check_pixel_format()
+  height = directory.extent(:height)
+  samples = directory.number(:samples_per_pixel) else 1
+  layout = Layout {
+    width: directory.extent(:width),
+    height,
+    orientation: Orientation.of(directory.number(:orientation) else 1) else fail Problem.damaged,
+    is_big_endian: directory.is_big_endian,
+    samples_per_pixel: SampleCount.of(samples) else fail Problem.not_rgb,
+    strips: directory.strips(height),
+  }
+
+  for strip in layout.strips { layout.check_strip(strip, file_size) }
+  layout
+}

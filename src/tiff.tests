@@ -1,0 +1,64 @@
+import ./tiff_writer { Format }
+
+// Panics if the reader asks for bytes that the file doesn't have.
+fn layout_of(file: [u8]) -> Layout {
+  Layout.read(file.size, (at, size) => copy file[at..at + size])
+}
+
+fn two_by_seven(format: Format, overrides: [(Int, Int)] = []) -> List<u8> {
+  format.file(2, List.filled(3 * 2 * 7, u16(1000)), overrides)
+}
+
+test "it finds the strips, in either byte order" {
+  is_big_endian = each(false, true)
+  expect layout_of(two_by_seven(Format { is_big_endian }, [(274, 6), (305, 0)])) == Layout {
+    width: 2,
+    height: 7,
+    orientation: 6,
+    is_big_endian,
+    samples_per_pixel: 3,
+    strips: [Strip { at: 8, size: 60, rows: 5 }, Strip { at: 68, size: 24, rows: 2 }],
+  }
+}
+
+fn problem_with_tag(code: Int, value: Int) -> Problem? {
+  _ = layout_of(two_by_seven(Format {}, [(code, value)])) catch problem { return problem }
+  none
+}
+
+test problem_with_tag {
+  256, 0             => :damaged
+  256, 3             => :damaged
+  257, 2_000_000_000 => :damaged
+  258, 8             => :not_16_bits
+  259, 7             => :compressed
+  262, 1             => :not_rgb
+  274, 9             => :damaged
+  277, 1             => :not_rgb
+  278, 0             => :damaged
+  284, 2             => :not_strips
+  324, 8             => :not_strips
+  339, 3             => :not_16_bits
+  339, 1             => none
+}
+
+test "other kinds of file are refused" {
+  expect layout_of("a letter, not a scan") fails :not_tiff
+  expect layout_of("II+\u{0}and the rest") fails :big_tiff
+}
+
+test "a file that's cut anywhere is refused" {
+  file = two_by_seven(Format {})
+  for size in 0..file.size { expect layout_of(file[..size]) fails :cut_short }
+}
+
+test "a damaged file is refused, or its strips still cover its height" (
+  format: Format,
+  at: u16,
+  byte: u8,
+) {
+  var file = two_by_seven(format)
+  file[at % file.size] = byte
+  layout = layout_of(file) catch _ { return }
+  expect layout.strips.sum(strip => strip.rows) == layout.height
+}

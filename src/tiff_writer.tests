@@ -1,0 +1,83 @@
+// Writes TIFF files for tests.
+
+pub data Format {
+  is_big_endian: Bool = false,
+  has_infrared: Bool = false,
+  rows_per_strip: Rows = 5,
+}
+
+pub type Rows = Int where 1 <= it <= 1000
+
+fn Format.put(self, edit out: List<u8>, value: Int, size: Int) {
+  for at in 0..size {
+    out.push(u8.wrap(value >> (8 * if @is_big_endian { size - 1 - at } else { at })))
+  }
+}
+
+fn Format.strip(self, samples: [u16]) -> List<u8> {
+  var out = List<u8>()
+  for pixel in samples.chunks(3) {
+    for sample in pixel { @put(edit out, sample, 2) }
+    if @has_infrared { @put(edit out, 0xabcd, 2) }
+  }
+
+  out
+}
+
+// Adds the directory, and after it the values that don't fit in their entries.
+fn Format.put_directory(self, edit out: List<u8>, tags: Map<Int, List<Int>>) {
+  overflow_start = out.size + 2 + 12 * tags.size + 4
+  var overflow = List<u8>()
+  @put(edit out, tags.size, 2)
+  for tag in tags.entry_list().sorted_by(entry => entry.key) {
+    is_short = tag.value.all(value => value < 65_536)
+    var values = List<u8>()
+    for value in tag.value {
+      @put(edit values, value, if is_short { 2 } else { 4 })
+    }
+
+    @put(edit out, tag.key, 2)
+    @put(edit out, if is_short { 3 } else { 4 }, 2)
+    @put(edit out, tag.value.size, 4)
+    if values.size <= 4 {
+      values.grow_to(4, 0)
+      out.extend(values)
+    } else {
+      @put(edit out, overflow_start + overflow.size, 4)
+      overflow.extend(values)
+    }
+  }
+
+  @put(edit out, 0, 4)
+  out.extend(overflow)
+}
+
+// Returns a file of these RGB samples. `overrides` adds or replaces tags.
+pub fn Format.file(self, width: Int, samples: [u16], overrides: [(Int, Int)] = []) -> List<u8> {
+  var body = List<u8>(), offsets = List<Int>(), sizes = List<Int>()
+  for rows in samples.chunks(3 * width * @rows_per_strip) {
+    strip = @strip(rows)
+    offsets.push(8 + body.size)
+    sizes.push(strip.size)
+    body.extend(strip)
+  }
+
+  samples_per_pixel = if @has_infrared { 4 } else { 3 }
+  var tags = Map<Int, List<Int>>()
+  tags[256] = [width]
+  tags[257] = [samples.size / (3 * width)]
+  tags[258] = List.filled(samples_per_pixel, 16)
+  tags[262] = [2]
+  tags[273] = offsets
+  tags[277] = [samples_per_pixel]
+  tags[278] = [@rows_per_strip]
+  tags[279] = sizes
+  for (code, value) in overrides { tags[code] = [value] }
+
+  var out = concat([if @is_big_endian { "MM" } else { "II" }])
+  @put(edit out, 42, 2)
+  @put(edit out, 8 + body.size, 4)
+  out.extend(body)
+  @put_directory(edit out, tags)
+  out
+}
