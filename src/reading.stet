@@ -1,0 +1,99 @@
+// What's measured on one frame, with no knowledge of the rest of the roll.
+import ./color { Color, blue, density, full_light, per_channel, red }
+import ./preview { Preview }
+
+// The color of the negative at three points of the picture's range.
+pub data Tones { shadows: Color, midtones: Color, highlights: Color }
+
+Tones is Ordered
+
+// `clear_strip` is the color of unexposed film in the same scan, if there's any.
+pub data Reading { tones: Tones, clear_strip: Color? }
+
+// A blank frame passes at most this much more light in its shadows than in its highlights. That's a
+// density of 0.08, which leaves room for grain and an uneven lamp.
+const blank_range_percent = 20
+
+// How far apart two densities can be, and still be the same film.
+const strip_tolerance = 0.05
+
+// Film's base is denser in blue than in red by at least this. Bare light and the holder are
+// neutral.
+const min_orange = 0.12
+
+// A frame with no picture, since it got no light or was fogged all over.
+pub fn Reading.is_blank(self) -> Bool {
+  for channel in 0..3 {
+    range = @tones.shadows[channel] - @tones.highlights[channel]
+    if 100 * range > blank_range_percent * @tones.highlights[channel] { return false }
+  }
+
+  true
+}
+
+// The tones of some cells, leaving out `percent` of them at each end of each channel's range.
+fn Tones.of(cells: [Color], percent: Int) -> Tones {
+  lights = List.filled_by(3, channel => cells.map(cell => cell[channel]).sorted())
+  left_out = cells.size * percent / 100
+  Tones {
+    shadows: per_channel(channel => lights[channel][cells.size - 1 - left_out]),
+    midtones: per_channel(channel => lights[channel][cells.size / 2]),
+    highlights: per_channel(channel => lights[channel][left_out]),
+  }
+}
+
+// The middle two thirds of a scan's rows or columns, which are clear of the holder and the sprocket
+// holes.
+fn middle(count: Int) -> List<Int> {
+  margin = count / 6
+  List.filled_by(count - 2 * margin, at => margin + at)
+}
+
+fn is_no_denser(color: Color, other: Color) -> Bool {
+  [0, 1, 2].all(channel => density(color[channel]) <= density(other[channel]) + strip_tolerance)
+}
+
+// The color of a line of cells, if it's even, orange and within the scanner's range.
+fn even_film(line: [Color]) -> Color? {
+  tones = Tones.of(line, percent: 10)
+  color = tones.midtones
+  is_orange = density(color[blue]) - density(color[red]) >= min_orange
+  is_even = is_no_denser(tones.highlights, tones.shadows)
+  if is_orange and is_even and not color.has(full_light) { color } else { none }
+}
+
+// A strip takes two neighboring lines that match, since one alone may be the film's edge blurred
+// with bare light.
+fn strips_among(lines: [Color?]) -> List<Color> {
+  var strips = List<Color>()
+  for at in 1..lines.size {
+    (some(one), some(next)) = (lines[at - 1], lines[at]) else continue
+    if is_no_denser(one, next) and is_no_denser(next, one) {
+      strips.push(per_channel<color.Light>(channel => (one[channel] + next[channel]) / 2))
+    }
+  }
+
+  strips
+}
+
+// Unexposed film is as clear as the picture's shadows at least, which an even sky isn't.
+fn find_clear_strip(preview: Preview, shadows: Color) -> Color? {
+  columns = List.filled_by(preview.columns, x => {
+    even_film(middle(preview.rows).map(y => preview.cell(x, y)))
+  })
+
+  rows = List.filled_by(preview.rows, y => {
+    even_film(middle(preview.columns).map(x => preview.cell(x, y)))
+  })
+
+  strips =
+    (strips_among(columns) + strips_among(rows)).filter(strip => is_no_denser(strip, shadows))
+  strips.max_by(strip => strip.sum())
+}
+
+pub fn Reading.of(preview: Preview) -> Reading {
+  columns = middle(preview.columns)
+  cells = middle(preview.rows).flat_map(y => columns.map(x => preview.cell(x, y)))
+  tones = Tones.of(cells, percent: 1)
+  Reading { tones, clear_strip: find_clear_strip(preview, tones.shadows) }
+}

@@ -1,0 +1,57 @@
+import ./film { Film, preview_by, stripes }
+
+const stock = Film {}
+const bare_light: Color = [60_000, 61_000, 59_000]
+const holder: Color = [30, 20, 10]
+
+fn picture(x: Int, y: Int) -> Color { stock.expose(stripes(x, y)) }
+
+// The strip that's found if the scan's first columns have these colors.
+fn strip_beside(edge: [Color]) -> Color? {
+  Reading.of(preview_by((x, y) => if x < edge.size { edge[x] } else { picture(x, y) })).clear_strip
+}
+
+test "the tones are those of the picture, and not of its borders" {
+  scan =
+    preview_by((x, y) => if x < 3 { bare_light } else if y < 2 { holder } else { picture(x, y) })
+  expect Reading.of(scan).tones == Tones {
+    shadows: stock.expose(0.125),
+    midtones: stock.expose(1.0),
+    highlights: stock.expose(8.0),
+  }
+}
+
+test "a clear strip is found beside the picture or below it" {
+  expect strip_beside([stock.base, stock.base]) == stock.base
+  below = preview_by((x, y) => if y >= 10 { stock.base } else { picture(x, y) })
+  expect Reading.of(below).clear_strip == stock.base
+}
+
+test "bare light, the holder, a sky and clipped film aren't clear strips" {
+  clipped: Color = [65_535, 30_000, 16_000]
+  for other in [bare_light, holder, stock.expose(4.0), clipped] {
+    expect strip_beside([other, other]) is none
+  }
+}
+
+test "the film's blurred edge isn't taken for its base" {
+  expect strip_beside([[44_000, 30_000, 25_000], stock.base, stock.base]) == stock.base
+}
+
+test "a frame is blank if it got no light or was fogged, but not if it's very thin" {
+  expect Reading.of(stock.blank_frame()).is_blank()
+  expect Reading.of(preview_by((x, _) => if x < 2 { stock.base } else { stock.expose(200.0) }))
+    .is_blank()
+  expect not Reading.of(stock.frame(-6.0)).is_blank()
+}
+
+test "a speck of dust doesn't make a picture, or hide a strip" {
+  var cells = List.filled(30 * 20, stock.base)
+  cells[10 * 30 + 15] = holder
+  reading = Reading.of(Preview { columns: 30, rows: 20, cells })
+  expect reading.is_blank() and reading.clear_strip == stock.base
+}
+
+test "a scan of one cell is blank" (color: Color) {
+  expect Reading.of(Preview { columns: 1, rows: 1, cells: [color] }).is_blank()
+}
