@@ -1,11 +1,12 @@
 // What's measured on one frame, with no knowledge of the rest of the roll.
-import ./color { Color, blue, density, full_light, per_channel, red }
+import ./color {
+  Channel, Color, Light, blue, density, dye_densities, full_light, green, mean, per_channel, red,
+}
 import ./preview { Preview }
 
 // The color of the negative at three points of the picture's range.
 pub data Tones { shadows: Color, midtones: Color, highlights: Color }
-
-Tones is Ordered
+  where every channel in 0..3 { shadows[channel] >= midtones[channel] >= highlights[channel] }
 
 // `clear_strip` is the color of unexposed film in the same scan, if there's any.
 pub data Reading { tones: Tones, clear_strip: Color? }
@@ -21,14 +22,21 @@ const strip_tolerance = 0.05
 // neutral.
 const min_orange = 0.12
 
+fn Tones.is_flat(self, channel: Channel) -> Bool {
+  100 * (@shadows[channel] - @highlights[channel]) <= blank_range_percent * @highlights[channel]
+}
+
 // A frame with no picture, since it got no light or was fogged all over.
 pub fn Reading.is_blank(self) -> Bool {
-  for channel in 0..3 {
-    range = @tones.shadows[channel] - @tones.highlights[channel]
-    if 100 * range > blank_range_percent * @tones.highlights[channel] { return false }
-  }
+  @tones.is_flat(red) and @tones.is_flat(green) and @tones.is_flat(blue)
+}
 
-  true
+// The highlights have less dye than a gray card should, which is about three stops too little.
+pub fn Tones.is_thin(self, base: Color) -> Bool { mean(dye_densities(@highlights, base)) < 0.65 }
+
+// The middle tones have as much dye as white should, and even the shadows are dense.
+pub fn Tones.is_overexposed(self, base: Color) -> Bool {
+  mean(dye_densities(@midtones, base)) > 1.1 and mean(dye_densities(@shadows, base)) > 0.5
 }
 
 // The tones of some cells, leaving out `percent` of them at each end of each channel's range.
@@ -69,7 +77,7 @@ fn strips_among(lines: [Color?]) -> List<Color> {
   for at in 1..lines.size {
     (some(one), some(next)) = (lines[at - 1], lines[at]) else continue
     if is_no_denser(one, next) and is_no_denser(next, one) {
-      strips.push(per_channel<color.Light>(channel => (one[channel] + next[channel]) / 2))
+      strips.push(per_channel<Light>(channel => (one[channel] + next[channel]) / 2))
     }
   }
 

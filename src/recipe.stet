@@ -4,6 +4,11 @@ import ./color { Channel, Color, density, light_of }
 // Factors of two in light. A 16-bit scan spans 16 of them.
 pub type Stops = Decimal(2) where -16 <= it <= 16
 
+// Rounds to the nearest hundredth of a stop from `low` to `high`.
+pub fn stops_within(stops: F64, low: Stops, high: Stops) -> Stops {
+  Stops.units((100.0 * stops).round().to_int_clamped(low.units, high.units))
+}
+
 // The density that a dye layer gains from ten times the light. Color negative film has about 0.6.
 pub type Contrast = F64 where 0.25 <= it <= 1.5
 
@@ -23,6 +28,12 @@ pub const curve_square = 0.123
 // is a straight line with a soft toe. Anything clearer than the base got no light.
 pub fn scene_light(dye_density: F64, contrast: Contrast) -> F64 {
   max(F64(10).pow(dye_density / contrast) - 1.0, 0.0)
+}
+
+// How many stops lighter than a standard gray card a subject was. Film records next to nothing six
+// stops below one, so clear film counts as that.
+pub fn stops_over_gray(dye_density: F64, contrast: Contrast) -> F64 {
+  max((scene_light(dye_density, contrast) / standard_gray).log2(), -6.0)
 }
 
 // What a channel's `scene_light` is multiplied by, so that 1 prints as middle gray.

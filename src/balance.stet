@@ -1,0 +1,137 @@
+// The color balance that all of a roll's frames share.
+import ./color { Color, dye_densities, green, mean, per_channel }
+import ./reading { Reading, Tones }
+import ./recipe { Contrast, Stops, stops_over_gray, stops_within }
+
+pub data Balance { base: Color, contrast: [Contrast; 3], filters: [Stops; 3] }
+
+pub type Outcome = balanced(Balance) | all_blank | no_clear_strip
+
+// The log10 of how much more light a typical picture's highlights record than its shadows.
+const typical_scene_range = 1.55
+
+// The balance of film about which nothing is known but its base.
+pub fn Balance.nominal(base: Color) -> Balance {
+  Balance { base, contrast: [0.6, 0.6, 0.6], filters: [0, 0, 0] }
+}
+
+// The mean of the middle half of the frames' values, so that a few sunsets don't tint a roll.
+fn typical(frames: [Tones], value_of: fn(Tones) -> F64) -> F64 {
+  values = frames.map(value_of).sorted()
+  middle = values[values.size / 4..values.size - values.size / 4]
+  middle.sum() / F64(middle.size)
+}
+
+// Each layer's range of density in a picture.
+fn ranges(tones: Tones) -> [F64; 3] { dye_densities(tones.highlights, tones.shadows) }
+
+// Over a roll, the three layers see about the same range of light, so their ranges of density are
+// in the ratio of their contrasts. The limits are those of real film: without them, a roll of fog
+// would be stretched to full contrast.
+fn estimate_contrast(frames: [Tones]) -> [Contrast; 3] {
+  overall = (typical(frames, tones => mean(ranges(tones))) / typical_scene_range).clamp(0.5, 0.7)
+  per_channel<Contrast>(channel => {
+    share = typical(frames, tones => ranges(tones)[channel] / mean(ranges(tones)))
+    overall * share.clamp(0.75, 1.3)
+  })
+}
+
+// The filters that make the roll's middle tones and highlights neutral on average. Three stops is
+// enough for daylight film under a household lamp.
+fn estimate_filters(frames: [Tones], base: Color, contrast: [Contrast; 3]) -> [Stops; 3] {
+  per_channel<Stops>(channel => {
+    shortfall = typical(frames, tones => {
+      [tones.midtones, tones.highlights].sum(tone => {
+        dyes = dye_densities(tone, base)
+        stops_over_gray(dyes[green], contrast[green])
+          - stops_over_gray(dyes[channel], contrast[channel])
+      }) / 2.0
+    })
+
+    stops_within(shortfall, -3, 3)
+  })
+}
+
+// Thin frames lie on the toe of the film's curve, so they only count if there's nothing better.
+fn Balance.estimate(pictures: [Tones], base: Color) -> Balance {
+  dense_enough = pictures.filter(tones => not tones.is_thin(base))
+  frames = if dense_enough.is_empty() { pictures } else { dense_enough[..] }
+  contrast = estimate_contrast(frames)
+  Balance { base, contrast, filters: estimate_filters(frames, base, contrast) }
+}
+
+// A deep, even shadow can pass for a strip, so the base is among the clearest. On a roll of any
+// length it isn't the very clearest, which may be a scan that went wrong.
+fn choose_base(strips: [Color]) -> Color? {
+  strips.sorted_by(strip => -strip.sum()).get(strips.size / 4)
+}
+
+fn from_pictures(pictures: [Reading], given_base: Color?) -> Outcome {
+  if pictures.is_empty() { return :all_blank }
+  strips = pictures.filter_map(picture => picture.clear_strip)
+  base = (given_base else choose_base(strips)) else return :no_clear_strip
+  :balanced(Balance.estimate(pictures.map(picture => picture.tones), base))
+}
+
+fn is_picture(reading: Reading) -> Bool { not reading.is_blank() }
+
+fn packed(color: Color) -> Int { (color[0] * 65_536 + color[1]) * 65_536 + color[2] }
+
+// Different readings have different keys.
+fn sort_key(reading: Reading) -> (Int, Int, Int, Int) {
+  tones = reading.tones
+  strip = if reading.clear_strip is some(color) { packed(color) } else { 0 }
+  (packed(tones.shadows), packed(tones.midtones), packed(tones.highlights), strip)
+}
+
+// After this, no tie and no rounding can depend on the order that the frames came in.
+fn in_standard_order(readings: [Reading]) -> List<Reading> { readings.sorted_by(sort_key) }
+
+// Balances a roll. `given_base` takes the place of the clear strips.
+pub fn of_roll(readings: [Reading], given_base: Color?) -> Outcome {
+  from_pictures(in_standard_order(readings.filter(is_picture)), given_base)
+}
+
+// Rule 1: taking a blank frame out of a roll leaves its balance exactly as it was.
+pub proof fn ignores_blank_frames(roll: [Reading], at: Size, without: [Reading], base: Color?) {
+  require at < roll.size and roll[at].is_blank() and identical(without, roll[..at] + roll[at + 1..])
+
+  claim if of_roll(roll, base) returns outcome { identical(of_roll(without, base), outcome) }
+
+  prove identical(roll, roll[..at] + [roll[at]] + roll[at + 1..])
+
+  filter_join(roll[..at] + [roll[at]], roll[at + 1..], is_picture)
+  filter_join(roll[..at], [roll[at]], is_picture)
+  filter_join(roll[..at], roll[at + 1..], is_picture)
+  prove identical(roll.filter(is_picture), without.filter(is_picture))
+}
+
+// Rule 2: the balance is exactly the same for any order of the frames.
+pub proof fn ignores_order(roll: [Reading], reordered: [Reading], base: Color?) {
+  require is_permutation(roll, reordered)
+
+  claim if of_roll(roll, base) returns outcome { identical(of_roll(reordered, base), outcome) }
+
+  permutation_filter(roll, reordered, is_picture)
+  sorting_forgets_order(roll.filter(is_picture), reordered.filter(is_picture))
+}
+
+proof fn sorting_forgets_order(a: [Reading], b: [Reading]) {
+  require is_permutation(a, b)
+
+  claim identical(in_standard_order(a), in_standard_order(b))
+
+  spec sorted = in_standard_order(b)
+  prove every i in 1..sorted.size {
+    sort_key(sorted[i - 1]) < sort_key(sorted[i]) or identical(sorted[i - 1], sorted[i])
+  } by {
+    keys_differ(sorted[i - 1], sorted[i])
+  }
+
+  prove is_permutation(in_standard_order(a), sorted)
+  permutation_sorted(in_standard_order(a), sorted, (x, y) => sort_key(x) < sort_key(y))
+}
+
+proof fn keys_differ(a: Reading, b: Reading) {
+  claim if sort_key(a) == sort_key(b) { identical(a, b) }
+}

@@ -1,0 +1,68 @@
+import ./film { Film, preview_by, stripes }
+import ./preview { Preview }
+
+const stock = Film {}
+
+fn outcome_of(scans: [Preview], base: Color? = none) -> Outcome {
+  of_roll(scans.map(scan => Reading.of(scan)), base)
+}
+
+fn balance_of(scans: [Preview], base: Color? = none) -> Balance {
+  :balanced(balance) = outcome_of(scans, base) else panic("the roll wasn't balanced")
+  balance
+}
+
+test "it recovers the film's base, each layer's contrast and the color of the light" {
+  balance = balance_of([stock.frame(0.0), stock.frame(1.0), stock.frame(2.0)])
+  expect balance.base == stock.base
+  for channel in 0..3 {
+    expect (balance.contrast[channel] - stock.contrast[channel]).abs() < 0.07
+  }
+
+  expect balance.contrast[0] < balance.contrast[1] < balance.contrast[2]
+
+  correction = recipe.Correction { filters: balance.filters }
+  print = recipe.Recipe { base: balance.base, contrast: balance.contrast, correction }
+  for brightness in [0.125, 0.5, 1.0, 4.0, 8.0] {
+    levels =
+      per_channel(channel => Int(print.level(channel, u16(stock.expose(brightness)[channel]))))
+    expect levels.all(level => (level - levels[green]).abs() <= 2)
+  }
+}
+
+test "one sunset doesn't tint the roll" {
+  roll = List.filled(4, stock.frame(0.0))
+  sunset = Film { speed: [4.0, 1.0, 0.2] }.frame(0.0)
+  expect balance_of(roll + [sunset]).filters == balance_of(roll).filters
+}
+
+test "thin frames count only if the whole roll is thin" {
+  expect balance_of([stock.frame(0.0), stock.frame(-5.0)]) == balance_of([stock.frame(0.0)])
+  expect balance_of([stock.frame(-5.0)]).base == stock.base
+}
+
+test "neither an even shadow nor one bright scan is taken for the base" {
+  shadow = preview_by((x, y) => stock.expose(if x < 2 { 0.1 } else { stripes(x, y) }))
+  bright = Film { base: [50_000, 20_000, 11_000] }.frame(0.0)
+  expect balance_of([shadow, shadow, stock.frame(0.0)]).base == stock.base
+  expect balance_of(List.filled(3, stock.frame(0.0)) + [bright]).base == stock.base
+}
+
+test "a blank frame doesn't even supply the base, but the user can" {
+  expect outcome_of([stock.cropped_frame(), stock.blank_frame()]) == :no_clear_strip
+  expect balance_of([stock.cropped_frame()], stock.base).base == stock.base
+  expect balance_of([stock.frame(0.0)], [40_000, 15_000, 9_000]).base == [40_000, 15_000, 9_000]
+}
+
+test "a roll with no pictures has no balance" {
+  expect outcome_of([]) == :all_blank
+  expect outcome_of([stock.blank_frame()]) == :all_blank
+}
+
+test "any picture with a clear strip is enough to balance a roll" (
+  readings: List<Tones>,
+  strip: Color,
+) {
+  roll = readings.map(tones => Reading { tones, clear_strip: strip })
+  expect (of_roll(roll, none) is :balanced(_)) == roll.any(reading => not reading.is_blank())
+}
