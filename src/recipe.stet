@@ -4,6 +4,8 @@ import ./color { Channel, Color, density, light_of }
 // Factors of two in light. A 16-bit scan spans 16 of them.
 pub type Stops = Decimal(2) where -16 <= it <= 16
 
+pub fn float_of(stops: Stops) -> F64 { F64(stops.units) / 100.0 }
+
 // Rounds to the nearest hundredth of a stop from `low` to `high`.
 pub fn stops_within(stops: F64, low: Stops, high: Stops) -> Stops {
   Stops.units((100.0 * stops).round().to_int_clamped(low.units, high.units))
@@ -38,8 +40,7 @@ pub fn stops_over_gray(dye_density: F64, contrast: Contrast) -> F64 {
 
 // What a channel's `scene_light` is multiplied by, so that 1 prints as middle gray.
 pub fn Correction.gain(self, channel: Channel) -> F64 {
-  stops = F64(@exposure.units + @filters[channel].units) / 100.0
-  stops.exp2() / standard_gray
+  (float_of(@exposure) + float_of(@filters[channel])).exp2() / standard_gray
 }
 
 // An S-shaped curve like a paper's, from 0 for black to 1 for white. The square root encodes the

@@ -1,0 +1,60 @@
+// Judges each frame, and decides how it's printed.
+import ./balance { Balance }
+import ./color { Color, dye_densities, mean, per_channel }
+import ./reading { Reading, Tones }
+import ./recipe { Correction, Recipe, Stops, float_of, stops_over_gray, stops_within }
+
+pub type Verdict = ok | blank | thin | overexposed
+
+pub data Grade { verdict: Verdict, recipe: Recipe }
+
+// In stops over middle gray: where a typical picture's highlights are, and the most that still
+// prints with detail.
+const typical_highlights = 2.2
+const brightest_highlights = 3.2
+
+// Any more would turn night into day, and a blank frame's grain into a picture.
+const max_automatic_exposure: Stops = 3
+
+fn verdict_of(reading: Reading, base: Color) -> Verdict {
+  if reading.is_blank() { return :blank }
+  if reading.tones.is_thin(base) { return :thin }
+  if reading.tones.is_overexposed(base) { :overexposed } else { :ok }
+}
+
+// How many stops over middle gray a color of the negative prints, with no change of exposure.
+fn brightness(color: Color, balance: Balance) -> F64 {
+  dyes = dye_densities(color, balance.base)
+  mean(per_channel(channel => {
+    stops_over_gray(dyes[channel], balance.contrast[channel]) + float_of(balance.filters[channel])
+  }))
+}
+
+// Meters half on the middle tones and half on the highlights, which it never burns out.
+fn automatic_exposure(tones: Tones, balance: Balance) -> Stops {
+  highlights = brightness(tones.highlights, balance)
+  metered = (typical_highlights - highlights - brightness(tones.midtones, balance)) / 2.0
+  stops_within(min(metered, brightest_highlights - highlights), -16, max_automatic_exposure)
+}
+
+// A roll that's all blank has no balance, and each of its frames is then its own base.
+pub fn Grade.of(reading: Reading, roll_balance: Balance?) -> Grade {
+  // The sheet calls a frame blank exactly when the balance left it out.
+  claim (result.verdict == :blank) == reading.is_blank()
+
+  // Every frame is printed with the roll's base and contrast.
+  claim if roll_balance is some(roll) {
+    result.recipe.base == roll.base and identical(result.recipe.contrast, roll.contrast)
+  }
+
+  used = roll_balance else Balance.nominal(reading.tones.midtones)
+  correction = Correction {
+    exposure: automatic_exposure(reading.tones, used),
+    filters: used.filters,
+  }
+
+  Grade {
+    verdict: verdict_of(reading, used.base),
+    recipe: Recipe { base: used.base, contrast: used.contrast, correction },
+  }
+}
