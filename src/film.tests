@@ -1,6 +1,7 @@
 // A model of color negative film, for making scans whose right answer is known.
 import ./color { Color, Light, per_channel }
 import ./preview { Preview }
+import ./tiff_writer { Format }
 
 // `speed` is how sensitive each layer is to the light that the roll was shot in.
 pub data Film {
@@ -37,3 +38,19 @@ pub fn Film.frame(self, stops: F64) -> Preview {
 pub fn Film.cropped_frame(self) -> Preview { preview_by((x, y) => @expose(stripes(x, y))) }
 
 pub fn Film.blank_frame(self) -> Preview { preview_by((_, _) => @base) }
+
+// A scan whose preview is this one, with four pixels across each cell.
+pub fn scan_file(
+  preview: Preview,
+  format: Format = Format {},
+  overrides: [(Int, Int)] = [],
+) -> List<u8> {
+  var samples = List<u16>()
+  for y in 0..4 * preview.rows {
+    for x in 0..4 * preview.columns {
+      for light in preview.cell(x / 4, y / 4) { samples.push(u16(light)) }
+    }
+  }
+
+  format.file(4 * preview.columns, samples, overrides)
+}

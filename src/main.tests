@@ -1,0 +1,144 @@
+// These tests run the real main on a simulated machine.
+import random
+import server/scenarios {
+  CommandResult, check_concurrent, read_file_bytes, run_command, write_file,
+}
+import ./film { Film, scan_file }
+import ./png_reader { Picture }
+import ./preview { Preview }
+
+const stock = Film {}
+
+// Runs a scene on a machine whose folder `roll` has two good frames, a thin one and a dense one.
+fn with_roll(scene: fn()) {
+  scenarios.run(main, autostart: false, () => {
+    for at, stops in [0.0, 1.0, -4.0, 4.0] {
+      write_file("roll/{at + 1}.tif", scan_file(stock.frame(stops)))
+    }
+
+    scene()
+  })
+}
+
+fn run_well(arguments: Str) {
+  result = run_command(arguments)
+  if result.exit_code != 0 { panic("the command failed: {result.stderr}") }
+}
+
+fn picture(path: Str) -> Picture {
+  png_reader.decode(read_file_bytes(path) else panic("{path} wasn't written"))
+}
+
+fn refusal(message: Str) -> CommandResult {
+  CommandResult { exit_code: 1, stderr: "unmask: {message}\n" }
+}
+
+test "every frame comes out as a neutral positive, with a black border" with scenarios {
+  with_roll(() => {
+    run_well("roll out")
+    for frame in 1..=4 {
+      positive = picture("out/{frame}.png")
+      expect (positive.width, positive.height) == (72, 48)
+      expect positive.pixel(0, 0) == [0, 0, 0]
+      gray = positive.pixel(20, 20)
+      expect positive.pixel(16, 20)[1] < gray[1] < positive.pixel(24, 20)[1]
+      expect gray.all(level => (level - gray[1]).abs() <= 2)
+    }
+  })
+}
+
+test "blank frames of any color change no other picture" (tint: Color) with scenarios {
+  with_roll(() => {
+    run_well("roll before")
+    for name in ["0", "2b", "9"] {
+      write_file("roll/{name}.tif", scan_file(Film { base: tint }.blank_frame()))
+    }
+
+    run_well("roll after")
+    for frame in 1..=4 {
+      expect picture("after/{frame}.png") == picture("before/{frame}.png")
+    }
+  })
+}
+
+test "reordering the frames changes no pixel" (seed: u8) with scenarios {
+  var rng = random.new(seed), places: List<Int> = [0, 1, 2, 3, 4]
+  rng.shuffle(edit places)
+  scenarios.run(main, autostart: false, () => {
+    for at, place in places {
+      varied = Film {
+        base: [36_000 + rng.below(500), 14_500, 8_200],
+        speed: [0.5 + rng.float(), 1.0, 0.5 + rng.float()],
+      }
+
+      scan = scan_file(varied.frame(8.0 * rng.float() - 4.0))
+      write_file("first/{at}.tif", scan)
+      write_file("second/{place}.tif", scan)
+    }
+
+    run_well("first first-out")
+    run_well("second second-out")
+    for at, place in places {
+      expect picture("first-out/{at}.png") == picture("second-out/{place}.png")
+    }
+  })
+}
+
+test "--plain gives the same pictures within one level" with scenarios {
+  with_roll(() => {
+    run_well("roll fast")
+    run_well("roll plain --plain")
+    for frame in 1..=4 {
+      plain = picture("plain/{frame}.png").levels
+      for at, level in picture("fast/{frame}.png").levels {
+        expect (Int(level) - Int(plain[at])).abs() <= 1
+      }
+    }
+  })
+}
+
+test "a roll with no clear strip needs --base" with scenarios {
+  with_roll(() => {
+    write_file("cropped/1.TIFF", scan_file(stock.cropped_frame(), overrides: [(274, 6)]))
+    expect run_command("cropped out") == refusal(
+      "no picture has a clear strip of film beside it: scan a wider border, or pass --base"
+    )
+    expect run_command("cropped out --base 0 14500 8200").exit_code == 2
+    run_well("--base 36000 14500 8200 cropped out")
+    expect picture("out/1.png").orientation == 6
+  })
+}
+
+test "a damaged scan stops the run before anything is written" with scenarios {
+  with_roll(() => {
+    write_file("roll/5.tif", scan_file(stock.frame(0.0))[..1000])
+    expect run_command("roll out") == refusal("5.tif: the file is cut short")
+    expect read_file_bytes("out/1.png") is none
+  })
+}
+
+test "scans are left as they were, even if the pictures go beside them" with scenarios {
+  with_roll(() => {
+    run_well("roll roll")
+    run_well("roll roll")
+    expect read_file_bytes("roll/1.tif") == scan_file(stock.frame(0.0))
+  })
+}
+
+test "a roll needs scans, each with a name of its own" with scenarios {
+  with_roll(() => {
+    expect run_command("lost out") == refusal("\"lost\": no such file or folder")
+    for name in ["notes.txt", "._1.tif", "tif"] { write_file("other/{name}", "not a scan") }
+    expect run_command("other out") == refusal("the roll's folder has no .tif or .tiff files")
+    write_file("roll/1.tiff", scan_file(stock.frame(0.0)))
+    expect run_command("roll out") == refusal("1.tif and 1.tiff name the same frame")
+  })
+}
+
+test "two runs into one folder act as if one ran after the other" with scenarios {
+  scenarios.run(main, autostart: false, () => {
+    tiny = scan_file(Preview { columns: 2, rows: 1, cells: [stock.expose(0.5), stock.expose(4.0)] })
+    for name in ["1", "2"] { write_file("roll/{name}.tif", tiny) }
+    check_concurrent("roll out --base 36000 14500 8200", "roll out --base 20000 9000 5000")
+  })
+}

@@ -1,0 +1,41 @@
+// Writes a graded roll's pictures.
+import cores
+import io
+import ./fast_print
+import ./png
+import ./recipe { Recipe }
+import ./roll { Roll, with_scan }
+import ./scan { Scan }
+
+pub type Version = fast | plain
+
+fn save_picture(scan: Scan, recipe: Recipe, version: Version, path: Path) {
+  layout = scan.layout
+  header = png.Header {
+    width: layout.width,
+    height: layout.height,
+    orientation: layout.orientation,
+  }
+
+  var levels = List.filled(3 * layout.width, u8(0))
+  io.save_with(path, write => png.encode(header, write, add_row => {
+    scan.each_row(samples => {
+      match version {
+        :fast => fast_print.print(recipe, samples, edit levels)
+        :plain => recipe.print_plain(samples, edit levels)
+      }
+
+      add_row(levels)
+    })
+  }))
+}
+
+pub fn save(roll: Roll, scans: Path, out: Path, version: Version) {
+  io.make_folders(out)
+  _lock = io.lock("{out}/")  // Two runs at once would leave some pictures from each.
+  _ = cores.map(roll.frames, frame => {
+    with_scan(scans, frame.survey.file_name, scan => {
+      save_picture(scan, frame.grade.recipe, version, "{out}/{frame.survey.name}.png")
+    })
+  })
+}
