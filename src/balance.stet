@@ -1,63 +1,25 @@
 // The color balance that all of a roll's frames share.
-import ./color { Color, dye_densities, green, mean, per_channel }
+import ./color { Color, per_channel }
+import ./layers
 import ./reading { Reading, Tones }
-import ./recipe { Contrast, Stops, stops_over_gray, stops_within }
+import ./recipe { Contrast, Stops }
 
 pub data Balance { base: Color, contrast: [Contrast; 3], filters: [Stops; 3] }
 
 pub type Outcome = balanced(Balance) | all_blank | no_clear_strip
-
-// The log10 of how much more light a typical picture's highlights record than its shadows.
-const typical_scene_range = 1.55
 
 // The balance of film about which nothing is known but its base.
 pub fn Balance.nominal(base: Color) -> Balance {
   Balance { base, contrast: [0.6, 0.6, 0.6], filters: [0, 0, 0] }
 }
 
-// The mean of the middle half of the frames' values, so that a few sunsets don't tint a roll.
-fn typical(frames: [Tones], value_of: fn(Tones) -> F64) -> F64 {
-  values = frames.map(value_of).sorted()
-  middle = values[values.size / 4..values.size - values.size / 4]
-  middle.sum() / F64(middle.size)
-}
-
-// Each layer's range of density in a picture.
-fn ranges(tones: Tones) -> [F64; 3] { dye_densities(tones.highlights, tones.shadows) }
-
-// Over a roll, the three layers see about the same range of light, so their ranges of density are
-// in the ratio of their contrasts. The limits are those of real film: without them, a roll of fog
-// would be stretched to full contrast.
-fn estimate_contrast(frames: [Tones]) -> [Contrast; 3] {
-  overall = (typical(frames, tones => mean(ranges(tones))) / typical_scene_range).clamp(0.5, 0.7)
-  per_channel<Contrast>(channel => {
-    share = typical(frames, tones => ranges(tones)[channel] / mean(ranges(tones)))
-    overall * share.clamp(0.75, 1.3)
-  })
-}
-
-// The filters that make the roll's middle tones and highlights neutral on average. Three stops is
-// enough for daylight film under a household lamp.
-fn estimate_filters(frames: [Tones], base: Color, contrast: [Contrast; 3]) -> [Stops; 3] {
-  per_channel<Stops>(channel => {
-    shortfall = typical(frames, tones => {
-      [tones.midtones, tones.highlights].sum(tone => {
-        dyes = dye_densities(tone, base)
-        stops_over_gray(dyes[green], contrast[green])
-          - stops_over_gray(dyes[channel], contrast[channel])
-      }) / 2.0
-    })
-
-    stops_within(shortfall, -3, 3)
-  })
-}
-
-// Thin frames lie on the toe of the film's curve, so they only count if there's nothing better.
 fn Balance.estimate(pictures: [Tones], base: Color) -> Balance {
-  dense_enough = pictures.filter(tones => not tones.is_thin(base))
-  frames = if dense_enough.is_empty() { pictures } else { dense_enough[..] }
-  contrast = estimate_contrast(frames)
-  Balance { base, contrast, filters: estimate_filters(frames, base, contrast) }
+  found = layers.estimate(pictures, base)
+  Balance {
+    base,
+    contrast: per_channel(channel => found[channel].contrast),
+    filters: per_channel(channel => found[channel].filter),
+  }
 }
 
 // A deep, even shadow can pass for a strip, so the base is among the clearest. On a roll of any

@@ -1,3 +1,4 @@
+import ./color { green }
 import ./film { Film, preview_by, stripes }
 import ./preview { Preview }
 
@@ -33,7 +34,39 @@ test "it recovers the film's base, each layer's contrast and the color of the li
 test "one sunset doesn't tint the roll" {
   roll = List.filled(4, stock.frame(0.0))
   sunset = Film { speed: [4.0, 1.0, 0.2] }.frame(0.0)
-  expect balance_of(roll + [sunset]).filters == balance_of(roll).filters
+  without = balance_of(roll).filters
+  for channel, filter in balance_of(roll + [sunset]).filters {
+    expect (filter - without[channel]).abs() <= 0.01
+  }
+}
+
+test "a roll of blue skies keeps its whites white, however dense they are" {
+  sky = Film { speed: [0.4, 1.0, 2.4] }
+  scales = [1.0, 2.0, 16.0]
+  balance = balance_of(scales.map(scale => preview_by((x, y) => {
+    if x < 2 {
+      stock.base
+    } else if y < 8 {
+      sky.expose(scale)
+    } else {
+      stock.expose(scale * stripes(x, y))
+    }
+  })))
+
+  for scale in scales {
+    dyes = color.dye_densities(stock.expose(8.0 * scale), stock.base)
+    white = per_channel(
+      c => recipe.stops_over_gray(dyes[c], balance.contrast[c])
+        + recipe.float_of(balance.filters[c])
+    )
+    expect white.all(stops => (stops - white[green]).abs() < 0.05)
+  }
+}
+
+test "lamplight is filtered out, even if most of each picture is black" {
+  lamplit = Film { contrast: [0.7, 0.7, 0.7], speed: [2.0, 1.0, 0.25] }
+  party = preview_by((x, _) => lamplit.expose(if x == 9 { 6.0 } else { 0.0 }))
+  expect balance_of([party, party]).filters == [-1, 0, 2]
 }
 
 test "thin frames count only if the whole roll is thin" {

@@ -10,7 +10,7 @@ pub data Grade { verdict: Verdict, recipe: Recipe }
 
 // In stops over middle gray: where a typical picture's highlights are, and the most that still
 // prints with detail.
-const typical_highlights = 2.2
+const typical_highlights = 2.8
 const brightest_highlights = 3.2
 
 // Any more would turn night into day, and a blank frame's grain into a picture.

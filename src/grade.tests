@@ -24,7 +24,7 @@ test verdict_at {
 test "a picture prints alike from three stops under to four over" {
   stops = F64(each(-3..=4))
   level = grade_of(stock.frame(stops)).green_level(stops.exp2())
-  expect 100 <= level <= 101
+  expect 113 <= level <= 114
 }
 
 test "night stays dark, and its lamps keep their detail" {

@@ -1,0 +1,75 @@
+// Estimates each dye layer's contrast and sensitivity from a roll's pictures.
+//
+// Green is the reference. Red and blue each get the contrast and the filter that best line them up
+// with it, over tones from every frame. The fit is by absolute error, so that the tones which
+// really were neutral decide it, and a sunset or a blue sky doesn't.
+import ./color { Channel, Color, dye_densities, green, per_channel }
+import ./reading { Tones }
+import ./recipe { Contrast, Stops, stops_over_gray, stops_within }
+
+pub data Layer { contrast: Contrast, filter: Stops }
+
+// The density of each dye in a tone that may have been neutral.
+type Dyes = [F64; 3]
+
+// The log10 of how much more light a typical picture's highlights record than its shadows.
+const typical_scene_range = 1.6
+
+// How strongly a layer's contrast is drawn toward green's. A few frames outweigh this.
+const pull_to_green = 8.0
+
+fn median(values: [F64]) -> F64 {
+  sorted = values.sorted()
+  (sorted[(sorted.size - 1) / 2] + sorted[sorted.size / 2]) / 2.0
+}
+
+// The limits are those of real film. Without them, a roll of fog would be stretched to full
+// contrast.
+fn green_contrast(frames: [Tones]) -> Contrast {
+  range = median(frames.map(tones => dye_densities(tones.highlights, tones.shadows)[green]))
+  (range / typical_scene_range).clamp(0.5, 0.7)
+}
+
+// Returns the best layer whose contrast is `ratio` times green's, and how badly it fits.
+fn try_ratio(samples: [Dyes], channel: Channel, reference: Contrast, ratio: F64) -> (Layer, F64) {
+  contrast = ratio * reference
+  shortfalls = samples.map(dyes => {
+    stops_over_gray(dyes[green], reference) - stops_over_gray(dyes[channel], contrast)
+  })
+
+  filter = median(shortfalls)
+
+  // A higher contrast shrinks this layer's share of every error, which the square root undoes.
+  error = ratio.sqrt() * shortfalls.sum(shortfall => (shortfall - filter).abs())
+
+  // Three stops is enough for daylight film under a household lamp.
+  layer = Layer { contrast, filter: stops_within(filter, -3, 3) }
+  (layer, error + pull_to_green * ratio.ln().powi(2))
+}
+
+fn fit(samples: [Dyes], channel: Channel, reference: Contrast) -> Layer {
+  ratios = List.filled_by(121, step => F64(150 + step) / 200.0)  // From 0.75 to 1.35.
+  trials = ratios.map(ratio => try_ratio(samples, channel, reference, ratio))
+  best = trials.min_by(((_, error)) => error) else panic("there are ratios to try")
+  best.0
+}
+
+// Highlights count twice, since they're the likeliest to be neutral. A darker tone with next to no
+// dye is left out, since black says nothing about the color of the light.
+fn samples_of(tones: Tones, base: Color) -> List<Dyes> {
+  highlights = dye_densities(tones.highlights, base)
+  darker = [tones.shadows, tones.midtones].map(tone => dye_densities(tone, base))
+  darker.filter(dyes => dyes.all(dye => dye >= 0.05)) + [highlights, highlights]
+}
+
+pub fn estimate(pictures: [Tones], base: Color) -> [Layer; 3] {
+  require pictures.size > 0
+
+  // Thin frames lie on the toe of the film's curve, so they only count if there's nothing better.
+  dense_enough = pictures.filter(tones => not tones.is_thin(base))
+  frames = if dense_enough.is_empty() { pictures } else { dense_enough[..] }
+
+  samples = frames.flat_map(tones => samples_of(tones, base))
+  reference = green_contrast(frames)
+  per_channel(channel => fit(samples, channel, reference))
+}
