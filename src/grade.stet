@@ -1,12 +1,19 @@
 // Judges each frame, and decides how it's printed.
 import ./balance { Balance }
 import ./color { Color, dye_densities, mean, per_channel }
+import ./locks { Lock }
 import ./reading { Reading, Tones }
 import ./recipe { Correction, Recipe, Stops, float_of, stops_over_gray, stops_within }
 
 pub type Verdict = ok | blank | thin | overexposed
 
-pub data Grade { verdict: Verdict, recipe: Recipe }
+pub type Grade {
+  pub readonly verdict: Verdict,
+  pub readonly lock: Lock,
+  pub readonly recipe: Recipe,
+}
+  // Rule 4: whatever the verdict and the balance, a locked value is the one that's printed with.
+  claim @lock.is_honored_by(@recipe.correction)
 
 // In stops over middle gray: where a typical picture's highlights are, and the most that still
 // prints with detail.
@@ -38,7 +45,9 @@ fn automatic_exposure(tones: Tones, balance: Balance) -> Stops {
 }
 
 // A roll that's all blank has no balance, and each of its frames is then its own base.
-pub fn Grade.of(reading: Reading, roll_balance: Balance?) -> Grade {
+pub fn Grade.of(reading: Reading, roll_balance: Balance?, lock: Lock) -> Grade {
+  claim result.lock == lock
+
   // The sheet calls a frame blank exactly when the balance left it out.
   claim (result.verdict == :blank) == reading.is_blank()
 
@@ -48,13 +57,14 @@ pub fn Grade.of(reading: Reading, roll_balance: Balance?) -> Grade {
   }
 
   used = roll_balance else Balance.nominal(reading.tones.midtones)
-  correction = Correction {
+  automatic = Correction {
     exposure: automatic_exposure(reading.tones, used),
     filters: used.filters,
   }
 
   Grade {
     verdict: verdict_of(reading, used.base),
-    recipe: Recipe { base: used.base, contrast: used.contrast, correction },
+    lock,
+    recipe: Recipe { base: used.base, contrast: used.contrast, correction: lock.apply(automatic) },
   }
 }

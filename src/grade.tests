@@ -3,7 +3,9 @@ import ./preview { Preview }
 
 const stock = Film { contrast: [0.6, 0.6, 0.6], speed: [1.0, 1.0, 1.0] }
 
-fn grade_of(scan: Preview) -> Grade { Grade.of(Reading.of(scan), Balance.nominal(stock.base)) }
+fn grade_of(scan: Preview) -> Grade {
+  Grade.of(Reading.of(scan), Balance.nominal(stock.base), Lock {})
+}
 
 fn Grade.green_level(self, brightness: F64) -> u8 {
   @recipe.level(1, u16(stock.expose(brightness)[1]))
@@ -34,9 +36,9 @@ test "night stays dark, and its lamps keep their detail" {
 }
 
 test "with no balance, a blank frame prints black" {
-  expect Grade.of(Reading.of(stock.blank_frame()), none).green_level(0.0) == 0
+  expect Grade.of(Reading.of(stock.blank_frame()), none, Lock {}).green_level(0.0) == 0
 }
 
 test "any frame can be graded under any balance" (reading: Reading, roll: Balance?) {
-  expect Grade.of(reading, roll).recipe.correction.exposure <= 3
+  expect Grade.of(reading, roll, Lock {}).recipe.correction.exposure <= 3
 }

@@ -97,6 +97,38 @@ test "--plain gives the same pictures within one level" with scenarios {
   })
 }
 
+test "a lock reaches the pixels of its own frame, and no other's" with scenarios {
+  frame = each(1, 3, 4)
+  version = each("", "--plain")
+  with_roll(() => {
+    run_well("roll before {version}")
+    write_file("roll/locks.csv", "scan,exposure,red,green,blue\n{frame}.tif,0,16,-16,16\n")
+    run_well("roll after {version}")
+    [red, green, blue] = picture("after/{frame}.png").pixel(8, 20)
+    expect (red, blue) == (255, 255) and green <= 1
+    for other in [1, 2, 3, 4].filter(number => number != frame) {
+      expect picture("after/{other}.png") == picture("before/{other}.png")
+    }
+  })
+}
+
+test "a lock holds on a blank frame" with scenarios {
+  with_roll(() => {
+    write_file("roll/gray.tif", scan_file(film.preview_by((_, _) => stock.expose(1.0))))
+    write_file("roll/LOCKS.CSV", "scan,exposure,red,green,blue\ngray.tif,12,,,\n")
+    run_well("roll out")
+    expect picture("out/gray.png").levels.all(level => level == 255)
+  })
+}
+
+test "a lock that can't be honored stops the run" with scenarios {
+  with_roll(() => {
+    write_file("roll/locks.csv", "scan,exposure,red,green,blue\n7.tif,1,,,\n")
+    expect run_command("roll out") == refusal("locks.csv: the roll has no scan named \"7.tif\"")
+    expect read_file_bytes("out/1.png") is none
+  })
+}
+
 test "a roll with no clear strip needs --base" with scenarios {
   with_roll(() => {
     write_file("cropped/1.TIFF", scan_file(stock.cropped_frame(), overrides: [(274, 6)]))

@@ -6,6 +6,7 @@ import ./balance { Balance }
 import ./color { Color }
 import ./failure { Failure }
 import ./grade { Grade }
+import ./locks { Locks }
 import ./preview { Preview }
 import ./reading { Reading }
 import ./scan { Scan }
@@ -76,9 +77,19 @@ fn balance_of(surveys: [Survey], given_base: Color?) -> Balance? {
 }
 
 pub fn Roll.read(folder: Path, given_base: Color?) -> Roll {
-  scans = scans_among(io.list_names(folder))
+  file_names = io.list_names(folder)
+  scans = scans_among(file_names)
+  var roll_locks = Locks.new()
+  for file_name in file_names.filter(name => locks.is_locks_file(name)) {
+    roll_locks.add_file(io.read_text("{folder}/{file_name}"), scans.map(((_, file)) => file))
+  }
+
   surveys = cores.map(scans, ((name, file_name)) => Survey.of(folder, name, file_name))
   roll_balance = balance_of(surveys, given_base)
-  frames = surveys.map(survey => Frame { survey, grade: Grade.of(survey.reading, roll_balance) })
+  frames = surveys.map(survey => {
+    lock = roll_locks.for_scan(survey.file_name)
+    Frame { survey, grade: Grade.of(survey.reading, roll_balance, lock) }
+  })
+
   Roll { frames, balance: roll_balance }
 }

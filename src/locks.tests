@@ -1,0 +1,29 @@
+const heading = "scan,exposure,red,green,blue\n"
+
+fn locks_in(text: Str) -> Locks {
+  var locks = Locks.new()
+  locks.add_file(text, ["1.tif", "2.tif", "3.tif"])
+  locks
+}
+
+fn complaint(text: Str) -> Text {
+  _ = locks_in(text) catch failure { return failure.message }
+  "none"
+}
+
+test "each filled cell is locked, even at zero" {
+  locks = locks_in("\u{feff}{heading}2.tif,+1.5,,0,-0.25\r\n,,,,\r\n1.tif,, 16,,\n\n")
+  expect locks.for_scan("1.tif") == Lock { filters: [16, none, none] }
+  expect locks.for_scan("2.tif") == Lock { exposure: 1.5, filters: [none, 0, -0.25] }
+  expect locks.for_scan("3.tif") == Lock {}
+}
+
+test "a lock that can't be honored is refused" {
+  expect complaint("{heading}4.tif,1,,,") == "locks.csv: the roll has no scan named \"4.tif\""
+  expect complaint("{heading},1,,,") == "locks.csv: the roll has no scan named \"\""
+  expect complaint("{heading}1.tif,1,,,\n1.tif,2,,,") == "locks.csv: 1.tif is listed twice"
+  expect complaint("scan,exposrue,red,green,blue\n1.tif,1,,,").contains("exposure")
+  for cells in ["16.01,,,", "0.125,,,", "lots,,,", "1", "1,,,,1"] {
+    expect complaint("{heading}1.tif,{cells}").contains("line 2")
+  }
+}
