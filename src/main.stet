@@ -6,6 +6,7 @@ import ./color { Color, Light }
 import ./failure { Failure }
 import ./output
 import ./roll { Roll }
+import ./sheet
 
 // Turns the raw scans of color negatives in the folder ROLL into positive pictures in OUT.
 data Options {
@@ -22,6 +23,7 @@ fn run(options: Options) {
   graded = Roll.read(options.roll.path(), base)
   version: output.Version = if options.plain { :plain } else { :fast }
   output.save(graded, options.roll.path(), options.out.path(), version)
+  Console.print(sheet.text(graded))
 }
 
 fn main() -> u8 {

@@ -1,7 +1,8 @@
 // These tests run the real main on a simulated machine.
+import codec
 import random
 import server/scenarios {
-  CommandResult, check_concurrent, read_file_bytes, run_command, write_file,
+  CommandResult, check_concurrent, read_file, read_file_bytes, run_command, write_file,
 }
 import ./film { Film, scan_file }
 import ./png_reader { Picture }
@@ -126,6 +127,57 @@ test "a lock that can't be honored stops the run" with scenarios {
     write_file("roll/locks.csv", "scan,exposure,red,green,blue\n7.tif,1,,,\n")
     expect run_command("roll out") == refusal("locks.csv: the roll has no scan named \"7.tif\"")
     expect read_file_bytes("out/1.png") is none
+  })
+}
+
+test "the sheet marks blank, thin and overexposed frames, and locked values" with scenarios {
+  with_roll(() => {
+    write_file("roll/5 <b>#.tif", scan_file(stock.blank_frame()))
+    write_file("roll/locks.csv", "scan,exposure,red,green,blue\n2.tif,-0.5,,,0\n")
+    expect run_command("roll out").stdout == """
+      scan        verdict      exposure      red    green  blue
+      1.tif       ok           +0.17         +0.22  +0.00  -0.25
+      2.tif       ok           -0.50 locked  +0.22  +0.00  +0.00 locked
+      3.tif       thin         +3.00         +0.22  +0.00  -0.25
+      4.tif       overexposed  -3.65         +0.22  +0.00  -0.25
+      5 <b>#.tif  blank        +3.00         +0.22  +0.00  -0.25
+
+      5 frames: 2 ok, 1 blank, 1 thin, 1 overexposed.
+      Base 36000 14500 8200, contrast 0.57 0.63 0.73 (red, green, blue).
+
+      """
+
+    page = read_file("out/sheet.html") else panic("there's no sheet")
+    expect page.contains("3.tif <mark>thin</mark>")
+    expect page.contains("4.tif <mark>overexposed</mark>")
+    expect page.contains("5 &lt;b&gt;#.tif <mark>blank</mark>")
+    expect page.contains(`href="./5%20%3Cb%3E%23.png"`)
+    expect page.contains("<dt>exposure</dt><dd>-0.50 locked</dd>")
+
+    (_, some(rest)) = page.cut_text("base64,") else panic("there's no thumbnail")
+    thumbnail = png_reader.decode(codec.from_base64(rest.cut('"').0) else panic("it isn't base64"))
+    for channel, level in picture("out/1.png").pixel(20, 20) {
+      expect (thumbnail.pixel(5, 5)[channel] - level).abs() <= 1
+    }
+  })
+}
+
+test "a roll that's all blank still gets its sheet" with scenarios {
+  with_roll(() => {
+    write_file("unused/1.tif", scan_file(stock.blank_frame()))
+    expect run_command("unused out").stdout.ends_with(
+      "1 frame: 0 ok, 1 blank, 0 thin, 0 overexposed.\nThere are no pictures to balance.\n"
+    )
+  })
+}
+
+test "a run that fails partway leaves no sheet from the run before" with scenarios {
+  with_roll(() => {
+    run_well("roll out")
+    write_file("roll/5.tif", scan_file(stock.frame(2.0)))
+    write_file("out/5.png/in-the-way", "")
+    expect run_command("roll out").exit_code == 1
+    expect read_file("out/sheet.html") is none
   })
 }
 

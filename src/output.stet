@@ -1,4 +1,4 @@
-// Writes a graded roll's pictures.
+// Writes a graded roll's pictures and its sheet.
 import cores
 import io
 import ./fast_print
@@ -6,6 +6,7 @@ import ./png
 import ./recipe { Recipe }
 import ./roll { Roll, with_scan }
 import ./scan { Scan }
+import ./sheet
 
 pub type Version = fast | plain
 
@@ -33,9 +34,15 @@ fn save_picture(scan: Scan, recipe: Recipe, version: Version, path: Path) {
 pub fn save(roll: Roll, scans: Path, out: Path, version: Version) {
   io.make_folders(out)
   _lock = io.lock("{out}/")  // Two runs at once would leave some pictures from each.
+
+  // The old sheet goes first and the new one comes last, so a sheet is always true of its pictures.
+  sheet_path: Path = "{out}/sheet.html"
+  io.remove(sheet_path)
   _ = cores.map(roll.frames, frame => {
     with_scan(scans, frame.survey.file_name, scan => {
       save_picture(scan, frame.grade.recipe, version, "{out}/{frame.survey.name}.png")
     })
   })
+
+  io.save(sheet_path, sheet.page(roll).text())
 }

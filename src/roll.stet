@@ -13,7 +13,13 @@ import ./scan { Scan }
 import ./tiff
 
 // What the first pass over a scan finds. A frame's name is its file's, without the extension.
-pub data Survey { name: Text, file_name: Text, reading: Reading }
+pub data Survey {
+  name: Text,
+  file_name: Text,
+  orientation: tiff.Orientation,
+  preview: Preview,
+  reading: Reading,
+}
 
 pub data Frame { survey: Survey, grade: Grade }
 
@@ -62,7 +68,13 @@ pub fn with_scan<T: Owned>(
 fn Survey.of(folder: Path, name: Str, file_name: Str) -> Survey {
   with_scan(folder, file_name, scan => {
     preview = Preview.of(scan.layout.width, scan.layout.height, use_row => scan.each_row(use_row))
-    Survey { name, file_name, reading: Reading.of(preview) }
+    Survey {
+      name,
+      file_name,
+      orientation: scan.layout.orientation,
+      reading: Reading.of(preview),
+      preview,
+    }
   })
 }
 

@@ -1,0 +1,102 @@
+// The sheet that marks a roll's blank, thin and overexposed frames, as a page and as plain text.
+import codec
+import markup
+import parallel
+import unicode
+import ./balance { Balance }
+import ./color { Color }
+import ./grade { Grade, Verdict }
+import ./png
+import ./preview { Preview }
+import ./recipe { Recipe, Stops }
+import ./roll { Frame, Roll }
+
+const style: Html = embed "sheet_style.html"
+
+// These are locks.csv's columns, so that a value can be copied there.
+const correction_names: List<Text> = ["exposure", "red", "green", "blue"]
+
+fn stops_text(stops: Stops, locked: Stops?) -> Text {
+  sign = if stops < 0 { "" } else { "+" }
+  if locked is none { "{sign}{stops}" } else { "{sign}{stops} locked" }
+}
+
+fn correction_texts(grade: Grade) -> List<Text> {
+  correction = grade.recipe.correction
+  [stops_text(correction.exposure, grade.lock.exposure)]
+    + List.filled_by(3, at => stops_text(correction.filters[at], grade.lock.filters[at]))
+}
+
+fn counts_text(roll: Roll) -> Text {
+  counts = Verdict.all.map(verdict => {
+    "{roll.frames.count(frame => frame.grade.verdict == verdict)} {verdict.name}"
+  })
+
+  "{roll.frames.size.with_noun("frame", "frames")}: {counts.join(", ")}."
+}
+
+fn balance_text(roll_balance: Balance?) -> Text {
+  found = roll_balance else return "There are no pictures to balance."
+  base = found.base.map(light => "{light}").join(" ")
+  contrast = found.contrast.map(layer => layer.to_fixed(2)).join(" ")
+  "Base {base}, contrast {contrast} (red, green, blue)."
+}
+
+pub fn text(roll: Roll) -> Text {
+  var rows: List<List<Text>> = [["scan", "verdict"] + correction_names]
+  for frame in roll.frames {
+    rows.push([frame.survey.file_name, frame.grade.verdict.name] + correction_texts(frame.grade))
+  }
+
+  "{unicode.format_table(rows, [])}\n{counts_text(roll)}\n{balance_text(roll.balance)}"
+}
+
+fn printed_cells(cells: [Color], recipe: Recipe) -> List<u8> {
+  List.filled_by(3 * cells.size, at => recipe.level(at % 3, u16(cells[at / 3][at % 3])))
+}
+
+// The frame's preview, printed as the frame is. It's inside the page, so that can be sent alone.
+fn thumbnail(frame: Frame) -> Url {
+  Preview { columns, rows, cells } = frame.survey.preview
+  header = png.Header { width: columns, height: rows, orientation: frame.survey.orientation }
+  var file = List<u8>()
+  png.encode(
+    header,
+    bytes => file.extend(bytes),
+    add_row => {
+      for row in cells.chunks(columns) { add_row(printed_cells(row, frame.grade.recipe)) }
+    },
+  )
+
+  Url.picture("data:image/png;base64,{codec.base64(file)}") else panic("a PNG is a picture")
+}
+
+fn figure(frame: Frame) -> Html {
+  var values = List<Html>()
+  for at, value in correction_texts(frame.grade) {
+    values.push("<div><dt>{correction_names[at]}</dt><dd>{value}</dd></div>")
+  }
+
+  name = frame.survey.name
+  verdict = frame.grade.verdict.name
+  """
+    <figure class="{verdict}">
+    <a href="./{name}.png"><img alt="Frame {name}" src="{thumbnail(frame)}"></a>
+    <figcaption>{frame.survey.file_name} <mark>{verdict}</mark><dl>{values}</dl></figcaption>
+    </figure>
+    """
+}
+
+pub fn page(roll: Roll) -> Html {
+  """
+    <!doctype html>
+    <html lang="en">
+    <head><meta charset="utf-8"><title>Contact sheet</title>{style}</head>
+    <body>
+    <h1>Contact sheet</h1>
+    <p>{counts_text(roll)} {balance_text(roll.balance)} Corrections are in stops.</p>
+    <main>{parallel.map(roll.frames, figure)}</main>
+    </body>
+    </html>
+    """
+}
