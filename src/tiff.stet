@@ -8,7 +8,7 @@ pub table Problem | message: Str {
   not_rgb         | "it isn't an RGB scan"
   not_16_bits     | "it isn't a raw scan with 16 bits for each channel"
   not_strips      | "it's stored in tiles or planes, and only strips of whole pixels are read"
-  compressed      | "it's compressed"
+  compressed      | "it's compressed, and not with LZW"
 }
 
 pub type Extent = Int where 1 <= it < 1 << 31
@@ -19,6 +19,9 @@ pub type Orientation = Int where 1 <= it <= 8
 // Red, green and blue, and sometimes a fourth, such as the infrared that's used to find dust.
 pub type SampleCount = Int where 3 <= it <= 4
 
+// With `lzw_differences`, each sample is stored as its difference from the pixel on its left.
+pub type Packing = raw | lzw | lzw_differences
+
 // Some whole rows, stored in `size` bytes of the file.
 pub data Strip { at: u32, size: u32, rows: Extent }
 
@@ -28,6 +31,7 @@ pub data Layout {
   orientation: Orientation,
   is_big_endian: Bool,
   samples_per_pixel: SampleCount,
+  packing: Packing,
   strips: List<Strip>,
 }
 
@@ -45,12 +49,16 @@ table Tag           | code: Int {
   rows_per_strip    | 278
   strip_sizes       | 279
   planar            | 284
+  predictor         | 317
   tile_offsets      | 324
   sample_format     | 339
 }
 
 const entry_size = 12
 const photometric_rgb = 2
+
+// An LZW code takes more than a byte, and stands for fewer bytes than this.
+const max_lzw_ratio = 4096
 
 // The size of each of an entry's values, if they're of an unsigned type.
 table value_size(field_type: u32) -> Int? {
@@ -119,7 +127,15 @@ fn Directory.check_pixel_format(self) {
   is_unsigned = @numbers(:sample_format).all(format => format == 1)
   if bits.is_empty() or bits.any(n => n != 16) or not is_unsigned { fail Problem.not_16_bits }
   if @entries.has(:tile_offsets) or (@number(:planar) else 1) != 1 { fail Problem.not_strips }
-  if (@number(:compression) else 1) != 1 { fail Problem.compressed }
+}
+
+fn Directory.packing(self) -> Packing {
+  match (@number(:compression) else 1, @number(:predictor) else 1) {
+    (1, _) => :raw
+    (5, 1) => :lzw
+    (5, 2) => :lzw_differences
+    else => fail Problem.compressed
+  }
 }
 
 fn Directory.extent(self, tag: Tag) -> Extent {
@@ -141,7 +157,8 @@ fn Directory.strips(self, height: Extent) -> List<Strip> {
 
 fn Layout.check_strip(self, strip: Strip, file_size: Size) {
   if Int(strip.at) + Int(strip.size) > file_size { fail Problem.cut_short }
-  if Int(strip.size) / strip.rows < @row_bytes() { fail Problem.damaged }
+  most_bytes = Int(strip.size) * if @packing is :raw { 1 } else { max_lzw_ratio }
+  if most_bytes / strip.rows < @row_bytes() { fail Problem.damaged }
 }
 
 // Reads the layout of a file's first picture. `read_exact(at, size)` returns that part of the file,
@@ -161,6 +178,7 @@ pub fn Layout.read<E>(file_size: Size, read_exact: fn(Int, Int) -> List<u8>? fai
     orientation: Orientation.of(directory.number(:orientation) else 1) else fail Problem.damaged,
     is_big_endian: directory.is_big_endian,
     samples_per_pixel: SampleCount.of(samples) else fail Problem.not_rgb,
+    packing: directory.packing(),
     strips: directory.strips(height),
   }
 

@@ -17,6 +17,7 @@ test "it finds the strips, in either byte order" {
     orientation: 6,
     is_big_endian,
     samples_per_pixel: 3,
+    packing: :raw,
     strips: [Strip { at: 8, size: 60, rows: 5 }, Strip { at: 68, size: 24, rows: 2 }],
   }
 }

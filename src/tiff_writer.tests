@@ -1,8 +1,11 @@
 // Writes TIFF files for tests.
+import cursor/bits
+import ./tiff { Packing }
 
 pub data Format {
   is_big_endian: Bool = false,
   has_infrared: Bool = false,
+  packing: Packing = :raw,
   rows_per_strip: Rows = 5,
 }
 
@@ -14,14 +17,51 @@ fn Format.put(self, edit out: List<u8>, value: Int, size: Int) {
   }
 }
 
-fn Format.strip(self, samples: [u16]) -> List<u8> {
-  var out = List<u8>()
-  for pixel in samples.chunks(3) {
-    for sample in pixel { @put(edit out, sample, 2) }
-    if @has_infrared { @put(edit out, 0xabcd, 2) }
+fn code_width(next_code: Int) -> Int {
+  if next_code < 512 {
+    9
+  } else if next_code < 1024 {
+    10
+  } else if next_code < 2048 {
+    11
+  } else {
+    12
+  }
+}
+
+pub fn lzw(bytes: [u8]) -> List<u8> {
+  var out = bits.Writer.new(), codes = Map<(Int, u8), Int>(), prefix = Int(bytes[0])
+  out.put(256, 9)
+  for byte in bytes[1..] {
+    if codes.get((prefix, byte)) is some(longer) {
+      prefix = longer
+      continue
+    }
+
+    next_code = 258 + codes.size
+    out.put(prefix, code_width(next_code))
+    codes[(prefix, byte)] = next_code
+    prefix = byte
+    if next_code == 4093 {
+      out.put(256, 12)
+      codes = Map()
+    }
   }
 
-  out
+  out.put(prefix, code_width(258 + codes.size))
+  out.put(257, code_width(259 + codes.size))
+  out.finish()
+}
+
+fn Format.strip(self, width: Int, samples: [u16]) -> List<u8> {
+  var out = List<u8>()
+  for at, sample in samples {
+    is_difference = @packing is :lzw_differences and at % (3 * width) >= 3
+    @put(edit out, if is_difference { sample -% samples[at - 3] } else { sample }, 2)
+    if @has_infrared and at % 3 == 2 { @put(edit out, 0xabcd, 2) }
+  }
+
+  if @packing is :raw { out } else { lzw(out) }
 }
 
 // Adds the directory, and after it the values that don't fit in their entries.
@@ -56,7 +96,7 @@ fn Format.put_directory(self, edit out: List<u8>, tags: Map<Int, List<Int>>) {
 pub fn Format.file(self, width: Int, samples: [u16], overrides: [(Int, Int)] = []) -> List<u8> {
   var body = List<u8>(), offsets = List<Int>(), sizes = List<Int>()
   for rows in samples.chunks(3 * width * @rows_per_strip) {
-    strip = @strip(rows)
+    strip = @strip(width, rows)
     offsets.push(8 + body.size)
     sizes.push(strip.size)
     body.extend(strip)
@@ -67,11 +107,13 @@ pub fn Format.file(self, width: Int, samples: [u16], overrides: [(Int, Int)] = [
   tags[256] = [width]
   tags[257] = [samples.size / (3 * width)]
   tags[258] = List.filled(samples_per_pixel, 16)
+  tags[259] = [if @packing is :raw { 1 } else { 5 }]
   tags[262] = [2]
   tags[273] = offsets
   tags[277] = [samples_per_pixel]
   tags[278] = [@rows_per_strip]
   tags[279] = sizes
+  tags[317] = [if @packing is :lzw_differences { 2 } else { 1 }]
   for (code, value) in overrides { tags[code] = [value] }
 
   var out = concat([if @is_big_endian { "MM" } else { "II" }])
