@@ -20,7 +20,7 @@ pub type Grade {
 const typical_highlights = 2.8
 const brightest_highlights = 3.2
 
-// Any more would turn night into day, and a blank frame's grain into a picture.
+// Any more would turn night into day.
 const max_automatic_exposure: Stops = 3
 
 fn verdict_of(reading: Reading, base: Color) -> Verdict {
@@ -57,11 +57,10 @@ pub fn Grade.of(reading: Reading, roll_balance: Balance?, lock: Lock) -> Grade {
   }
 
   used = roll_balance else Balance.nominal(reading.tones.midtones)
-  automatic = Correction {
-    exposure: automatic_exposure(reading.tones, used),
-    filters: used.filters,
-  }
 
+  // A blank frame has nothing to meter on, and may yet hold something small, such as the moon.
+  exposure: Stops = if reading.is_blank() { 0 } else { automatic_exposure(reading.tones, used) }
+  automatic = Correction { exposure, filters: used.filters }
   Grade {
     verdict: verdict_of(reading, used.base),
     lock,

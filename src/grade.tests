@@ -35,6 +35,11 @@ test "night stays dark, and its lamps keep their detail" {
   expect 235 < night.green_level(4.0) < 250
 }
 
+test "a blank frame isn't metered, so a small subject in it isn't burned out" {
+  moon = grade_of(preview_by((x, y) => stock.expose(if (x, y) == (1, 1) { 1.0 } else { 0.0 })))
+  expect moon.verdict == :blank and moon.green_level(1.0) == 118
+}
+
 test "with no balance, a blank frame prints black" {
   expect Grade.of(Reading.of(stock.blank_frame()), none, Lock {}).green_level(0.0) == 0
 }

@@ -140,7 +140,7 @@ test "the sheet marks blank, thin and overexposed frames, and locked values" wit
       2.tif       ok           -0.50 locked  +0.22  +0.00  +0.00 locked
       3.tif       thin         +3.00         +0.22  +0.00  -0.25
       4.tif       overexposed  -3.65         +0.22  +0.00  -0.25
-      5 <b>#.tif  blank        +3.00         +0.22  +0.00  -0.25
+      5 <b>#.tif  blank        +0.00         +0.22  +0.00  -0.25
 
       5 frames: 2 ok, 1 blank, 1 thin, 1 overexposed.
       Base 36000 14500 8200, contrast 0.57 0.63 0.73 (red, green, blue).
