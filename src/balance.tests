@@ -63,6 +63,21 @@ test "a roll of blue skies keeps its whites white, however dense they are" {
   }
 }
 
+test "an evenly exposed roll of grass and sky doesn't get purple shadows" {
+  daylight = Film { speed: [1.0, 1.0, 1.0] }
+  grass = Film { speed: [0.6, 1.0, 0.4] }.expose(0.25)
+  sky = Film { speed: [0.6, 1.0, 1.8] }.expose(1.5)
+  meadow =
+    preview_by((_, y) => if y < 4 { daylight.expose(5.0) } else if y < 8 { sky } else { grass })
+  expect balance_of(List.filled(8, meadow), daylight.base).filters
+    .all(filter => filter.abs() < 0.05)
+}
+
+test "lamplight is filtered out of a well exposed roll" {
+  filters = balance_of(List.filled(8, Film { speed: [2.0, 1.0, 0.25] }.frame(1.0))).filters
+  expect (filters[0] + 1).abs() < 0.2 and (filters[2] - 2).abs() < 0.2
+}
+
 test "lamplight is filtered out, even if most of each picture is black" {
   lamplit = Film { contrast: [0.7, 0.7, 0.7], speed: [2.0, 1.0, 0.25] }
   party = preview_by((x, _) => lamplit.expose(if x == 9 { 6.0 } else { 0.0 }))
