@@ -28,6 +28,12 @@ fn Tones.is_flat(self, channel: Channel) -> Bool {
 
 // A frame with no picture, since it got no light or was fogged all over.
 pub fn Reading.is_blank(self) -> Bool {
+  // Even film is never taken for a picture, nor a third of a stop of detail for even film.
+  claim if @tones.shadows == @tones.highlights { result }
+  claim every channel in 0..3 {
+    if 4 * @tones.shadows[channel] >= 5 * @tones.highlights[channel] { not result }
+  }
+
   @tones.is_flat(red) and @tones.is_flat(green) and @tones.is_flat(blue)
 }
 
