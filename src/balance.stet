@@ -60,11 +60,6 @@ pub proof fn ignores_blank_frames(roll: [Reading], at: Size, without: [Reading],
 
   claim if of_roll(roll, base) returns outcome { identical(of_roll(without, base), outcome) }
 
-  prove identical(roll, roll[..at] + [roll[at]] + roll[at + 1..])
-
-  filter_join(roll[..at] + [roll[at]], roll[at + 1..], is_picture)
-  filter_join(roll[..at], [roll[at]], is_picture)
-  filter_join(roll[..at], roll[at + 1..], is_picture)
   prove identical(roll.filter(is_picture), without.filter(is_picture))
 }
 
@@ -74,7 +69,6 @@ pub proof fn ignores_order(roll: [Reading], reordered: [Reading], base: Color?) 
 
   claim if of_roll(roll, base) returns outcome { identical(of_roll(reordered, base), outcome) }
 
-  permutation_filter(roll, reordered, is_picture)
   sorting_forgets_order(roll.filter(is_picture), reordered.filter(is_picture))
 }
 
@@ -86,14 +80,5 @@ proof fn sorting_forgets_order(a: [Reading], b: [Reading]) {
   spec sorted = in_standard_order(b)
   prove every i in 1..sorted.size {
     sort_key(sorted[i - 1]) < sort_key(sorted[i]) or identical(sorted[i - 1], sorted[i])
-  } by {
-    keys_differ(sorted[i - 1], sorted[i])
   }
-
-  prove is_permutation(in_standard_order(a), sorted)
-  permutation_sorted(in_standard_order(a), sorted, (x, y) => sort_key(x) < sort_key(y))
-}
-
-proof fn keys_differ(a: Reading, b: Reading) {
-  claim if sort_key(a) == sort_key(b) { identical(a, b) }
 }
