@@ -6,6 +6,7 @@
 - A blank frame is the clearest film there is, but the base's tint is part of the color balance. So
   the base is never measured on a blank frame. Is that reading too strict?
 - A locked value is taken to replace the automatic one, and not to be added to it.
+- No real scans came with the spec. Do the limits below for blank, thin and overexposed suit the lab?
 
 ## Rules that must always hold
 1. A frame judged blank never influences the roll's color balance.
@@ -13,3 +14,20 @@
 3. The fast and plain versions agree within one level per channel.
 4. A locked manual correction is always honored.
 5. My scans are never changed, and a damaged one is reported instead of printed.
+
+## Other rules
+- A frame is blank if, in the middle of its scan, no layer's density ranges over more than 0.08,
+  leaving out 1% at each end. So a fogged frame is blank too, and no other frame has a say in it.
+- A frame is thin if its highlights are under 0.65 above the base, on average over the layers. It's
+  overexposed if its middle tones are over 1.1 above the base and its shadows over 0.5.
+- Blank frames are printed too, at an exposure of 0. If the whole roll is blank, each is its own
+  base, and `--base` isn't used.
+- Automatic exposure lightens by at most 3 stops, and automatic filters stay within 3 stops.
+- Thin frames count toward contrast and filters only if every picture on the roll is thin.
+- A locked frame still counts toward the balance as it was scanned, so a lock changes no other frame.
+- A picture has its scan's size and orientation tag. It isn't cropped or compressed.
+- Hidden files are ignored, and only a TIFF's first image is read. A link that leads out of the
+  roll's folder is refused, and so are two scans whose names differ only in case or extension.
+- A run replaces the pictures of the same names, and leaves other files. It removes the old sheet
+  first and saves the new one last, so a folder with no sheet holds an unfinished run.
+- Two runs into one folder take turns.
