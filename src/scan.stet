@@ -37,37 +37,68 @@ fn unpack_row(layout: Layout, edit row: [u8]) {
   }
 }
 
-// Fills `band` with some whole rows of a strip, starting from its row `first`. A compressed strip
-// is always one band.
-fn Scan.read_band(self, strip: Strip, first: Int, edit band: List<u8>) {
-  row_bytes = @layout.row_bytes()
-  if @layout.packing is not :raw {
-    packed = @file.read_exact(strip.at, strip.size) else fail Problem.cut_short
-    return lzw.decode(packed, strip.rows * row_bytes, edit band)
-  }
-
-  size = min(band_bytes.ceil_div(row_bytes), strip.rows - first) * row_bytes
+fn Scan.read(self, at: Int, size: Int, edit band: List<u8>) {
   band.grow_to(size, 0)
-  band.truncate(size)
-  if @file.read_at(strip.at + first * row_bytes, edit band) < size { fail Problem.cut_short }
+  if @file.read_at(at, edit band[..size]) < size { fail Problem.cut_short }
+}
+
+fn Scan.each_raw_row<E>(self, use_row: fn(edit [u8]) fails E) {
+  row_bytes = @layout.row_bytes()
+  band_rows = band_bytes.ceil_div(row_bytes)
+  var band = List<u8>()
+  for strip in @layout.strips {
+    for first in 0..strip.rows by band_rows {
+      rows = min(band_rows, strip.rows - first)
+      @read(strip.at + first * row_bytes, rows * row_bytes, edit band)
+      for y in 0..rows { use_row(edit band.chunk(y, row_bytes)) }
+    }
+  }
+}
+
+// Passes the bytes that the strips stand for to `use_bytes`, in pieces of any size.
+fn Scan.decompress<E>(self, use_bytes: fn([u8]) fails E) {
+  var decoder = lzw.Decoder.new(), band = List<u8>()
+  for strip in @layout.strips {
+    decoder.start(strip.rows * @layout.row_bytes())
+    var done = 0, bit: Size = 0
+    while decoder.left > 0 {
+      size = min(strip.size - done, band_bytes)
+      @read(strip.at + done, size, edit band)
+      decoder.decode(band[..size], edit bit, use_bytes)
+      if decoder.left > 0 and done + size == strip.size { fail Problem.damaged }
+
+      // A code that this band cut off is read again with the next.
+      done += bit / 8
+      bit %= 8
+    }
+  }
+}
+
+fn Scan.each_compressed_row<E>(self, use_row: fn(edit [u8]) fails E) {
+  row_bytes = @layout.row_bytes()
+  var row = List<u8>()
+  @decompress(bytes => {
+    var used = 0
+    while used < bytes.size {
+      size = min(row_bytes - row.size, bytes.size - used)
+      row.extend(bytes[used..used + size])
+      used += size
+      if row.size == row_bytes {
+        use_row(edit row)
+        row.clear()
+      }
+    }
+  })
+}
+
+fn Scan.each_stored_row<E>(self, use_row: fn(edit [u8]) fails E) {
+  if @layout.packing is :raw { @each_raw_row(use_row) } else { @each_compressed_row(use_row) }
 }
 
 // Passes each row to `use_row`, from the top, as little-endian 16-bit RGB samples.
 pub fn Scan.each_row<E>(self, use_row: fn([u8]) fails E) {
-  row_bytes = @layout.row_bytes()
-  var band = List<u8>()
-  for strip in @layout.strips {
-    var done = 0
-    while done < strip.rows {
-      @read_band(strip, done, edit band)
-      rows = band.size / row_bytes
-      for y in 0..rows {
-        edit row = band.chunk(y, row_bytes)
-        unpack_row(@layout, edit row)
-        use_row(row[..6 * @layout.width])
-      }
-
-      done += rows
-    }
-  }
+  @each_stored_row((edit row) => {
+    unpack_row(@layout, edit row)
+    use_row(row[..6 * @layout.width])
+  })
 }

@@ -24,5 +24,11 @@ test "a scan reads back the same, however it's stored" (format: Format, width: S
 
 test "a strip that's larger than a band is read in pieces" {
   samples = varied_samples(250 * 200)
-  expect samples_in(Format { rows_per_strip: 200 }.file(250, samples)) == samples
+  format = Format { rows_per_strip: 200, packing: each(:raw, :lzw) }
+  expect samples_in(format.file(250, samples)) == samples
+}
+
+test "a compressed strip that ends before its last row is damaged" {
+  format = Format { packing: :lzw }
+  expect samples_in(format.file(4, varied_samples(4 * 3), [(257, 4)])) fails Problem.damaged
 }
