@@ -1,6 +1,7 @@
 // Reads a scan a row at a time, so that a whole frame needn't be in memory.
 import io
 import ./lzw
+import ./predictor
 import ./tiff { Layout, Problem, Strip }
 
 // Each read is about this large, so that its rows are still in the cache when they're used.
@@ -18,18 +19,10 @@ simd fn swap_byte_order(edit samples: [u8]) {
   for at in 0..samples.size / 2 { samples.store_le16(2 * at, samples.load_be16(2 * at)) }
 }
 
-fn add_up_differences(edit row: [u8], pixel_bytes: Int) {
-  for at in pixel_bytes..row.size by 2 {
-    row.store_le16(at, row.load_le16(at) +% row.load_le16(at - pixel_bytes))
-  }
-}
-
 // Rewrites a stored row so that it starts with its pixels as little-endian RGB.
 fn unpack_row(layout: Layout, edit row: [u8]) {
   if layout.is_big_endian { swap_byte_order(edit row) }
-  if layout.packing is :lzw_differences {
-    add_up_differences(edit row, 2 * layout.samples_per_pixel)
-  }
+  if layout.packing is :lzw_differences { predictor.undo(edit row, layout.samples_per_pixel) }
 
   if layout.samples_per_pixel == 4 {
     // Each pixel overwrites the fourth sample of the one before it.
