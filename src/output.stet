@@ -2,6 +2,7 @@
 import cores
 import io
 import ./fast_print
+import ./large_file
 import ./png
 import ./recipe { Recipe }
 import ./roll { Roll, with_scan }
@@ -10,7 +11,7 @@ import ./sheet
 
 pub type Version = fast | plain
 
-fn save_picture(scan: Scan, recipe: Recipe, version: Version, path: Path) {
+fn save_picture(scan: Scan, recipe: Recipe, version: Version, folder: io.Folder, name: Str) {
   layout = scan.layout
   header = png.Header {
     width: layout.width,
@@ -19,7 +20,7 @@ fn save_picture(scan: Scan, recipe: Recipe, version: Version, path: Path) {
   }
 
   var levels = List.filled(3 * layout.width, u8(0))
-  io.save_with(path, write => png.encode(header, write, add_row => {
+  large_file.save(folder, name, write => png.encode(header, write, add_row => {
     scan.each_row(samples => {
       match version {
         :fast => fast_print.print(recipe, samples, edit levels)
@@ -38,9 +39,10 @@ pub fn save(roll: Roll, scans: Path, out: Path, version: Version) {
   // The old sheet goes first and the new one comes last, so a sheet is always true of its pictures.
   sheet_path: Path = "{out}/sheet.html"
   io.remove(sheet_path)
+  folder = io.Folder.open_to_edit(out)
   _ = cores.map(roll.frames, frame => {
     with_scan(scans, frame.survey.file_name, scan => {
-      save_picture(scan, frame.grade.recipe, version, "{out}/{frame.survey.name}.png")
+      save_picture(scan, frame.grade.recipe, version, folder, "{frame.survey.name}.png")
     })
   })
 
