@@ -1,6 +1,6 @@
 // A model of color negative film, for making scans whose right answer is known.
 import ./color { Color, Light, per_channel }
-import ./preview { Preview }
+import ./preview { Preview, cell_of }
 import ./tiff_writer { Format }
 
 // `speed` is how sensitive each layer is to the light that the roll was shot in.
@@ -22,7 +22,7 @@ pub const columns = 18
 pub const rows = 12
 
 pub fn preview_by(cell_at: fn(Int, Int) -> Color) -> Preview {
-  cells = List.filled_by(columns * rows, at => cell_at(at % columns, at / columns))
+  cells = List.filled_by(columns * rows, at => cell_of(cell_at(at % columns, at / columns)))
   Preview { columns, rows, cells }
 }
 
@@ -47,9 +47,7 @@ pub fn scan_file(
 ) -> List<u8> {
   var samples = List<u16>()
   for y in 0..4 * preview.rows {
-    for x in 0..4 * preview.columns {
-      for light in preview.cell(x / 4, y / 4) { samples.push(u16(light)) }
-    }
+    for x in 0..4 * preview.columns { samples.extend(preview.cell(x / 4, y / 4)) }
   }
 
   format.file(4 * preview.columns, samples, overrides)

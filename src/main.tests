@@ -6,7 +6,7 @@ import server/scenarios {
 }
 import ./film { Film, scan_file }
 import ./png_reader { Picture }
-import ./preview { Preview }
+import ./preview { Preview, cell_of }
 
 const stock = Film {}
 
@@ -221,7 +221,8 @@ test "a roll needs scans, each with a name of its own" with scenarios {
 
 test "two runs into one folder act as if one ran after the other" with scenarios {
   scenarios.run(main, autostart: false, () => {
-    tiny = scan_file(Preview { columns: 2, rows: 1, cells: [stock.expose(0.5), stock.expose(4.0)] })
+    cells = [stock.expose(0.5), stock.expose(4.0)].map(cell_of)
+    tiny = scan_file(Preview { columns: 2, rows: 1, cells })
     for name in ["1", "2"] { write_file("roll/{name}.tif", tiny) }
     check_concurrent("roll out --base 36000 14500 8200", "roll out --base 20000 9000 5000")
   })

@@ -46,5 +46,5 @@ pub fn save(roll: Roll, scans: Path, out: Path, version: Version) {
     })
   })
 
-  io.save(sheet_path, sheet.page(roll).text())
+  io.save_with(sheet_path, write => sheet.write_page(roll, write))
 }

@@ -2,7 +2,8 @@
 import ./color {
   Channel, Color, Light, blue, density, dye_densities, full_light, green, mean, per_channel, red,
 }
-import ./preview { Preview }
+import ./preview { Cell, Preview }
+import ./ranks
 
 // The color of the negative at three points of the picture's range.
 pub data Tones { shadows: Color, midtones: Color, highlights: Color }
@@ -46,13 +47,14 @@ pub fn Tones.is_overexposed(self, base: Color) -> Bool {
 }
 
 // The tones of some cells, leaving out `percent` of them at each end of each channel's range.
-fn Tones.of(cells: [Color], percent: Int) -> Tones {
-  lights = List.filled_by(3, channel => cells.map(cell => cell[channel]).sorted())
+fn Tones.of(cells: [Cell], percent: Int) -> Tones {
   left_out = cells.size * percent / 100
+  places = [cells.size - 1 - left_out, cells.size / 2, left_out]
+  lights = per_channel(channel => ranks.at_places(cells.map(cell => cell[channel]), places))
   Tones {
-    shadows: per_channel(channel => lights[channel][cells.size - 1 - left_out]),
-    midtones: per_channel(channel => lights[channel][cells.size / 2]),
-    highlights: per_channel(channel => lights[channel][left_out]),
+    shadows: per_channel<Light>(channel => lights[channel][0]),
+    midtones: per_channel<Light>(channel => lights[channel][1]),
+    highlights: per_channel<Light>(channel => lights[channel][2]),
   }
 }
 
@@ -68,7 +70,7 @@ fn is_no_denser(color: Color, other: Color) -> Bool {
 }
 
 // The color of a line of cells, if it's even, orange and within the scanner's range.
-fn even_film(line: [Color]) -> Color? {
+fn even_film(line: [Cell]) -> Color? {
   tones = Tones.of(line, percent: 10)
   color = tones.midtones
   is_orange = density(color[blue]) - density(color[red]) >= min_orange

@@ -1,4 +1,5 @@
 import ./film { Film, preview_by, stripes }
+import ./preview { cell_of }
 
 const stock = Film {}
 const bare_light: Color = [60_000, 61_000, 59_000]
@@ -46,12 +47,12 @@ test "a frame is blank if it got no light or was fogged, but not if it's very th
 }
 
 test "a speck of dust doesn't make a picture, or hide a strip" {
-  var cells = List.filled(30 * 20, stock.base)
-  cells[10 * 30 + 15] = holder
+  var cells = List.filled(30 * 20, cell_of(stock.base))
+  cells[10 * 30 + 15] = cell_of(holder)
   reading = Reading.of(Preview { columns: 30, rows: 20, cells })
   expect reading.is_blank() and reading.clear_strip == stock.base
 }
 
 test "a scan of one cell is blank" (color: Color) {
-  expect Reading.of(Preview { columns: 1, rows: 1, cells: [color] }).is_blank()
+  expect Reading.of(Preview { columns: 1, rows: 1, cells: [cell_of(color)] }).is_blank()
 }

@@ -98,10 +98,11 @@ pub fn Roll.read(folder: Path, given_base: Color?) -> Roll {
 
   surveys = cores.map(scans, ((name, file_name)) => Survey.of(folder, name, file_name))
   roll_balance = balance_of(surveys, given_base)
-  frames = surveys.map(survey => {
-    lock = roll_locks.for_scan(survey.file_name)
-    Frame { survey, grade: Grade.of(survey.reading, roll_balance, lock) }
-  })
+  var frames = List<Frame>()
+  for survey in take surveys {
+    frame_grade = Grade.of(survey.reading, roll_balance, roll_locks.for_scan(survey.file_name))
+    frames.push(Frame { survey, grade: frame_grade })
+  }
 
   Roll { frames, balance: roll_balance }
 }

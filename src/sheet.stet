@@ -4,14 +4,15 @@ import markup
 import parallel
 import unicode
 import ./balance { Balance }
-import ./color { Color }
 import ./grade { Grade, Verdict }
 import ./png
-import ./preview { Preview }
+import ./preview { Cell, Preview }
 import ./recipe { Recipe, Stops }
 import ./roll { Frame, Roll }
 
 const style: Html = embed "sheet_style.html"
+
+const figures_at_once = 4
 
 // These are locks.csv's columns, so that a value can be copied there.
 const correction_names: List<Text> = ["exposure", "red", "green", "blue"]
@@ -51,8 +52,20 @@ pub fn text(roll: Roll) -> Text {
   "{unicode.format_table(rows, [])}\n{counts_text(roll)}\n{balance_text(roll.balance)}"
 }
 
-fn printed_cells(cells: [Color], recipe: Recipe) -> List<u8> {
-  List.filled_by(3 * cells.size, at => recipe.level(at % 3, u16(cells[at / 3][at % 3])))
+// Many cells share a sample, so each level is worked out once and remembered.
+fn printed_cells(cells: [Cell], recipe: Recipe) -> List<u8> {
+  var levels = List.filled(3 * cells.size, u8(0))
+  for channel in 0..3 {
+    var known = List<u8?>.filled(1 << 16, none)
+    for at, cell in cells {
+      sample = cell[channel]
+      level = known[sample] else recipe.level(channel, sample)
+      known[sample] = level
+      levels[3 * at + channel] = level
+    }
+  }
+
+  levels
 }
 
 // The frame's preview, printed as the frame is. It's inside the page, so that can be sent alone.
@@ -64,7 +77,7 @@ fn thumbnail(frame: Frame) -> Url {
     header,
     bytes => file.extend(bytes),
     add_row => {
-      for row in cells.chunks(columns) { add_row(printed_cells(row, frame.grade.recipe)) }
+      for row in printed_cells(cells, frame.grade.recipe).chunks(3 * columns) { add_row(row) }
     },
   )
 
@@ -87,7 +100,7 @@ fn figure(frame: Frame) -> Html {
     """
 }
 
-pub fn page(roll: Roll) -> Html {
+fn page_start(roll: Roll) -> Html {
   """
     <!doctype html>
     <html lang="en">
@@ -95,8 +108,16 @@ pub fn page(roll: Roll) -> Html {
     <body>
     <h1>Contact sheet</h1>
     <p>{counts_text(roll)} {balance_text(roll.balance)} Corrections are in stops.</p>
-    <main>{parallel.map(roll.frames, figure)}</main>
-    </body>
-    </html>
+    <main>
     """
+}
+
+// Passes the page to `write` in pieces, since its thumbnails add up to many megabytes.
+pub fn write_page<E>(roll: Roll, write: fn([u8]) fails E) {
+  write(page_start(roll).text())
+  for frames in roll.frames.chunks(figures_at_once) {
+    for made in parallel.map(frames, figure) { write(made.text()) }
+  }
+
+  write("</main>\n</body>\n</html>")
 }
