@@ -2,15 +2,14 @@
 //
 // Each level depends on one sample alone, so pixels are never split into planes. The lanes hold
 // R, G, B, R, G, B and so on, as the file does, and the recipe's numbers repeat in the same way.
-import ./recipe { Recipe, curve_linear, curve_square }
+import cpu/simd
+import ./print_curve
+import ./recipe { Recipe }
 
 const lanes = 16
 
 // After three vectors, the first lane is red again.
 const block = 3 * lanes
-
-// Any more light than this prints as 255. Stopping here keeps its square within an F32.
-const white_light: F32 = 1024.0
 
 // Adding this rounds an F32 to a whole number, and leaves that number's biased exponent in the low
 // bits of the sum.
@@ -19,18 +18,31 @@ const rounder: F32 = 12_582_912.0 + 127.0
 const half_octave: u32 = 0x0040_0000
 const whole_octaves: u32 = 0xff80_0000
 
-type Row = [F32; lanes]
+type Floats = [[F32; lanes]; 3]
+type Words = [[u32; lanes]; 3]
 
-// A recipe's numbers, for each lane of a block.
-type LaneRecipe { base: [Row; 3], per_base: [Row; 3], per_contrast: [Row; 3], gain: [Row; 3] }
+// Takes one step on all three of a block's vectors. The steps are kept short, since the processor
+// can't look far enough ahead to overlap one vector's whole computation with the next one's.
+inline fn each_lane<T: Plain>(zero: T, value_of: fn(Int, Int) -> T) -> [[T; lanes]; 3] {
+  var rows = [[zero; lanes]; 3]
+  for row in 0..3 {
+    for k in 0..lanes { rows[row][k] = value_of(row, k) }
+  }
 
-fn spread(value_of: fn(Int) -> F64) -> [Row; 3] {
-  var rows = [[F32(0); lanes]; 3]
-  for at in 0..block { rows[at / lanes][at % lanes] = F32(value_of(at % 3)) }
   rows
 }
 
-fn LaneRecipe.of(recipe: Recipe) -> LaneRecipe {
+inline fn floats(value_of: fn(Int, Int) -> F32) -> Floats { each_lane(F32(0), value_of) }
+inline fn words(value_of: fn(Int, Int) -> u32) -> Words { each_lane(u32(0), value_of) }
+
+// A recipe's numbers, for each lane of a block.
+pub type LaneRecipe { base: Floats, per_base: Floats, per_contrast: Floats, gain: Floats }
+
+fn spread(value_of: fn(Int) -> F64) -> Floats {
+  floats((row, k) => F32(value_of((row * lanes + k) % 3)))
+}
+
+pub fn LaneRecipe.of(recipe: Recipe) -> LaneRecipe {
   LaneRecipe {
     base: spread(channel => F64(recipe.base[channel])),
     per_base: spread(channel => 1.0 / F64(recipe.base[channel])),
@@ -44,65 +56,88 @@ fn LaneRecipe.of(recipe: Recipe) -> LaneRecipe {
 // A strong correction magnifies tiny densities, so this and `exp2_minus_one` need a small relative
 // error near zero. That's why each polynomial is a multiple of its argument, and why the base is
 // subtracted before it's divided by.
-inline fn dye_density(light: F32, base: F32, per_base: F32) -> F32 {
-  octaves = (light.bits() -% base.bits() +% half_octave) & whole_octaves
-  x = (F32.from_bits(light.bits() -% octaves) - base) * per_base  // From -1/3 to 1/2.
-  slope = x.mul_add(0.309725, -0.518498).mul_add(x, 0.727387).mul_add(x, -1.442050)
-  F32(i32.wrap(octaves)).mul_add(-1.0 / 8_388_608.0, x * slope)
+inline fn dye_densities(light: Floats, base: Floats, per_base: Floats) -> Floats {
+  octaves =
+    words((r, k) => (light[r][k].bits() +% (half_octave -% base[r][k].bits())) & whole_octaves)
+  near_base = floats((r, k) => F32.from_bits(light[r][k].bits() -% octaves[r][k]))
+  x = floats((r, k) => (near_base[r][k] - base[r][k]) * per_base[r][k])  // From -1/3 to 1/2.
+  bend = floats((r, k) => x[r][k].mul_add(0.309725, -0.518498).mul_add(x[r][k], 0.727387))
+  fraction = floats((r, k) => x[r][k] * bend[r][k].mul_add(x[r][k], -1.442050))
+  floats((r, k) => F32(i32.wrap(octaves[r][k])).mul_add(-1.0 / 8_388_608.0, fraction[r][k]))
 }
 
 // 2^power - 1, for a power from -100 to 100.
-inline fn exp2_minus_one(power: F32) -> F32 {
-  rounded = power + rounder
-  x = power - (rounded - rounder)  // From -1/2 to 1/2.
-  scale = F32.from_bits(rounded.bits() <<% 23)
-  slope = x.mul_add(0.055755, 0.242035).mul_add(x, 0.693147)
-  scale.mul_add(x * slope, scale - 1.0)
+inline fn exp2_minus_one(power: Floats) -> Floats {
+  rounded = floats((r, k) => power[r][k] + rounder)
+  x = floats((r, k) => power[r][k] - (rounded[r][k] - rounder))  // From -1/2 to 1/2.
+  scale = floats((r, k) => F32.from_bits(rounded[r][k].bits() <<% 23))
+  slope = floats((r, k) => x[r][k].mul_add(0.055755, 0.242035).mul_add(x[r][k], 0.693147))
+  floats((r, k) => scale[r][k].mul_add(x[r][k] * slope[r][k], scale[r][k] - 1.0))
 }
 
-inline fn print_curve(unlimited: F32) -> u8 {
-  positive = if unlimited > 0.0 { unlimited } else { 0.0 }
-  light = if positive < white_light { positive } else { white_light }
-  odds = light * light.mul_add(F32(curve_square), F32(curve_linear))
-  u8.wrap((odds / (1.0 + odds)).sqrt().mul_add(255.0, 8_388_608.0).bits())  // Adding 2^23 rounds.
+// The light that each of a block's samples is printed with.
+inline fn LaneRecipe.lights(self, samples: [u8]) -> Floats {
+  require samples.size == 2 * block
+
+  scanned = floats((r, k) => F32(max(i32(samples.load_le16(2 * (r * lanes + k))), 1)))
+  density = dye_densities(scanned, @base, @per_base)
+  scene = exp2_minus_one(floats((r, k) => density[r][k] * @per_contrast[r][k]))
+  floats((r, k) => scene[r][k] * @gain[r][k])
 }
 
-simd fn print_blocks(recipe: LaneRecipe, samples: [u8], edit levels: [u8]) {
+// Prints whole blocks from `start` on, and returns where it stopped. That's early if a block has a
+// light that the curve's table can't decide.
+simd fn LaneRecipe.print_by_table(self, samples: [u8], edit levels: [u8], start: Size) -> Size {
   require samples.size == 2 * levels.size
 
-  var at: Size = 0
+  simd.enable_gathers()
+  var at = start
   while at + block <= levels.size {
-    for row in 0..3 {
-      start = at + row * lanes
-      var values = [F32(0); lanes]
+    lights = @lights(samples[2 * at..2 * (at + block)])
+    bits = words((r, k) => lights[r][k].bits())
+    marks = words((r, k) => print_curve.mark(bits[r][k]))
+    var undecided: u32 = 0
+    for r in 0..3 {
       for k in 0..lanes {
-        values[k] = F32(max(i32(samples.load_le16(2 * (start + k))), 1))
+        undecided |= if print_curve.is_near_rise(marks[r][k]) { u32(1) << k } else { 0 }
       }
 
       for k in 0..lanes {
-        density = dye_density(values[k], recipe.base[row][k], recipe.per_base[row][k])
-        values[k] = exp2_minus_one(density * recipe.per_contrast[row][k]) * recipe.gain[row][k]
+        levels[at + r * lanes + k] = print_curve.level_of(marks[r][k])
       }
-
-      for k in 0..lanes { levels[start + k] = print_curve(values[k]) }
     }
 
+    if undecided != 0 { break }
     at += block
   }
+
+  at
+}
+
+// Prints at most one block.
+simd fn LaneRecipe.print_by_formula(self, samples: [u8], edit levels: [u8]) {
+  require samples.size == 2 * levels.size, levels.size <= block
+
+  var padded = [u8(0); 2 * block], printed = [u8(0); block]
+  padded[..samples.size].copy_from(samples)
+  lights = @lights(padded)
+  for r in 0..3 {
+    for k in 0..lanes {
+      printed[r * lanes + k] = print_curve.by_formula(lights[r][k])
+    }
+  }
+
+  levels.copy_from(printed[..levels.size])
 }
 
 // Prints little-endian 16-bit RGB samples as 8-bit levels, each within one of the plain version's.
-pub fn print(recipe: Recipe, samples: [u8], edit levels: [u8]) {
+pub fn LaneRecipe.print(self, samples: [u8], edit levels: [u8]) {
   require samples.size == 2 * levels.size
 
-  lane_recipe = LaneRecipe.of(recipe)
-  print_blocks(lane_recipe, samples, edit levels)
-
-  // The last few go through the same loop, so that a level doesn't depend on where its pixel is.
-  left = levels.size % block
-  done = levels.size - left
-  var last_samples = [u8(0); 2 * block], last_levels = [u8(0); block]
-  last_samples[..2 * left].copy_from(samples[2 * done..])
-  print_blocks(lane_recipe, last_samples, edit last_levels)
-  levels[done..].copy_from(last_levels[..left])
+  var at: Size = 0
+  while at < levels.size {
+    stop = @print_by_table(samples, edit levels, at)
+    at = min(stop + block, levels.size)
+    @print_by_formula(samples[2 * stop..2 * at], edit levels[stop..at])
+  }
 }

@@ -5,7 +5,7 @@ fn largest_difference(recipe: Recipe, values: [u16]) -> Int {
   var samples = List<u8>()
   for value in values { samples.put_le16(value) }
   var fast = List.filled(values.size, u8(0)), plain = List.filled(values.size, u8(0))
-  print(recipe, samples, edit fast)
+  LaneRecipe.of(recipe).print(samples, edit fast)
   recipe.print_plain(samples, edit plain)
 
   var largest = 0
@@ -49,4 +49,21 @@ test "fast and plain agree within one level for any recipe and length" (
 test "fast and plain agree next to the base, where the curve is steepest" (recipe: Recipe) {
   near_base = List.filled_by(192, at => u16((recipe.base[at % 3] + 4 - at / 3).clamp(0, 65_535)))
   expect largest_difference(recipe, near_base) <= 1
+}
+
+test "a light that the table can't decide is printed by the formula, wherever it is in a row" {
+  // A contrast of 1 takes half of the base to a light of 1, so the gain is what's printed.
+  wavers = F32.from_bits(0x3ef3_01b1)
+  unit = LaneRecipe.of(Recipe { base: [2000; 3], contrast: [1.0; 3], correction: Correction {} })
+  lane_recipe = LaneRecipe { ..unit, gain: spread(_ => F64(wavers)) }
+  expect print_curve.is_near_rise(print_curve.mark(wavers.bits()))
+  for place in 0..3 * block + 6 {
+    var samples = List<u8>(), levels = List.filled(3 * block + 6, u8(255))
+    for at in 0..levels.size {
+      samples.put_le16(if at == place { 1000 } else { 2000 })
+    }
+
+    lane_recipe.print(samples, edit levels)
+    expect levels == List.filled_by<u8>(levels.size, at => if at == place { 76 } else { 0 })
+  }
 }

@@ -19,11 +19,12 @@ fn save_picture(scan: Scan, recipe: Recipe, version: Version, folder: io.Folder,
     orientation: layout.orientation,
   }
 
+  lane_recipe = fast_print.LaneRecipe.of(recipe)
   var levels = List.filled(3 * layout.width, u8(0))
   large_file.save(folder, name, write => png.encode(header, write, add_row => {
     scan.each_row(samples => {
       match version {
-        :fast => fast_print.print(recipe, samples, edit levels)
+        :fast => lane_recipe.print(samples, edit levels)
         :plain => recipe.print_plain(samples, edit levels)
       }
 
