@@ -7,6 +7,7 @@ import server/scenarios {
 import ./film { Film, scan_file }
 import ./png_reader { Picture }
 import ./preview { Preview, cell_of }
+import ./tiff_writer { Format }
 
 const stock = Film {}
 
@@ -82,6 +83,18 @@ test "reordering the frames changes no pixel" (seed: u8) with scenarios {
     for at, place in places {
       expect picture("first-out/{at}.png") == picture("second-out/{place}.png")
     }
+  })
+}
+
+test "a row that's longer than a PNG's block is printed alike all the way across" with scenarios {
+  scenarios.run(main, autostart: false, () => {
+    pixels = List.filled(22_000, cell_of(stock.expose(1.0)))
+    write_file("roll/1.tif", Format {}.file(pixels.size, pixels.flat_map(pixel => pixel.list())))
+    write_file("roll/2.tif", scan_file(stock.frame(0.0)))
+    run_well("roll out")
+    wide = picture("out/1.png")
+    expect wide.pixel(0, 0).all(level => level > 50)
+    for x in 0..wide.width { expect wide.pixel(x, 0) == wide.pixel(0, 0) }
   })
 }
 

@@ -20,17 +20,20 @@ fn save_picture(scan: Scan, recipe: Recipe, version: Version, folder: io.Folder,
   }
 
   lane_recipe = fast_print.LaneRecipe.of(recipe)
-  var levels = List.filled(3 * layout.width, u8(0))
-  large_file.save(folder, name, write => png.encode(header, write, add_row => {
-    scan.each_row(samples => {
-      match version {
-        :fast => lane_recipe.print(samples, edit levels)
-        :plain => recipe.print_plain(samples, edit levels)
-      }
-
-      add_row(levels)
+  large_file.save(folder, name, write => {
+    var encoder = png.Encoder.start(header, write)
+    scan.each_row(row => {
+      encoder.add_row(write, (start, edit levels) => {
+        samples = row[2 * start..2 * (start + levels.size)]
+        match version {
+          :fast => lane_recipe.print(samples, edit levels)
+          :plain => recipe.print_plain(samples, edit levels)
+        }
+      })
     })
-  }))
+
+    encoder.finish(write)
+  })
 }
 
 pub fn save(roll: Roll, scans: Path, out: Path, version: Version) {

@@ -4,15 +4,7 @@ type Side = Int where 1 <= it <= 40
 
 fn reads_back(width: Int, height: Int, orientation: Orientation) -> Bool {
   levels = List.filled_by(3 * width * height, at => u8.wrap(at * at / 7))
-  var file = List<u8>()
-  encode(
-    Header { width, height, orientation },
-    bytes => file.extend(bytes),
-    add_row => {
-      for row in levels.chunks(3 * width) { add_row(row) }
-    },
-  )
-
+  file = encode(Header { width, height, orientation }, levels)
   png_reader.decode(file) == Picture { width, height, orientation, levels }
 }
 

@@ -72,15 +72,7 @@ fn printed_cells(cells: [Cell], recipe: Recipe) -> List<u8> {
 fn thumbnail(frame: Frame) -> Url {
   Preview { columns, rows, cells } = frame.survey.preview
   header = png.Header { width: columns, height: rows, orientation: frame.survey.orientation }
-  var file = List<u8>()
-  png.encode(
-    header,
-    bytes => file.extend(bytes),
-    add_row => {
-      for row in printed_cells(cells, frame.grade.recipe).chunks(3 * columns) { add_row(row) }
-    },
-  )
-
+  file = png.encode(header, printed_cells(cells, frame.grade.recipe))
   Url.picture("data:image/png;base64,{codec.base64(file)}") else panic("a PNG is a picture")
 }
 
