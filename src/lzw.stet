@@ -3,6 +3,7 @@
 // Each code that's read defines a new one, which stands for the same bytes and the byte after them.
 // Those are already in the window of recent output, so the table only says where they are.
 import hint
+import cpu/simd512
 import ./tiff { Problem }
 
 const clear_code = 256
@@ -52,6 +53,7 @@ pub fn Decoder.new() -> Decoder {
 }
 
 simd fn Decoder.clear(edit self) {
+  simd512.enable()
   @table.entries[clear_code..@next_code].fill(undefined)
   if @table_end >= page_bytes { @table.pages.fill(0) }
   @next_code = first_free_code
