@@ -57,6 +57,26 @@ pub fn Recipe.level(self, channel: Channel, sample: u16) -> u8 {
   u8((255.0 * print_curve(light)).round().to_int_clamped(0, 255))
 }
 
+// Returns the `level` of every sample. Denser film never prints darker, so a range of samples whose
+// ends have the same level has it throughout.
+pub fn Recipe.levels(self, channel: Channel) -> List<u8> {
+  var levels = List.filled(1 << 16, u8(0)), ranges: List<(u16, u16)> = [(0, 65_535)]
+  levels[0] = @level(channel, 0)
+  levels[65_535] = @level(channel, 65_535)
+  while ranges.pop() is some((low, high)) {
+    level = levels[low]
+    if level == levels[high] {
+      levels[low..high].fill(level)
+    } else if high - low > 1 {
+      middle = low + (high - low) / 2
+      levels[middle] = @level(channel, middle)
+      ranges.extend([(low, middle), (middle, high)])
+    }
+  }
+
+  levels
+}
+
 // Prints little-endian 16-bit RGB samples as 8-bit levels, one at a time.
 pub fn Recipe.print_plain(self, samples: [u8], edit levels: [u8]) {
   require samples.size == 2 * levels.size

@@ -37,3 +37,14 @@ test "a correction is measured in stops" {
 test "denser film never prints darker" (recipe: Recipe, channel: Channel, a: u16, b: u16) {
   expect recipe.level(channel, min(a, b)) >= recipe.level(channel, max(a, b))
 }
+
+test "the table of levels has every sample's level" {
+  recipe = recipe_with(Correction { exposure: each(-3, 0, 16) })
+  channel = each(0..3)
+  expect recipe.levels(channel) == List.filled_by(1 << 16, at => recipe.level(channel, u16(at)))
+}
+
+test "the table of levels is right for any recipe" (recipe: Recipe, channel: Channel, first: u8) {
+  levels = recipe.levels(channel)
+  for at in Int(first)..1 << 16 by 256 { expect levels[at] == recipe.level(channel, u16(at)) }
+}

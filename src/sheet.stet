@@ -52,17 +52,11 @@ pub fn text(roll: Roll) -> Text {
   "{unicode.format_table(rows, [])}\n{counts_text(roll)}\n{balance_text(roll.balance)}"
 }
 
-// Many cells share a sample, so each level is worked out once and remembered.
 fn printed_cells(cells: [Cell], recipe: Recipe) -> List<u8> {
   var levels = List.filled(3 * cells.size, u8(0))
   for channel in 0..3 {
-    var known = List<u8?>.filled(1 << 16, none)
-    for at, cell in cells {
-      sample = cell[channel]
-      level = known[sample] else recipe.level(channel, sample)
-      known[sample] = level
-      levels[3 * at + channel] = level
-    }
+    by_sample = recipe.levels(channel)
+    for at, cell in cells { levels[3 * at + channel] = by_sample[cell[channel]] }
   }
 
   levels
