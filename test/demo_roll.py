@@ -51,6 +51,41 @@ def check_plain_agrees(number):
     assert len(fast) == len(plain) and max(abs(a - b) for a, b in zip(fast, plain)) <= 1
 
 
+def lzw(data):
+    codes, prefix, bits = {}, data[0], ["100000000"]
+
+    def put(code):
+        bits.append(format(code, f"0{(258 + len(codes)).bit_length()}b"))
+
+    for byte in data[1:]:
+        if (prefix, byte) in codes:
+            prefix = codes[prefix, byte]
+            continue
+        put(prefix)
+        codes[prefix, byte], prefix = 258 + len(codes), byte
+        if 258 + len(codes) == 4094:
+            put(256)
+            codes.clear()
+    put(prefix)
+    text = "".join(bits)
+    text += "0" * (-len(text) % 16)
+    return int(text, 2).to_bytes(len(text) // 8, "big")
+
+
+def differences(row):
+    samples = struct.unpack(f"<{len(row) // 2}H", row)
+    steps = [(sample - left) % 65536 for sample, left in zip(samples, (0, 0, 0) + samples)]
+    return struct.pack(f"<{len(steps)}H", *steps)
+
+
+def check_compressed_frame():
+    """A frame that's saved with LZW and its predictor gives exactly the same picture."""
+    strip = lzw(b"".join(map(differences, make_roll.scan_rows(0, 1))))
+    make_roll.write_tiff("roll/lzw.tif", make_roll.WIDTH, make_roll.HEIGHT, [strip], len(strip))
+    unmask("roll", "fast")
+    assert read_rows("fast/lzw.png") == read_rows("fast/01.png")
+
+
 def check_full_size_frame():
     """A frame of 27 megapixels, locked like its small copy, has exactly that copy's pixels."""
     scale = 14
@@ -72,4 +107,5 @@ for frame in (0, 1, 3, 5, 6, 7):  # These are all but the blank frame and the su
     check_clouds_are_white(frame)
 for frame in range(8):
     check_plain_agrees(frame)
+check_compressed_frame()
 check_full_size_frame()
