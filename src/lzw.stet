@@ -2,7 +2,6 @@
 //
 // Each code that's read defines a new one, which stands for the same bytes and the byte after them.
 // Those are already in the window of recent output, so the table only says where they are.
-import hint
 import cpu/simd512
 import ./tiff { Problem }
 
@@ -82,7 +81,6 @@ inline fn Progress.copy_short<width>(
 ) -> Bool {
   entry = table.entries[Int((word >> (64 - width * (k % 4 + 1))) & ((1 << width) - 1))]
   if entry.prefix >= short_bytes {
-    hint.cold_path()
     @code += k
     return false
   }

@@ -1,9 +1,8 @@
-import arrays
-
 fn matches_sorting(samples: [u16], picks: [u16; 3]) -> Bool {
-  places = arrays.map(picks, pick => Int(pick) * samples.size / 65_536)
+  var places: [Size; 3] = [0; 3]
+  for at, pick in picks { places[at] = Int(pick) * samples.size / 65_536 }
   sorted = samples.sorted()
-  at_places(samples, places) == arrays.map(places, place => sorted[place])
+  at_places(samples, places).list() == places.map(place => sorted[place])
 }
 
 test "it matches sorting, with or without ties" (

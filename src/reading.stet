@@ -49,7 +49,7 @@ pub fn Tones.is_overexposed(self, base: Color) -> Bool {
 // The tones of some cells, leaving out `percent` of them at each end of each channel's range.
 fn Tones.of(cells: [Cell], percent: Int) -> Tones {
   left_out = cells.size * percent / 100
-  places = [cells.size - 1 - left_out, cells.size / 2, left_out]
+  places: [Size; 3] = [cells.size - 1 - left_out, cells.size / 2, left_out]
   lights = per_channel(channel => ranks.at_places(cells.map(cell => cell[channel]), places))
   Tones {
     shadows: per_channel<Light>(channel => lights[channel][0]),
