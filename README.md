@@ -13,8 +13,11 @@ That writes a PNG for each scan, and sheet.html, a contact sheet that marks the 
 overexposed frames. It also prints the sheet as text. It exits with 1 if it can't read the roll or
 write the pictures, and with 2 for a wrong option.
 
-A roll of 36 scans of 27 megapixels (5.6 GB, in the disk cache) takes about 4 seconds and 190 MB on
-four cores. With `--plain`, which uses the plain version of the loop, it takes a minute.
+On four cores, a roll of 36 grainy scans of 6000 by 4000 pixels (5 GB, in the disk cache) takes
+about 1.4 seconds, most of it to get 2.6 GB of pictures onto the disk. Saved with LZW, it takes 2.5
+to 4 seconds, since each scan is decoded once to measure it and again to print it. Either way it
+takes about 32 MB, of which half a megabyte for each frame is its preview. With `--plain`, which
+uses the plain version of the loop, it takes about 50 seconds.
 
 ## Scans
 Put one roll in a folder, with a frame in each .tif or .tiff file.
@@ -48,6 +51,10 @@ These are proved of the frames' measurements and settings, for every call that r
   reading locks.csv and matching each lock to its frame.
 - That the fast and plain versions agree within one level: on all 65,536 samples for ordinary and
   extreme settings, on generated settings, and in the built program.
+- That the SIMD loop's table of the print curve gives its formula's level, on every finite F32.
+- That the fast ways of decoding LZW, undoing its predictor, shrinking a scan and finding its
+  percentiles match plain ones, on generated inputs. That includes decoding a strip to its exact size.
+- That a picture is saved whole or not at all, on a simulated disk that fails and loses power.
 - Reading TIFF, writing PNG, finding the strip, and the verdicts thin and overexposed.
 - That scans are left as they were, and that a damaged one stops the run before anything is written.
 - That colors come out natural. This has only been tried on simulated film, and not on real scans.
