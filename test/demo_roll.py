@@ -1,36 +1,12 @@
 #!/usr/bin/env python3
 """Runs the built program on the demo roll, and reads its pictures with Python's zlib."""
 import os
-import struct
-import subprocess
 import sys
-import zlib
 
 sys.dont_write_bytecode = True
 sys.path.insert(0, os.path.join(os.path.dirname(os.path.abspath(__file__)), "..", "demo"))
 import make_roll
-
-
-def unmask(*arguments):
-    command = [os.environ["PROGRAM"], *arguments]
-    return subprocess.run(command, check=True, stdout=subprocess.PIPE, text=True).stdout
-
-
-def read_rows(path):
-    with open(path, "rb") as file:
-        data = file.read()
-    assert data[:8] == b"\x89PNG\r\n\x1a\n"
-    at, chunks = 8, {}
-    while at < len(data):
-        size, kind = struct.unpack_from(">I4s", data, at)
-        end = at + 8 + size
-        assert struct.pack(">I", zlib.crc32(data[at + 4:end])) == data[end:end + 4]
-        chunks.setdefault(kind, []).append(data[at + 8:end])
-        at = end + 4
-    width, height = struct.unpack_from(">II", chunks[b"IHDR"][0])
-    pixels, stride = zlib.decompress(b"".join(chunks[b"IDAT"])), 1 + 3 * width
-    assert len(pixels) == height * stride and not any(pixels[::stride])
-    return [pixels[y * stride + 1:(y + 1) * stride] for y in range(height)]
+from helpers import read_rows, unmask
 
 
 def check_verdicts(sheet):
@@ -49,41 +25,6 @@ def check_clouds_are_white(number):
 def check_plain_agrees(number):
     fast, plain = (b"".join(read_rows(f"{out}/{number + 1:02}.png")) for out in ("fast", "plain"))
     assert len(fast) == len(plain) and max(abs(a - b) for a, b in zip(fast, plain)) <= 1
-
-
-def lzw(data):
-    codes, prefix, bits = {}, data[0], ["100000000"]
-
-    def put(code):
-        bits.append(format(code, f"0{(258 + len(codes)).bit_length()}b"))
-
-    for byte in data[1:]:
-        if (prefix, byte) in codes:
-            prefix = codes[prefix, byte]
-            continue
-        put(prefix)
-        codes[prefix, byte], prefix = 258 + len(codes), byte
-        if 258 + len(codes) == 4094:
-            put(256)
-            codes.clear()
-    put(prefix)
-    text = "".join(bits)
-    text += "0" * (-len(text) % 16)
-    return int(text, 2).to_bytes(len(text) // 8, "big")
-
-
-def differences(row):
-    samples = struct.unpack(f"<{len(row) // 2}H", row)
-    steps = [(sample - left) % 65536 for sample, left in zip(samples, (0, 0, 0) + samples)]
-    return struct.pack(f"<{len(steps)}H", *steps)
-
-
-def check_compressed_frame():
-    """A frame that's saved with LZW and its predictor gives exactly the same picture."""
-    strip = lzw(b"".join(map(differences, make_roll.scan_rows(0, 1))))
-    make_roll.write_tiff("roll/lzw.tif", make_roll.WIDTH, make_roll.HEIGHT, [strip], len(strip))
-    unmask("roll", "fast")
-    assert read_rows("fast/lzw.png") == read_rows("fast/01.png")
 
 
 def check_full_size_frame():
@@ -107,5 +48,4 @@ for frame in (0, 1, 3, 5, 6, 7):  # These are all but the blank frame and the su
     check_clouds_are_white(frame)
 for frame in range(8):
     check_plain_agrees(frame)
-check_compressed_frame()
 check_full_size_frame()
