@@ -37,7 +37,10 @@ pub type Decoder {
   end: Size = literal_count,        // where the next output goes in the window
   table_end: Size = literal_count,  // the window holds no code's bytes after this
   next_code: NextCode = first_free_code,
+  piece_start: Size = 0,
+  piece_end: Size = 0,
   pub readonly left: Size = 0,  // how many bytes of the strip are still to come
+  pub readonly output: ProofOnly<List<u8>> = proof_only([]),  // those that have come
 }
 
 pub fn Decoder.new() -> Decoder {
@@ -62,8 +65,11 @@ simd fn Decoder.clear(edit self) {
 
 // Begins a strip that stands for `size` bytes. Any codes after those are ignored.
 pub fn Decoder.start(edit self, size: Size) {
+  claim @left == size and @output.size == 0
+
   @clear()
   @left = size
+  @output = proof_only([])
 }
 
 // How far the fast loop has come. The newest entry's prefix is held back here until the next code
@@ -206,13 +212,23 @@ fn Decoder.fill_window(edit self, packed: [u8], edit bit: Size) -> (Size, Size) 
   }
 }
 
-// Passes the strip's next bytes to `use_bytes`, in pieces, and moves `bit` past their codes. It
-// stops when the strip is finished, or `packed` has no whole code left.
-pub fn Decoder.decode<E>(edit self, packed: [u8], edit bit: Size, use_bytes: fn([u8]) fails E) {
-  while @left > 0 and bit + @width() <= 8 * packed.size {
-    (start, end) = @fill_window(packed, edit bit)
-    size = min(end - start, @left)
-    @left -= size
-    use_bytes(@window[start..start + size])
+// Whether the strip is unfinished, and `packed` has a whole code left.
+pub fn Decoder.can_decode(self, packed: [u8], bit: Size) -> Bool {
+  @left > 0 and bit + @width() <= 8 * packed.size
+}
+
+// The bytes that the last call of `decode` made.
+pub fn Decoder.piece(self) -> [u8] { @window[@piece_start..@piece_end] }
+
+// Makes some of the strip's next bytes the `piece`, and moves `bit` past their codes.
+pub fn Decoder.decode(edit self, packed: [u8], edit bit: Size) {
+  claim if succeeds {
+    @output == old @output + @piece() and @left == old @left - @piece().size
   }
+
+  (start, end) = @fill_window(packed, edit bit)
+  piece = @window[start..end].first_items(@left)
+  (@piece_start, @piece_end) = (start, start + piece.size)
+  @left -= piece.size
+  @output = proof_only(@output + piece)
 }

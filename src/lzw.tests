@@ -35,7 +35,11 @@ fn Decoder.strip(edit self, packed: [u8], size: Size, step: Int) -> List<u8> {
   var out = List<u8>(), bit: Size = 0
   @start(size)
   for shown in 0..packed.size + step by step {
-    @decode(packed.first_items(shown), edit bit, bytes => out.extend(bytes))
+    part = packed.first_items(shown)
+    while @can_decode(part, bit) {
+      @decode(part, edit bit)
+      out.extend(@piece())
+    }
   }
 
   if @left > 0 { fail Problem.damaged }

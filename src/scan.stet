@@ -8,6 +8,7 @@ import ./tiff { Layout, Problem, Strip }
 const band_bytes = 1 << 18
 
 pub type Scan { file: io.File, pub readonly layout: Layout }
+  claim @layout.strips.sum(strip => strip.rows) == @layout.height
 
 pub fn Scan.open(path: Path) -> Scan {
   file = io.open(path)
@@ -35,63 +36,116 @@ fn Scan.read(self, at: Int, size: Int, edit band: List<u8>) {
   if @file.read_at(at, edit band[..size]) < size { fail Problem.cut_short }
 }
 
-fn Scan.each_raw_row<E>(self, use_row: fn(edit [u8]) fails E) {
+// Every row goes out through here, so that claims can describe them.
+inline fn give_row<E>(row: [u8], use_row: fn([u8]) fails E) { use_row(row) }
+
+fn give_stored_row<E>(layout: Layout, edit row: [u8], use_row: fn([u8]) fails E) {
+  claim give_row.calls.size == 1
+
+  unpack_row(layout, edit row)
+  give_row(row[..6 * layout.width], use_row)
+}
+
+fn Scan.each_raw_row<E>(self, strip: Strip, edit band: List<u8>, use_row: fn([u8]) fails E) {
+  claim if succeeds { give_row.calls.size == strip.rows }
+
   row_bytes = @layout.row_bytes()
   band_rows = band_bytes.ceil_div(row_bytes)
-  var band = List<u8>()
-  for strip in @layout.strips {
-    for first in 0..strip.rows by band_rows {
-      rows = min(band_rows, strip.rows - first)
-      @read(strip.at + first * row_bytes, rows * row_bytes, edit band)
-      for y in 0..rows { use_row(edit band.chunk(y, row_bytes)) }
+  for first in 0..strip.rows by band_rows {
+    invariant give_row.calls.size == first
+
+    rows = min(band_rows, strip.rows - first)
+    @read(strip.at + first * row_bytes, rows * row_bytes, edit band)
+    for y in 0..rows {
+      invariant give_row.calls.size == first + y
+
+      give_stored_row(@layout, edit band.chunk(y, row_bytes), use_row)
     }
   }
 }
 
-// Passes the bytes that the strips stand for to `use_bytes`, in pieces of any size.
-fn Scan.decompress<E>(self, use_bytes: fn([u8]) fails E) {
-  var decoder = lzw.Decoder.new(), band = List<u8>()
-  for strip in @layout.strips {
-    decoder.start(strip.rows * @layout.row_bytes())
-    var done = 0, bit: Size = 0
-    while decoder.left > 0 {
-      size = min(strip.size - done, band_bytes)
-      @read(strip.at + done, size, edit band)
-      decoder.decode(band[..size], edit bit, use_bytes)
-      if decoder.left > 0 and done + size == strip.size { fail Problem.damaged }
+// Adds `bytes` to the unfinished `row`, and gives out each row that they finish.
+fn gather_rows<E>(layout: Layout, bytes: [u8], edit row: List<u8>, use_row: fn([u8]) fails E) {
+  proved require row.size < layout.row_bytes()
 
-      // A code that this band cut off is read again with the next.
-      done += bit / 8
-      bit %= 8
+  claim if succeeds {
+    row.size < layout.row_bytes()
+      and give_row.calls.size * layout.row_bytes() + row.size == old row.size + bytes.size
+  }
+
+  row_bytes = layout.row_bytes()
+  var used = 0
+  while used < bytes.size {
+    invariant 0 <= used <= bytes.size and row.size < row_bytes
+    invariant give_row.calls.size * row_bytes + row.size == old row.size + used
+
+    size = min(row_bytes - row.size, bytes.size - used)
+    row.extend(bytes[used..used + size])
+    used += size
+    if row.size == row_bytes {
+      give_stored_row(layout, edit row, use_row)
+      row.clear()
     }
   }
 }
 
-fn Scan.each_compressed_row<E>(self, use_row: fn(edit [u8]) fails E) {
-  row_bytes = @layout.row_bytes()
-  var row = List<u8>()
-  @decompress(bytes => {
-    var used = 0
-    while used < bytes.size {
-      size = min(row_bytes - row.size, bytes.size - used)
-      row.extend(bytes[used..used + size])
-      used += size
-      if row.size == row_bytes {
-        use_row(edit row)
-        row.clear()
-      }
-    }
-  })
-}
+// These are kept from one strip to the next.
+type Workspace { decoder: lzw.Decoder, band: List<u8> = [], row: List<u8> = [] }
 
-fn Scan.each_stored_row<E>(self, use_row: fn(edit [u8]) fails E) {
-  if @layout.packing is :raw { @each_raw_row(use_row) } else { @each_compressed_row(use_row) }
+fn Scan.each_compressed_row<E>(
+  self,
+  strip: Strip,
+  edit work: Workspace,
+  use_row: fn([u8]) fails E,
+) {
+  // A strip that decodes without failing gives exactly its size.
+  claim if succeeds { work.decoder.output.size == strip.rows * @layout.row_bytes() }
+  claim if succeeds { give_row.calls.size == strip.rows }
+
+  edit decoder = work.decoder
+  edit band = work.band
+  edit row = work.row
+  spec row_bytes = @layout.row_bytes()
+  decoder.start(strip.rows * @layout.row_bytes())
+  row.clear()
+  var done = 0, bit: Size = 0
+  while decoder.left > 0 {
+    invariant decoder.output.size + decoder.left == strip.rows * row_bytes and row.size < row_bytes
+    invariant give_row.calls.size * row_bytes + row.size == decoder.output.size
+
+    size = min(strip.size - done, band_bytes)
+    @read(strip.at + done, size, edit band)
+    while decoder.can_decode(band[..size], bit) {
+      invariant decoder.output.size + decoder.left == strip.rows * row_bytes
+        and row.size < row_bytes
+      invariant give_row.calls.size * row_bytes + row.size == decoder.output.size
+
+      decoder.decode(band[..size], edit bit)
+      gather_rows(@layout, decoder.piece(), edit row, use_row)
+    }
+
+    if decoder.left > 0 and done + size == strip.size { fail Problem.damaged }
+
+    // A code that this band cut off is read again with the next.
+    done += bit / 8
+    bit %= 8
+  }
 }
 
 // Passes each row to `use_row`, from the top, as little-endian 16-bit RGB samples.
 pub fn Scan.each_row<E>(self, use_row: fn([u8]) fails E) {
-  @each_stored_row((edit row) => {
-    unpack_row(@layout, edit row)
-    use_row(row[..6 * @layout.width])
-  })
+  // A scan that's read without failing gives exactly its height in rows, each of its width.
+  claim if succeeds { give_row.calls.size == @layout.height }
+  claim before give_row(row, _) { row.size == 6 * @layout.width }
+
+  var work = Workspace { decoder: lzw.Decoder.new() }
+  for at, strip in @layout.strips {
+    invariant give_row.calls.size == @layout.strips[..at].sum(done => done.rows)
+
+    if @layout.packing is :raw {
+      @each_raw_row(strip, edit work.band, use_row)
+    } else {
+      @each_compressed_row(strip, edit work, use_row)
+    }
+  }
 }

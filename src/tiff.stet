@@ -143,16 +143,24 @@ fn Directory.extent(self, tag: Tag) -> Extent {
 }
 
 fn Directory.strips(self, height: Extent) -> List<Strip> {
+  claim if succeeds { result.sum(strip => strip.rows) == height }
+
   rows = Extent.of(min(@number(:rows_per_strip) else height, height)) else fail Problem.damaged
   offsets = @numbers(:strip_offsets)
   sizes = @numbers(:strip_sizes)
   count = height.ceil_div(rows)
   if offsets.size != count or sizes.size != count { fail Problem.damaged }
-  List.filled_by(count, i => Strip {
+  strips = List.filled_by(count, i => Strip {
     at: offsets[i],
     size: sizes[i],
     rows: min(rows, height - i * rows),
   })
+
+  prove every i in 0..count + 1 {
+    strips[..i].sum(strip => strip.rows) == min(i * rows, height)
+  }
+
+  strips
 }
 
 fn Layout.check_strip(self, strip: Strip, file_size: Size) {
@@ -164,6 +172,8 @@ fn Layout.check_strip(self, strip: Strip, file_size: Size) {
 // Reads the layout of a file's first picture. `read_exact(at, size)` returns that part of the file,
 // and is never asked for more than the file holds.
 pub fn Layout.read<E>(file_size: Size, read_exact: fn(Int, Int) -> List<u8>? fails E) -> Layout {
+  claim if succeeds { result.strips.sum(strip => strip.rows) == result.height }
+
   directory = Directory.read((at, size) => {
     if at + size > file_size { fail Problem.cut_short }
     read_exact(at, size) else fail Problem.cut_short
