@@ -46,7 +46,7 @@ fn Decoder.strip(edit self, packed: [u8], size: Size, step: Int) -> List<u8> {
   out
 }
 
-fn decoded(packed: [u8], size: Int, step: Int = 1 << 20) -> List<u8> {
+fn fast_decoded(packed: [u8], size: Int, step: Int = 1 << 20) -> List<u8> {
   var decoder = Decoder.new()
   decoder.strip(packed, size, step)
 }
@@ -58,20 +58,20 @@ fn nine_bit_codes(codes: [Int]) -> List<u8> {
 }
 
 test "it decodes the example in the TIFF standard" {
-  expect decoded(nine_bit_codes([256, 7, 258, 8, 8, 258, 6, 6, 257]), 9)
+  expect fast_decoded(nine_bit_codes([256, 7, 258, 8, 8, 258, 6, 6, 257]), 9)
     == [7, 7, 7, 8, 8, 7, 7, 6, 6]
 }
 
 test "data that ends early or uses an undefined code is damaged" {
-  expect decoded(nine_bit_codes([256, 7]), 2) fails :damaged
-  expect decoded(nine_bit_codes([256, 7, 257, 7]), 2) fails :damaged
-  expect decoded(nine_bit_codes([256, 258]), 2) fails :damaged
-  expect decoded(nine_bit_codes([256, 7, 259]), 3) fails :damaged
+  expect fast_decoded(nine_bit_codes([256, 7]), 2) fails :damaged
+  expect fast_decoded(nine_bit_codes([256, 7, 257, 7]), 2) fails :damaged
+  expect fast_decoded(nine_bit_codes([256, 258]), 2) fails :damaged
+  expect fast_decoded(nine_bit_codes([256, 7, 259]), 3) fails :damaged
 }
 
 test "codes widen, and the table is cleared when it's full" {
   bytes = List.filled_by(30_000, at => u8.wrap(at * at / 97))
-  expect decoded(tiff_writer.lzw(bytes), bytes.size) == bytes
+  expect fast_decoded(tiff_writer.lzw(bytes), bytes.size) == bytes
 }
 
 // Returns `count` valid codes. About `percent` of them repeat one of the `reach` newest entries, so
@@ -97,7 +97,7 @@ fn any_codes(seed: Int, count: Int, percent: Int, reach: Int, period: Int) -> Li
 }
 
 fn matches_plain(packed: [u8], size: Size, step: Int) -> Bool {
-  fast: List<u8>? = decoded(packed, size, step) catch _ { none }
+  fast: List<u8>? = fast_decoded(packed, size, step) catch _ { none }
   plain: List<u8>? = plain_decoded(packed, size) catch _ { none }
   fast == plain
 }
@@ -122,12 +122,12 @@ test "it matches the plain version on generated codes, whole or damaged" (
 
 test "a table may be cleared just before it's full, just after, or never" {
   packed = any_codes(1, 9000, 60, 4096, each(3836, 3837, 3838, 3839, 3840, 9000))
-  expect decoded(packed, 12_000, each(1, 1 << 20)) == plain_decoded(packed, 12_000)
+  expect fast_decoded(packed, 12_000, each(1, 1 << 20)) == plain_decoded(packed, 12_000)
 }
 
 test "a full table may go on being used for more than a page of output" {
   packed = any_codes(2, 20_000, 90, each(1, 400), 20_000)
-  expect decoded(packed, 2 * page_bytes) == plain_decoded(packed, 2 * page_bytes)
+  expect fast_decoded(packed, 2 * page_bytes) == plain_decoded(packed, 2 * page_bytes)
 }
 
 test "long strings spill into later pages, and leave nothing behind for the next strip" {
