@@ -258,6 +258,7 @@ fn Decoder.copy_short_codes(edit self, packed: [u8], edit bit: Size) {
     else => copy_groups<12>(edit @table, edit @window, packed, bit, @next_code, @end, edit @run)
   }
 
+  proof has_made(old @run, @run)
   bit += (next_code - @next_code) * width
   @next_code = next_code
   @end = end
@@ -375,6 +376,7 @@ pub fn Decoder.piece(self) -> [u8] { @window[@piece_start..@piece_end] }
 
 // Makes some of the strip's next bytes the `piece`, and moves `bit` past their codes.
 pub fn Decoder.decode(edit self, packed: [u8], edit bit: Size) {
+  claim never panics
   claim if succeeds {
     @output == old @output + @piece() and @left == old @left - @piece().size
   }

@@ -40,11 +40,14 @@ spec fn Run.outcome(self, strip: [u8], at: Int) -> [u8] {
 spec fn Run.leads_to(self, later: Run) -> Bool {
   opaque
 
-  later.packed == @packed and @made.is_prefix_of(later.made) and every strip: List<u8> {
-    every at: Size {
-      if appears_at(strip, @packed, at) { @outcome(strip, at) == later.outcome(strip, at) }
+  later.packed == @packed
+    and @bit <= later.bit <= max(@bit, 8 * @packed.size)
+    and @made.is_prefix_of(later.made)
+    and every strip: List<u8> {
+      every at: Size {
+        if appears_at(strip, @packed, at) { @outcome(strip, at) == later.outcome(strip, at) }
+      }
     }
-  }
 }
 
 proof fn code_is_the_strips(strip: [u8], at: Int, packed: [u8], bit: Int, width: Int) {
@@ -88,6 +91,7 @@ proof fn has_made(first: Run, now: Run) {
   require first.leads_to(now)
 
   claim now.packed == first.packed and first.made.size <= now.made.size
+  claim first.bit <= now.bit <= max(first.bit, 8 * first.packed.size)
   claim every strip: List<u8> {
     every at: Size {
       if appears_at(strip, first.packed, at) {
