@@ -16,19 +16,80 @@ pub fn Scan.open(path: Path) -> Scan {
   Scan { file, layout }
 }
 
+// The sample at place `at` of a row that's stored as these bytes.
+spec fn sample_in(layout: Layout, stored: [u8], at: Int) -> u16 {
+  decreases max(at + 1, 0)
+
+  if at < 0 or 2 * at + 2 > stored.size { return 0 }
+  value = if layout.is_big_endian { stored.load_be16(2 * at) } else { stored.load_le16(2 * at) }
+  if layout.packing is not :lzw_differences { return value }
+  value +% sample_in(layout, stored, at - layout.samples_per_pixel)
+}
+
+// `row` starts with the stored row's pixels, as little-endian RGB.
+spec fn has_pixels_of(layout: Layout, stored: [u8], row: [u8]) -> Bool {
+  opaque
+
+  row.size >= 6 * layout.width and every x in 0..layout.width {
+    every channel in 0..3 {
+      row.load_le16(6 * x + 2 * channel)
+        == sample_in(layout, stored, layout.samples_per_pixel * x + channel)
+    }
+  }
+}
+
 simd fn swap_byte_order(edit samples: [u8]) {
-  for at in 0..samples.size / 2 { samples.store_le16(2 * at, samples.load_be16(2 * at)) }
+  claim every at in 0..samples.size / 2 {
+    samples.load_le16(2 * at) == (old samples).load_be16(2 * at)
+  }
+
+  for at in 0..samples.size / 2 {
+    invariant every done in 0..at {
+      samples.load_le16(2 * done) == (old samples).load_be16(2 * done)
+    }
+
+    invariant samples[2 * at..] == (old samples)[2 * at..]
+
+    samples.store_le16(2 * at, samples.load_be16(2 * at))
+  }
+}
+
+// Moves the pixels together. Each overwrites the fourth sample of the one before it.
+fn drop_infrared(edit row: [u8], width: tiff.Extent) {
+  proved require row.size == 8 * width
+
+  claim every x in 0..width {
+    every byte in 0..6 { row[6 * x + byte] == (old row)[8 * x + byte] }
+  }
+
+  for x in 0..width {
+    invariant every done in 0..x {
+      every byte in 0..6 { row[6 * done + byte] == (old row)[8 * done + byte] }
+    }
+
+    invariant row[8 * x..] == (old row)[8 * x..]
+
+    row.store_le64(6 * x, row.load_le64(8 * x))
+  }
 }
 
 // Rewrites a stored row so that it starts with its pixels as little-endian RGB.
 fn unpack_row(layout: Layout, edit row: [u8]) {
-  if layout.is_big_endian { swap_byte_order(edit row) }
-  if layout.packing is :lzw_differences { predictor.undo(edit row, layout.samples_per_pixel) }
+  proved require row.size == layout.row_bytes()
 
-  if layout.samples_per_pixel == 4 {
-    // Each pixel overwrites the fourth sample of the one before it.
-    for x in 0..layout.width { row.store_le64(6 * x, row.load_le64(8 * x)) }
+  claim has_pixels_of(layout, old row, row[..6 * layout.width])
+
+  if layout.is_big_endian { swap_byte_order(edit row) }
+  if layout.packing is :lzw_differences {
+    prove every at in 0..row.size / 2 {
+      predictor.restored(row, layout.samples_per_pixel, at) == sample_in(layout, old row, at)
+    }
+
+    predictor.undo(edit row, layout.samples_per_pixel)
   }
+
+  prove every at in 0..row.size / 2 { row.load_le16(2 * at) == sample_in(layout, old row, at) }
+  if layout.samples_per_pixel == 4 { drop_infrared(edit row, layout.width) }
 }
 
 fn Scan.read(self, at: Int, size: Int, edit band: List<u8>) {
@@ -40,7 +101,10 @@ fn Scan.read(self, at: Int, size: Int, edit band: List<u8>) {
 inline fn give_row<E>(row: [u8], use_row: fn([u8]) fails E) { use_row(row) }
 
 fn give_stored_row<E>(layout: Layout, edit row: [u8], use_row: fn([u8]) fails E) {
+  proved require row.size == layout.row_bytes()
+
   claim give_row.calls.size == 1
+  claim before give_row(given, _) { has_pixels_of(layout, old row, given) }
 
   unpack_row(layout, edit row)
   give_row(row[..6 * layout.width], use_row)
