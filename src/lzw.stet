@@ -57,6 +57,12 @@ pub type Decoder {
 
 pub spec fn Decoder.strings(self) -> Strings { @run.strings }
 
+// The decoder has given the start of what this strip stands for, and the rest is from `bit` on.
+pub spec fn Decoder.is_at(self, strip: [u8], bit: Int) -> Bool {
+  whole = decoded(strip, 0, no_strings())
+  @output.is_prefix_of(whole) and (@left == 0 or whole == @output + decoded(strip, bit, @strings()))
+}
+
 pub fn Decoder.new() -> Decoder {
   var table = Box.of(Table { entries: [undefined; code_count + 1], pages: [0; code_count + 1] })
   var window = List.filled(page_bytes + short_bytes, u8(0))

@@ -2,6 +2,10 @@
 import io
 import ./lzw
 import ./predictor
+import ./scan_rules {
+  has_pixels_of, is_row_of, is_row_of_file, is_row_of_strip, is_row_of_whole, part_of, rows_before,
+  sample_in, strip_bytes,
+}
 import ./tiff { Layout, Problem, Strip }
 
 // Each read is about this large, so that its rows are still in the cache when they're used.
@@ -14,28 +18,6 @@ pub fn Scan.open(path: Path) -> Scan {
   file = io.open(path)
   layout = Layout.read(file.size(), (at, size) => file.read_exact(at, size))
   Scan { file, layout }
-}
-
-// The sample at place `at` of a row that's stored as these bytes.
-spec fn sample_in(layout: Layout, stored: [u8], at: Int) -> u16 {
-  decreases max(at + 1, 0)
-
-  if at < 0 or 2 * at + 2 > stored.size { return 0 }
-  value = if layout.is_big_endian { stored.load_be16(2 * at) } else { stored.load_le16(2 * at) }
-  if layout.packing is not :lzw_differences { return value }
-  value +% sample_in(layout, stored, at - layout.samples_per_pixel)
-}
-
-// `row` starts with the stored row's pixels, as little-endian RGB.
-spec fn has_pixels_of(layout: Layout, stored: [u8], row: [u8]) -> Bool {
-  opaque
-
-  row.size >= 6 * layout.width and every x in 0..layout.width {
-    every channel in 0..3 {
-      row.load_le16(6 * x + 2 * channel)
-        == sample_in(layout, stored, layout.samples_per_pixel * x + channel)
-    }
-  }
 }
 
 simd fn swap_byte_order(edit samples: [u8]) {
@@ -93,6 +75,12 @@ fn unpack_row(layout: Layout, edit row: [u8]) {
 }
 
 fn Scan.read(self, at: Int, size: Int, edit band: List<u8>) {
+  claim every file: List<u8> {
+    if succeeds and io.holds(@file.name, file) and size > 0 {
+      size <= band.size and appears_at(file, band[..size], at)
+    }
+  }
+
   band.grow_to(size, 0)
   if @file.read_at(at, edit band[..size]) < size { fail Problem.cut_short }
 }
@@ -111,7 +99,17 @@ fn give_stored_row<E>(layout: Layout, edit row: [u8], use_row: fn([u8]) fails E)
 }
 
 fn Scan.each_raw_row<E>(self, strip: Strip, edit band: List<u8>, use_row: fn([u8]) fails E) {
+  proved require @layout.packing is :raw
+
   claim if succeeds { give_row.calls.size == strip.rows }
+  claim before give_row(row, _) { row.size == 6 * @layout.width }
+  claim before give_row(row, _) {
+    every file: List<u8> {
+      if io.holds(@file.name, file) {
+        is_row_of_strip(@layout, file, strip, give_row.calls.size, row)
+      }
+    }
+  }
 
   row_bytes = @layout.row_bytes()
   band_rows = band_bytes.ceil_div(row_bytes)
@@ -122,6 +120,15 @@ fn Scan.each_raw_row<E>(self, strip: Strip, edit band: List<u8>, use_row: fn([u8
     @read(strip.at + first * row_bytes, rows * row_bytes, edit band)
     for y in 0..rows {
       invariant give_row.calls.size == first + y
+      invariant rows * row_bytes <= band.size and every file: List<u8> {
+        if io.holds(@file.name, file) {
+          appears_at(
+            strip_bytes(@layout, strip, file),
+            band[y * row_bytes..rows * row_bytes],
+            (first + y) * row_bytes,
+          )
+        }
+      }
 
       give_stored_row(@layout, edit band.chunk(y, row_bytes), use_row)
     }
@@ -135,6 +142,12 @@ fn gather_rows<E>(layout: Layout, bytes: [u8], edit row: List<u8>, use_row: fn([
   claim if succeeds {
     row.size < layout.row_bytes()
       and give_row.calls.size * layout.row_bytes() + row.size == old row.size + bytes.size
+      and row == (old row + bytes)[old row.size + bytes.size - row.size..]
+  }
+
+  claim before give_row(given, _) {
+    (give_row.calls.size + 1) * layout.row_bytes() <= old row.size + bytes.size
+      and is_row_of(layout, old row + bytes, give_row.calls.size, given)
   }
 
   row_bytes = layout.row_bytes()
@@ -142,11 +155,16 @@ fn gather_rows<E>(layout: Layout, bytes: [u8], edit row: List<u8>, use_row: fn([
   while used < bytes.size {
     invariant 0 <= used <= bytes.size and row.size < row_bytes
     invariant give_row.calls.size * row_bytes + row.size == old row.size + used
+    invariant appears_at(old row + bytes, row, old row.size + used - row.size)
 
     size = min(row_bytes - row.size, bytes.size - used)
     row.extend(bytes[used..used + size])
     used += size
     if row.size == row_bytes {
+      prove row
+        == (old row + bytes)[
+          give_row.calls.size * row_bytes..give_row.calls.size * row_bytes + row_bytes
+        ]
       give_stored_row(layout, edit row, use_row)
       row.clear()
     }
@@ -162,9 +180,19 @@ fn Scan.each_compressed_row<E>(
   edit work: Workspace,
   use_row: fn([u8]) fails E,
 ) {
+  proved require @layout.packing is not :raw
+
   // A strip that decodes without failing gives exactly its size.
   claim if succeeds { work.decoder.output.size == strip.rows * @layout.row_bytes() }
   claim if succeeds { give_row.calls.size == strip.rows }
+  claim before give_row(row, _) { row.size == 6 * @layout.width }
+  claim before give_row(row, _) {
+    every file: List<u8> {
+      if io.holds(@file.name, file) {
+        is_row_of_strip(@layout, file, strip, give_row.calls.size, row)
+      }
+    }
+  }
 
   edit decoder = work.decoder
   edit band = work.band
@@ -176,6 +204,13 @@ fn Scan.each_compressed_row<E>(
   while decoder.left > 0 {
     invariant decoder.output.size + decoder.left == strip.rows * row_bytes and row.size < row_bytes
     invariant give_row.calls.size * row_bytes + row.size == decoder.output.size
+    invariant 0 <= done
+    invariant row == decoder.output[decoder.output.size - row.size..]
+    invariant every file: List<u8> {
+      if io.holds(@file.name, file) {
+        decoder.is_at(part_of(file, strip.at, strip.size), 8 * done + bit)
+      }
+    }
 
     size = min(strip.size - done, band_bytes)
     @read(strip.at + done, size, edit band)
@@ -183,8 +218,49 @@ fn Scan.each_compressed_row<E>(
       invariant decoder.output.size + decoder.left == strip.rows * row_bytes
         and row.size < row_bytes
       invariant give_row.calls.size * row_bytes + row.size == decoder.output.size
+      invariant row == decoder.output[decoder.output.size - row.size..]
+      invariant every file: List<u8> {
+        if io.holds(@file.name, file) {
+          decoder.is_at(part_of(file, strip.at, strip.size), 8 * done + bit)
+        }
+      }
+
+      invariant every file: List<u8> {
+        if io.holds(@file.name, file) and size > 0 {
+          appears_at(part_of(file, strip.at, strip.size), band[..size], done)
+        }
+      }
 
       decoder.decode(band[..size], edit bit)
+      prove every file: List<u8> {
+        if io.holds(@file.name, file) {
+          appears_at(
+            strip_bytes(@layout, strip, file),
+            row + decoder.piece(),
+            give_row.calls.size * row_bytes,
+          )
+        }
+      }
+
+      prove every file: List<u8> {
+        every y: Size {
+          every given: List<u8> {
+            if io.holds(@file.name, file) and is_row_of(@layout, row + decoder.piece(), y, given) {
+              is_row_of(@layout, strip_bytes(@layout, strip, file), give_row.calls.size + y, given)
+            }
+          }
+        }
+      } by {
+        is_row_of_whole(
+          @layout,
+          strip_bytes(@layout, strip, file),
+          give_row.calls.size,
+          row + decoder.piece(),
+          y,
+          given,
+        )
+      }
+
       gather_rows(@layout, decoder.piece(), edit row, use_row)
     }
 
@@ -202,9 +278,27 @@ pub fn Scan.each_row<E>(self, use_row: fn([u8]) fails E) {
   claim if succeeds { give_row.calls.size == @layout.height }
   claim before give_row(row, _) { row.size == 6 * @layout.width }
 
+  // They have the file's pixels, unless something changes it meanwhile.
+  claim never uses files except [files.read, use_row]
+  claim before give_row(row, _) {
+    every file: List<u8> {
+      if io.holds(@file.name, file) { is_row_of_file(@layout, file, give_row.calls.size, row) }
+    }
+  }
+
   var work = Workspace { decoder: lzw.Decoder.new() }
   for at, strip in @layout.strips {
-    invariant give_row.calls.size == @layout.strips[..at].sum(done => done.rows)
+    invariant give_row.calls.size == rows_before(@layout, at)
+
+    prove every file: List<u8> {
+      every y: Size {
+        every row: List<u8> {
+          if is_row_of_strip(@layout, file, strip, y, row) {
+            is_row_of_file(@layout, file, rows_before(@layout, at) + y, row)
+          }
+        }
+      }
+    }
 
     if @layout.packing is :raw {
       @each_raw_row(strip, edit work.band, use_row)
