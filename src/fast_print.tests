@@ -67,3 +67,11 @@ test "a light that the table can't decide is printed by the formula, wherever it
     expect levels == List.filled_by<u8>(levels.size, at => if at == place { 76 } else { 0 })
   }
 }
+
+test "if the SIMD version were wrong in one channel, the plain one would take its place" {
+  recipe = Recipe { base: [36_000, 14_500, 8_200], contrast: [0.6; 3], correction: Correction {} }
+  var slipped = copy recipe
+  slipped.correction.filters[each(0..3)] = 0.05
+  expect Printer.fast(recipe).is_fast()
+  expect not Printer.checked(recipe, LaneRecipe.of(slipped)).is_fast()
+}

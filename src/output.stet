@@ -1,7 +1,7 @@
 // Writes a graded roll's pictures and its sheet.
 import cores
 import io
-import ./fast_print
+import ./fast_print { Printer }
 import ./large_file
 import ./png
 import ./recipe { Recipe }
@@ -19,16 +19,13 @@ fn save_picture(scan: Scan, recipe: Recipe, version: Version, folder: io.Folder,
     orientation: layout.orientation,
   }
 
-  lane_recipe = fast_print.LaneRecipe.of(recipe)
+  printer = if version is :fast { Printer.fast(recipe) } else { Printer.plain(recipe) }
   large_file.save(folder, name, write => {
     var encoder = png.Encoder.start(header, write)
     scan.each_row(row => {
       encoder.add_row(write, (start, edit levels) => {
         samples = row[2 * start..2 * (start + levels.size)]
-        match version {
-          :fast => lane_recipe.print(samples, edit levels)
-          :plain => recipe.print_plain(samples, edit levels)
-        }
+        printer.print(samples, edit levels)
       })
     })
 

@@ -50,11 +50,36 @@ fn print_curve(light: F64) -> F64 {
   (odds / (1.0 + odds)).sqrt()
 }
 
-// The level that one sample of a scan has in the picture.
-pub fn Recipe.level(self, channel: Channel, sample: u16) -> u8 {
-  dye_density = density(light_of(sample)) - density(@base[channel])
-  light = scene_light(dye_density, @contrast[channel]) * @correction.gain(channel)
+// What it takes to print one channel.
+data ChannelRecipe { base_density: F64, contrast: Contrast, gain: F64 }
+
+fn Recipe.for_channel(self, channel: Channel) -> ChannelRecipe {
+  ChannelRecipe {
+    base_density: density(@base[channel]),
+    contrast: @contrast[channel],
+    gain: @correction.gain(channel),
+  }
+}
+
+inline fn ChannelRecipe.level(self, sample: u16) -> u8 {
+  light = scene_light(density(light_of(sample)) - @base_density, @contrast) * @gain
   u8((255.0 * print_curve(light)).round().to_int_clamped(0, 255))
+}
+
+// The level that one sample of a scan has in the picture. Film that's as clear as the base is
+// black.
+pub fn Recipe.level(self, channel: Channel, sample: u16) -> u8 {
+  if sample >= @base[channel] { 0 } else { @for_channel(channel).level(sample) }
+}
+
+// Works out the `level` of every sample.
+pub simd fn Recipe.exact_levels(self, channel: Channel) -> List<u8> {
+  claim result.size == 1 << 16 and every sample: u16 { result[sample] == @level(channel, sample) }
+
+  recipe = @for_channel(channel)
+  var levels = List.filled(1 << 16, u8(0))
+  for sample in 0..@base[channel] { levels[sample] = recipe.level(u16(sample)) }
+  levels
 }
 
 // Returns the `level` of every sample. Denser film never prints darker, so a range of samples whose
@@ -80,6 +105,8 @@ pub fn Recipe.levels(self, channel: Channel) -> List<u8> {
 // Prints little-endian 16-bit RGB samples as 8-bit levels, one at a time.
 pub fn Recipe.print_plain(self, samples: [u8], edit levels: [u8]) {
   require samples.size == 2 * levels.size
+
+  claim every at, level in levels { level == @level(at % 3, samples.load_le16(2 * at)) }
 
   for at in 0..levels.size { levels[at] = @level(at % 3, samples.load_le16(2 * at)) }
 }
