@@ -13,18 +13,32 @@ import ./scan { Scan }
 import ./tiff
 
 // What the first pass over a scan finds. A frame's name is its file's, without the extension.
-pub data Survey {
-  name: Text,
-  file_name: Text,
-  orientation: tiff.Orientation,
-  preview: Preview,
-  reading: Reading,
+pub type Survey {
+  pub readonly name: Text,
+  pub readonly file_name: Text,
+  pub readonly orientation: tiff.Orientation,
+  pub readonly preview: Preview,
+  pub readonly reading: Reading,
 }
+  claim @reading == Reading.of(@preview)
 
 pub data Frame { survey: Survey, grade: Grade }
 
 // `balance` is none if every frame is blank.
-pub data Roll { frames: List<Frame>, balance: Balance? }
+pub type Roll {
+  pub readonly frames: List<Frame>,
+  pub readonly balance: Balance?,
+  pub readonly given_base: Color?,
+}
+  // The balance is the one that the frames' own readings give.
+  claim balance.of_roll(readings_of(@frames), @given_base) returns _
+  claim identical(balance.of_roll(readings_of(@frames), @given_base), outcome_of(@balance))
+
+  // Each frame's grade comes from the roll's balance, its own reading and its lock, and nothing
+  // else.
+  claim every frame in @frames {
+    identical(frame.grade, Grade.of(frame.survey.reading, @balance, frame.grade.lock))
+  }
 
 // Returns none for a file that isn't a scan. A Mac leaves hidden files such as ._01.tif beside
 // them.
@@ -66,6 +80,8 @@ pub fn with_scan<T: Owned>(
 }
 
 fn Survey.of(folder: Path, name: Str, file_name: Str) -> Survey {
+  claim if succeeds { result.name == name and result.file_name == file_name }
+
   with_scan(folder, file_name, scan => {
     preview = Preview.of(scan.layout.width, scan.layout.height, use_row => scan.each_row(use_row))
     Survey {
@@ -78,17 +94,52 @@ fn Survey.of(folder: Path, name: Str, file_name: Str) -> Survey {
   })
 }
 
-fn balance_of(surveys: [Survey], given_base: Color?) -> Balance? {
-  match balance.of_roll(surveys.map(survey => survey.reading), given_base) {
+spec fn outcome_of(roll_balance: Balance?) -> balance.Outcome {
+  if roll_balance is some(found) { :balanced(found) } else { :all_blank }
+}
+
+spec fn readings_of(frames: [Frame]) -> [Reading] { frames.map(frame => frame.survey.reading) }
+
+fn Roll.of(take surveys: List<Survey>, given_base: Color?, roll_locks: Locks) -> Roll {
+  claim if succeeds {
+    result.given_base == given_base and result.frames.size == (old surveys).size
+  }
+
+  claim if succeeds {
+    every at, frame in result.frames {
+      frame.survey == (old surveys)[at]
+        and frame.grade.lock == roll_locks.for_scan(frame.survey.file_name)
+    }
+  }
+
+  readings = surveys.map(survey => survey.reading)
+  roll_balance: Balance? = match balance.of_roll(readings, given_base) {
     :balanced(found) => found
     :all_blank => none
     :no_clear_strip => fail Failure {
       message: "no picture has a clear strip of film beside it: scan a wider border, or pass --base",
     }
   }
+
+  var frames = List<Frame>()
+  for at, survey in take surveys {
+    invariant frames.size == at and every done, frame in frames {
+      frame.survey == (old surveys)[done]
+        and frame.grade.lock == roll_locks.for_scan(frame.survey.file_name)
+        and identical(frame.grade, Grade.of(frame.survey.reading, roll_balance, frame.grade.lock))
+    }
+
+    frame_grade = Grade.of(survey.reading, roll_balance, roll_locks.for_scan(survey.file_name))
+    frames.push(Frame { survey, grade: frame_grade })
+  }
+
+  prove identical(readings_of(frames), readings)
+  Roll { frames, balance: roll_balance, given_base }
 }
 
 pub fn Roll.read(folder: Path, given_base: Color?) -> Roll {
+  claim if succeeds { result.given_base == given_base }
+
   file_names = io.list_names(folder)
   scans = scans_among(file_names)
   var roll_locks = Locks.new()
@@ -97,12 +148,43 @@ pub fn Roll.read(folder: Path, given_base: Color?) -> Roll {
   }
 
   surveys = cores.map(scans, ((name, file_name)) => Survey.of(folder, name, file_name))
-  roll_balance = balance_of(surveys, given_base)
-  var frames = List<Frame>()
-  for survey in take surveys {
-    frame_grade = Grade.of(survey.reading, roll_balance, roll_locks.for_scan(survey.file_name))
-    frames.push(Frame { survey, grade: frame_grade })
-  }
+  Roll.of(surveys, given_base, roll_locks)
+}
 
-  Roll { frames, balance: roll_balance }
+// The rolls have the same balance. Two frames that read the same and have the same lock get the
+// same grade, whatever their names and the other frames' locks are.
+spec fn are_graded_alike(roll: Roll, other: Roll) -> Bool {
+  identical(roll.balance, other.balance) and every frame in roll.frames {
+    every twin in other.frames {
+      if frame.survey.reading == twin.survey.reading and frame.grade.lock == twin.grade.lock {
+        identical(frame.grade, twin.grade)
+      }
+    }
+  }
+}
+
+// Rule 1: taking out a frame that the sheet marks as blank changes no other frame's grade.
+pub proof fn blank_frames_change_no_grade(roll: Roll, at: Size, without: Roll) {
+  require without.given_base == roll.given_base
+  require at < roll.frames.size and roll.frames[at].grade.verdict is :blank
+  require readings_of(without.frames) == readings_of(roll.frames).without(at)
+
+  claim are_graded_alike(roll, without)
+
+  balance.ignores_blank_frames(
+    readings_of(roll.frames),
+    at,
+    readings_of(without.frames),
+    roll.given_base,
+  )
+}
+
+// Rule 2: nor does reordering the frames.
+pub proof fn order_changes_no_grade(roll: Roll, reordered: Roll) {
+  require reordered.given_base == roll.given_base
+  require is_permutation(readings_of(roll.frames), readings_of(reordered.frames))
+
+  claim are_graded_alike(roll, reordered)
+
+  balance.ignores_order(readings_of(roll.frames), readings_of(reordered.frames), roll.given_base)
 }
