@@ -28,32 +28,70 @@ pub fn Lock.apply(self, automatic: Correction) -> Correction {
   }
 }
 
-data Row { scan: Text, exposure: Stops?, red: Stops?, green: Stops?, blue: Stops? }
+pub data Row { scan: Text, exposure: Stops?, red: Stops?, green: Stops?, blue: Stops? }
 
 Row is csv.Csv
 
-pub type Locks { by_scan: Map<Text, Lock> }
+// Spreadsheets save such rows.
+pub fn Row.is_blank(self) -> Bool {
+  @scan.is_empty() and @exposure is none and @red is none and @green is none and @blue is none
+}
 
-pub fn Locks.new() -> Locks { Locks { by_scan: Map() } }
+pub spec fn Row.is_honored_by(self, correction: Correction) -> Bool {
+  (@exposure is none or @exposure == correction.exposure)
+    and (@red is none or @red == correction.filters[color.red])
+    and (@green is none or @green == correction.filters[color.green])
+    and (@blue is none or @blue == correction.filters[color.blue])
+}
+
+pub fn Row.lock(self) -> Lock { Lock { exposure: @exposure, filters: [@red, @green, @blue] } }
 
 pub fn is_locks_file(file_name: Str) -> Bool { file_name.equals_no_case_ascii("locks.csv") }
 
+pub fn rows_in(text: Str) -> List<Row> {
+  csv.decode<Row>(text, ',') catch e { fail Failure { message: "locks.csv: {e}" } }
+}
+
+pub type Locks { by_scan: Map<Text, Lock> }
+
+pub fn Locks.for_scan(self, file_name: Str) -> Lock { @by_scan.get(file_name) else Lock {} }
+
+// Each row is the lock of the scan that it names, which is one of `scans`.
+pub spec fn Locks.has_rows(self, rows: [Row], scans: [Text]) -> Bool {
+  every row in rows {
+    row.is_blank() or (scans.has(row.scan) and @by_scan.get(row.scan) == row.lock())
+  }
+}
+
 // Fails for any row that couldn't be honored, so that a slip of the keyboard never drops a lock.
-pub fn Locks.add_file(edit self, text: Str, scans: [Text]) {
-  rows = csv.decode<Row>(text, ',') catch e { fail Failure { message: "locks.csv: {e}" } }
-  for row in rows {
-    lock = Lock { exposure: row.exposure, filters: [row.red, row.green, row.blue] }
-    if row.scan.is_empty() and lock == Lock {} { continue }  // This is a spreadsheet's blank row.
+pub fn Locks.of(rows: [Row], scans: [Text]) -> Locks {
+  claim if succeeds { result.has_rows(rows, scans) }
+
+  // A scan that no row names stays automatic.
+  claim if succeeds {
+    every scan in scans {
+      result.for_scan(scan) == Lock {} or any row in rows { row.scan == scan }
+    }
+  }
+
+  var locks = Locks { by_scan: Map() }
+  for at, row in rows {
+    invariant locks.has_rows(rows[..at], scans)
+    invariant every scan, _ in locks.by_scan {
+      any done in rows[..at] { done.scan == scan }
+    }
+
+    if row.is_blank() { continue }
     if not scans.has(row.scan) {
       fail Failure { message: "locks.csv: the roll has no scan named \"{row.scan}\"" }
     }
 
-    if @by_scan.has(row.scan) {
+    if locks.by_scan.has(row.scan) {
       fail Failure { message: "locks.csv: {row.scan} is listed twice" }
     }
 
-    @by_scan[row.scan] = lock
+    locks.by_scan[row.scan] = row.lock()
   }
-}
 
-pub fn Locks.for_scan(self, file_name: Str) -> Lock { @by_scan.get(file_name) else Lock {} }
+  locks
+}

@@ -1,10 +1,6 @@
 const heading = "scan,exposure,red,green,blue\n"
 
-fn locks_in(text: Str) -> Locks {
-  var locks = Locks.new()
-  locks.add_file(text, ["1.tif", "2.tif", "3.tif"])
-  locks
-}
+fn locks_in(text: Str) -> Locks { Locks.of(rows_in(text), ["1.tif", "2.tif", "3.tif"]) }
 
 fn complaint(text: Str) -> Text {
   _ = locks_in(text) catch failure { return failure.message }

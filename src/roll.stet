@@ -6,7 +6,7 @@ import ./balance { Balance }
 import ./color { Color }
 import ./failure { Failure }
 import ./grade { Grade }
-import ./locks { Locks }
+import ./locks { Locks, Row }
 import ./preview { Preview }
 import ./reading { Reading }
 import ./scan { Scan }
@@ -94,6 +94,16 @@ fn Survey.of(folder: Path, name: Str, file_name: Str) -> Survey {
   })
 }
 
+fn survey_all(folder: Path, scans: [(Text, Text)]) -> List<Survey> {
+  claim if succeeds {
+    result.size == scans.size and every at, survey in result {
+      survey.name == scans[at].0 and survey.file_name == scans[at].1
+    }
+  }
+
+  cores.map(scans, ((name, file_name)) => Survey.of(folder, name, file_name))
+}
+
 spec fn outcome_of(roll_balance: Balance?) -> balance.Outcome {
   if roll_balance is some(found) { :balanced(found) } else { :all_blank }
 }
@@ -137,18 +147,60 @@ fn Roll.of(take surveys: List<Survey>, given_base: Color?, roll_locks: Locks) ->
   Roll { frames, balance: roll_balance, given_base }
 }
 
+fn read_lock_rows(folder: Path, file_name: Str) -> List<Row> {
+  locks.rows_in(io.read_text("{folder}/{file_name}"))
+}
+
+// The roll has the scan that each row names, and prints it with the row's values.
+spec fn Roll.honors(self, rows: [Row]) -> Bool {
+  every row in rows {
+    row.is_blank() or any frame in @frames {
+      frame.survey.file_name == row.scan and row.is_honored_by(frame.grade.recipe.correction)
+    }
+  }
+}
+
 pub fn Roll.read(folder: Path, given_base: Color?) -> Roll {
+  claim never uses files except [files.read]
   claim if succeeds { result.given_base == given_base }
+
+  // Rule 4: every locks.csv in the folder is read, and each of its rows reaches its own frame.
+  claim if succeeds {
+    any io.list_names(path) returned names {
+      path == folder and every name in names {
+        not locks.is_locks_file(name)
+          or any read_lock_rows(from, file_name) returned _ { from == folder and file_name == name }
+      }
+    }
+  }
+
+  claim if succeeds {
+    every read_lock_rows(_, _) returned rows { result.honors(rows) }
+  }
 
   file_names = io.list_names(folder)
   scans = scans_among(file_names)
-  var roll_locks = Locks.new()
-  for file_name in file_names.filter(name => locks.is_locks_file(name)) {
-    roll_locks.add_file(io.read_text("{folder}/{file_name}"), scans.map(((_, file)) => file))
+  var lock_rows = List<Row>()
+  for at, file_name in file_names {
+    invariant every name in file_names[..at] {
+      not locks.is_locks_file(name)
+        or any read_lock_rows(from, read) returned _ { from == folder and read == name }
+    }
+
+    invariant every read_lock_rows(_, _) returned rows {
+      every row in rows { lock_rows.has(row) }
+    }
+
+    if locks.is_locks_file(file_name) { lock_rows.append(read_lock_rows(folder, file_name)) }
   }
 
-  surveys = cores.map(scans, ((name, file_name)) => Survey.of(folder, name, file_name))
-  Roll.of(surveys, given_base, roll_locks)
+  scan_files = scans.map(((_, file)) => file)
+  roll_locks = Locks.of(lock_rows, scan_files)
+  surveys = survey_all(folder, scans)
+  roll = Roll.of(surveys, given_base, roll_locks)
+  prove every at, frame in roll.frames { frame.survey.file_name == scan_files[at] }
+  prove roll.honors(lock_rows)
+  roll
 }
 
 // The rolls have the same balance. Two frames that read the same and have the same lock get the
