@@ -50,8 +50,27 @@ fn frame_name(file_name: Str) -> Str? {
 
 // Returns each scan's frame name and file name. Case is ignored, since some disks ignore it.
 fn scans_among(file_names: [Text]) -> List<(Text, Text)> {
+  claim if succeeds {
+    every file_name in file_names {
+      frame_name(file_name) is none or any scan in result { scan.1 == file_name }
+    }
+  }
+
+  claim if succeeds {
+    every at, scan in result {
+      every earlier in result[..at] { earlier.0 != scan.0 }
+    }
+  }
+
   var scans = Map<Text, (Text, Text)>()
-  for file_name in file_names {
+  for at, file_name in file_names {
+    invariant every key, scan in scans { key == unicode.name_key(scan.0) }
+    invariant every done in file_names[..at] {
+      if frame_name(done) is some(name) {
+        scans.get(unicode.name_key(name)) is some(scan) and scan.1 == done
+      }
+    }
+
     name = frame_name(file_name) else continue
     key = unicode.name_key(name)
     if scans.get(key) is some((_, other)) {
@@ -81,6 +100,7 @@ pub fn with_scan<T: Owned>(
 
 fn Survey.of(folder: Path, name: Str, file_name: Str) -> Survey {
   claim if succeeds { result.name == name and result.file_name == file_name }
+  claim before with_scan<Survey>(from, opened, _) { from == folder and opened == file_name }
 
   with_scan(folder, file_name, scan => {
     preview = Preview.of(scan.layout.width, scan.layout.height, use_row => scan.each_row(use_row))
@@ -163,6 +183,21 @@ spec fn Roll.honors(self, rows: [Row]) -> Bool {
 pub fn Roll.read(folder: Path, given_base: Color?) -> Roll {
   claim never uses files except [files.read]
   claim if succeeds { result.given_base == given_base }
+
+  // Every scan in the folder is a frame, and no two frames' pictures have the same name.
+  claim if succeeds {
+    any io.list_names(path) returned names {
+      path == folder and every name in names {
+        frame_name(name) is none or any frame in result.frames { frame.survey.file_name == name }
+      }
+    }
+  }
+
+  claim if succeeds {
+    every at, frame in result.frames {
+      every earlier in result.frames[..at] { earlier.survey.name != frame.survey.name }
+    }
+  }
 
   // Rule 4: every locks.csv in the folder is read, and each of its rows reaches its own frame.
   claim if succeeds {
