@@ -5,11 +5,48 @@ import ./fast_print { Printer }
 import ./large_file
 import ./png
 import ./recipe { Recipe }
-import ./roll { Roll, with_scan }
+import ./roll { Frame, Roll, with_scan }
 import ./scan { Scan }
 import ./sheet
 
 pub type Version = fast | plain
+
+// The levels are those of the row's first samples, each within one of the recipe's.
+spec fn is_print_of(levels: [u8], row: [u8], recipe: Recipe) -> Bool {
+  2 * levels.size <= row.size and every at, level in levels {
+    plain = recipe.level(at % 3, row.load_le16(2 * at))
+    plain - 1 <= level <= plain + 1
+  }
+}
+
+fn joined(levels: ProofOnly<List<u8>>, more: [u8]) -> ProofOnly<List<u8>> {
+  proof_only(levels + more)
+}
+
+// Adds a row of a scan to its picture. For the claim's sake, it returns the levels that it added.
+fn print_row<E>(
+  printer: Printer,
+  row: [u8],
+  edit encoder: png.Encoder,
+  write: fn([u8]) fails E,
+) -> ProofOnly<List<u8>> {
+  require row.size == 2 * encoder.row_bytes
+
+  claim if succeeds {
+    2 * result.size == row.size and is_print_of(result, row, printer.recipe)
+  }
+
+  var printed: ProofOnly<List<u8>> = proof_only([])
+  encoder.add_row(write, (start, edit levels) => {
+    invariant printed.size == min(start, row.size / 2) and is_print_of(printed, row, printer.recipe)
+
+    prove start % 3 == 0
+    printer.print(row[2 * start..2 * (start + levels.size)], edit levels)
+    printed = joined(printed, levels)
+  })
+
+  printed
+}
 
 fn save_picture(scan: Scan, recipe: Recipe, version: Version, folder: io.Folder, name: Str) {
   layout = scan.layout
@@ -22,18 +59,31 @@ fn save_picture(scan: Scan, recipe: Recipe, version: Version, folder: io.Folder,
   printer = if version is :fast { Printer.fast(recipe) } else { Printer.plain(recipe) }
   large_file.save(folder, name, write => {
     var encoder = png.Encoder.start(header, write)
-    scan.each_row(row => {
-      encoder.add_row(write, (start, edit levels) => {
-        samples = row[2 * start..2 * (start + levels.size)]
-        printer.print(samples, edit levels)
-      })
-    })
-
+    scan.each_row(row => { _ = print_row(printer, row, edit encoder, write) })
     encoder.finish(write)
   })
 }
 
+fn save_frame(frame: Frame, scans: Path, version: Version, folder: io.Folder) {
+  // A frame's picture is printed from its own scan, with its own settings, under its own name.
+  claim before with_scan<()>(from, file_name, _) {
+    from == scans and file_name == frame.survey.file_name
+  }
+
+  claim before print_row(printer, _, _, _) { identical(printer.recipe, frame.grade.recipe) }
+  claim before large_file.save(_, name, _, _) { name == "{frame.survey.name}.png" }
+  claim if succeeds { large_file.save returned _ }
+
+  with_scan(scans, frame.survey.file_name, scan => {
+    save_picture(scan, frame.grade.recipe, version, folder, "{frame.survey.name}.png")
+  })
+}
+
 pub fn save(roll: Roll, scans: Path, out: Path, version: Version) {
+  claim if succeeds {
+    every frame in roll.frames { save_frame(frame: frame) returned _ }
+  }
+
   io.make_folders(out)
   _lock = io.lock("{out}/")  // Two runs at once would leave some pictures from each.
 
@@ -41,11 +91,6 @@ pub fn save(roll: Roll, scans: Path, out: Path, version: Version) {
   sheet_path: Path = "{out}/sheet.html"
   io.remove(sheet_path)
   folder = io.Folder.open_to_edit(out)
-  _ = cores.map(roll.frames, frame => {
-    with_scan(scans, frame.survey.file_name, scan => {
-      save_picture(scan, frame.grade.recipe, version, folder, "{frame.survey.name}.png")
-    })
-  })
-
+  _ = cores.map(roll.frames, frame => save_frame(frame, scans, version, folder))
   io.save_with(sheet_path, write => sheet.write_page(roll, write))
 }

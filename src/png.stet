@@ -37,7 +37,7 @@ fn Header.write<E>(self, write: fn([u8]) fails E) {
 
 // Gathers a chunk of pixel data, which is part of a zlib stream of stored blocks. The chunk is the
 // first `size` bytes of `buffer`, whose length only grows, so that it's never cleared again.
-pub type Encoder { row_bytes: Size, buffer: List<u8>, size: Size, checksum: u32 }
+pub type Encoder { pub readonly row_bytes: Size, buffer: List<u8>, size: Size, checksum: u32 }
 
 // A chunk starts with its size and its kind.
 const chunk_head_bytes = 8
@@ -81,7 +81,7 @@ fn Encoder.flush<E>(edit self, write: fn([u8]) fails E) {
 
 // Adds the next row from the top. `print(start, edit levels)` has to set all of `levels`, which are
 // whole pixels of the row, from its level number `start` on.
-pub fn Encoder.add_row<E>(edit self, write: fn([u8]) fails E, print: fn(Size, edit [u8])) {
+pub fn Encoder.add_row<E>(edit self, write: fn([u8]) fails E, print: fn(Int, edit [u8])) {
   @add_block(1, is_last: false, (edit filter) => filter.fill(0))  // The row isn't filtered.
   for start in 0..@row_bytes by max_block_bytes {
     size = u16(min(@row_bytes - start, max_block_bytes))
