@@ -18,6 +18,13 @@ data Options {
 
 Options is cli.Cli { roll as "ROLL", out as "OUT", base as "--base R G B" }
 
+// Rule 5: nothing is written until the whole roll has been read, and then only for that roll.
+claim never uses files except [files.read, output.save]
+
+claim before output.save(saved, scans, _, _) {
+  any Roll.read(folder, _) returned graded { folder == scans and identical(graded, saved) }
+}
+
 fn run(options: Options) {
   base: Color? = if options.base is some((red, green, blue)) { [red, green, blue] } else { none }
   graded = Roll.read(options.roll.path(), base)

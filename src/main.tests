@@ -214,6 +214,19 @@ test "a damaged scan stops the run before anything is written" with scenarios {
   })
 }
 
+test "so does damage in the last strip of a compressed scan, and old pictures stay" with scenarios {
+  with_roll(() => {
+    run_well("roll out")
+    sheet_before = read_file("out/sheet.html")
+    var file = scan_file(stock.frame(0.0), Format { packing: :lzw })
+    directory = Int(file.load_le32(4))
+    file[directory - 8..directory].fill(255)
+    write_file("roll/5.tif", file)
+    expect run_command("roll out") == refusal("5.tif: the file is damaged")
+    expect read_file("out/sheet.html") == sheet_before and read_file_bytes("out/5.png") is none
+  })
+}
+
 test "scans are left as they were, even if the pictures go beside them" with scenarios {
   with_roll(() => {
     run_well("roll roll")

@@ -73,14 +73,37 @@ fn save_frame(frame: Frame, scans: Path, version: Version, folder: io.Folder) {
   claim before print_row(printer, _, _, _) { identical(printer.recipe, frame.grade.recipe) }
   claim before large_file.save(_, name, _, _) { name == "{frame.survey.name}.png" }
   claim if succeeds { large_file.save returned _ }
+  claim never uses png.Encoder.add_row except [print_row]
 
   with_scan(scans, frame.survey.file_name, scan => {
     save_picture(scan, frame.grade.recipe, version, folder, "{frame.survey.name}.png")
   })
 }
 
+fn sheet_path(out: Path) -> Path { "{out}/sheet.html" }
+
 pub fn save(roll: Roll, scans: Path, out: Path, version: Version) {
   claim if succeeds {
+    every frame in roll.frames { save_frame(frame: frame) returned _ }
+  }
+
+  // Rule 5: only the sheet is removed, and only it and PNG files are saved, so no scan is changed.
+  claim never uses files except [
+    files.read,
+    io.make_folders,
+    io.lock,
+    io.Folder.open_to_edit,
+    io.remove,
+    io.save_with,
+    large_file.save,
+  ]
+  claim before io.remove(path, _) { path == sheet_path(out) }
+  claim before io.save_with(path, _, _) { path == sheet_path(out) }
+  claim before large_file.save(_, name, _, _) { name.ends_with(".png") }
+
+  // A folder that has a sheet has all of that sheet's pictures.
+  claim before save_frame(_, _, _, _) { io.remove returned _ and not io.save_with called }
+  claim before io.save_with(_, _, _) {
     every frame in roll.frames { save_frame(frame: frame) returned _ }
   }
 
@@ -88,9 +111,8 @@ pub fn save(roll: Roll, scans: Path, out: Path, version: Version) {
   _lock = io.lock("{out}/")  // Two runs at once would leave some pictures from each.
 
   // The old sheet goes first and the new one comes last, so a sheet is always true of its pictures.
-  sheet_path: Path = "{out}/sheet.html"
-  io.remove(sheet_path)
+  io.remove(sheet_path(out))
   folder = io.Folder.open_to_edit(out)
   _ = cores.map(roll.frames, frame => save_frame(frame, scans, version, folder))
-  io.save_with(sheet_path, write => sheet.write_page(roll, write))
+  io.save_with(sheet_path(out), write => sheet.write_page(roll, write))
 }
