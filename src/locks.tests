@@ -14,6 +14,13 @@ test "each filled cell is locked, even at zero" {
   expect locks.for_scan("3.tif") == Lock {}
 }
 
+test "columns are found by name, others are ignored, and one that's there twice is refused" {
+  locks = locks_in("blue,note,green,red,exposure,scan\n1,too dark,2,3,4,1.tif\n")
+  expect locks.for_scan("1.tif") == Lock { exposure: 4, filters: [3, 2, 1] }
+  expect complaint("scan,exposure,red,green,blue,red\n1.tif,,1,,,2")
+    == "locks.csv: two columns have the same name, on line 1"
+}
+
 test "a lock that can't be honored is refused" {
   expect complaint("{heading}4.tif,1,,,") == "locks.csv: the roll has no scan named \"4.tif\""
   expect complaint("{heading},1,,,") == "locks.csv: the roll has no scan named \"\""

@@ -135,6 +135,18 @@ test "a lock holds on a blank frame" with scenarios {
   })
 }
 
+test "every file of locks is read, and two that lock the same frame are refused" with scenarios {
+  with_roll(() => {
+    heading = "scan,exposure,red,green,blue\n"
+    write_file("roll/locks.csv", "{heading}1.tif,7,,,\n")
+    write_file("roll/Locks.csv", "{heading}2.tif,,,-7,\n")
+    sheet_text = run_command("roll out").stdout
+    expect sheet_text.contains("+7.00 locked") and sheet_text.contains("-7.00 locked")
+    write_file("roll/Locks.csv", "{heading}1.tif,,,-7,\n")
+    expect run_command("roll out") == refusal("locks.csv: 1.tif is listed twice")
+  })
+}
+
 test "a lock that can't be honored stops the run" with scenarios {
   with_roll(() => {
     write_file("roll/locks.csv", "scan,exposure,red,green,blue\n7.tif,1,,,\n")

@@ -48,20 +48,27 @@ fn print_row<E>(
   printed
 }
 
-fn save_picture(scan: Scan, recipe: Recipe, version: Version, folder: io.Folder, name: Str) {
-  layout = scan.layout
+fn write_picture<E>(from: Scan, printer: Printer, write: fn([u8]) fails E) {
+  // Every row of the scan is printed.
+  claim if succeeds { print_row.calls.size == scan.give_row.calls.size }
+  claim if succeeds { print_row.calls.size == from.layout.height }
+
+  layout = from.layout
   header = png.Header {
     width: layout.width,
     height: layout.height,
     orientation: layout.orientation,
   }
 
+  var encoder = png.Encoder.start(header, write)
+  from.each_row(row => { _ = print_row(printer, row, edit encoder, write) })
+
+  encoder.finish(write)
+}
+
+fn save_picture(scan: Scan, recipe: Recipe, version: Version, folder: io.Folder, name: Str) {
   printer = if version is :fast { Printer.fast(recipe) } else { Printer.plain(recipe) }
-  large_file.save(folder, name, write => {
-    var encoder = png.Encoder.start(header, write)
-    scan.each_row(row => { _ = print_row(printer, row, edit encoder, write) })
-    encoder.finish(write)
-  })
+  large_file.save(folder, name, write => write_picture(scan, printer, write))
 }
 
 fn save_frame(frame: Frame, scans: Path, version: Version, folder: io.Folder) {

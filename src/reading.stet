@@ -48,6 +48,14 @@ pub fn Tones.is_overexposed(self, base: Color) -> Bool {
 
 // The tones of some cells, leaving out `percent` of them at each end of each channel's range.
 fn Tones.of(cells: [Cell], percent: Int) -> Tones {
+  claim every channel in 0..3 {
+    sorted = cells.map(cell => cell[channel]).sorted()
+    left_out = cells.size * percent / 100
+    sorted.get(left_out) == u16(result.highlights[channel])
+      and sorted.get(cells.size / 2) == u16(result.midtones[channel])
+      and sorted.get(cells.size - 1 - left_out) == u16(result.shadows[channel])
+  }
+
   left_out = cells.size * percent / 100
   places: [Size; 3] = [cells.size - 1 - left_out, cells.size / 2, left_out]
   lights = per_channel(channel => ranks.at_places(cells.map(cell => cell[channel]), places))

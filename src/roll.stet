@@ -98,12 +98,23 @@ pub fn with_scan<T: Owned>(
   }
 }
 
+fn preview_of(from: Scan) -> Preview {
+  // Every row of the scan is shrunk.
+  claim if succeeds {
+    preview.Shrinker.add_row.calls.size == scan.give_row.calls.size
+  }
+
+  claim if succeeds { preview.Shrinker.add_row.calls.size == from.layout.height }
+
+  Preview.of(from.layout.width, from.layout.height, use_row => from.each_row(use_row))
+}
+
 fn Survey.of(folder: Path, name: Str, file_name: Str) -> Survey {
   claim if succeeds { result.name == name and result.file_name == file_name }
   claim before with_scan<Survey>(from, opened, _) { from == folder and opened == file_name }
 
   with_scan(folder, file_name, scan => {
-    preview = Preview.of(scan.layout.width, scan.layout.height, use_row => scan.each_row(use_row))
+    preview = preview_of(scan)
     Survey {
       name,
       file_name,
