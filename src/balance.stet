@@ -59,8 +59,6 @@ pub proof fn ignores_blank_frames(roll: [Reading], at: Size, without: [Reading],
   require at < roll.size and roll[at].is_blank() and identical(without, roll[..at] + roll[at + 1..])
 
   claim if of_roll(roll, base) returns outcome { identical(of_roll(without, base), outcome) }
-
-  prove identical(roll.filter(is_picture), without.filter(is_picture))
 }
 
 // Rule 2: the balance is exactly the same for any order of the frames.

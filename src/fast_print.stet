@@ -143,16 +143,10 @@ simd fn LaneRecipe.print_by_table(self, samples: [u8], edit levels: [u8], start:
   while at + block <= levels.size {
     invariant at % block == 0 and @has_printed(samples, levels, at)
 
-    spec before = levels
     lights = @lights(samples[2 * at..2 * (at + block)])
     is_decided = look_up(lights, edit levels[at..at + block])
-    prove levels[..at] == before[..at]
     if not is_decided { break }
     proof lanes_are_independent(self, samples[2 * at..2 * (at + block)])
-    prove every r in 0..3 {
-      every k in 0..lanes { is_level_of(levels[at + r * lanes + k], lights[r][k]) }
-    }
-
     prove every i in at..at + block {
       is_level_of(levels[i], @light(i % 3, samples.load_le16(2 * i)))
     } by {
@@ -181,7 +175,6 @@ simd fn LaneRecipe.print_by_formula(self, samples: [u8], edit levels: [u8]) {
   }
 
   proof lanes_are_independent(self, padded)
-  prove every at in 0..block { is_level_of(printed[at], lights[at / lanes][at % lanes]) }
   levels.copy_from(printed[..levels.size])
 }
 

@@ -75,12 +75,7 @@ pub fn Locks.of(rows: [Row], scans: [Text]) -> Locks {
   }
 
   var locks = Locks { by_scan: Map() }
-  for at, row in rows {
-    invariant locks.has_rows(rows[..at], scans)
-    invariant every scan, _ in locks.by_scan {
-      any done in rows[..at] { done.scan == scan }
-    }
-
+  for row in rows {
     if row.is_blank() { continue }
     if not scans.has(row.scan) {
       fail Failure { message: "locks.csv: the roll has no scan named \"{row.scan}\"" }

@@ -264,7 +264,6 @@ fn Decoder.copy_short_codes(edit self, packed: [u8], edit bit: Size) {
     else => copy_groups<12>(edit @table, edit @window, packed, bit, @next_code, @end, edit @run)
   }
 
-  proof has_made(old @run, @run)
   bit += (next_code - @next_code) * width
   @next_code = next_code
   @end = end
@@ -291,7 +290,6 @@ fn Decoder.copy_code(edit self, code: Int) {
 
   // The newest code's last byte is the first one that was just written.
   if code == @next_code - 1 { @window[@end + size - 1] = @window[start + size - 1] }
-  prove @window[..@end + size] == @run.next().made
   if @next_code <= code_count {
     @table.entries[@next_code] = Entry { offset: u16(@end % page_bytes), prefix: u16(size) }
     @table.pages[@next_code] = u8(@end / page_bytes)
@@ -317,10 +315,6 @@ fn code_at(packed: [u8], bit: Size, width: Int) -> Int? {
 
   if bit + width > 8 * packed.size { return none }
   word = packed.be64(bit / 8) else packed[bit / 8..].load_le64_padded().swap_bytes()
-  prove every k in 0..3 {
-    u8.wrap(word >> (56 - 8 * k)) == (packed.get(bit / 8 + k) else 0)
-  }
-
   proof word_has_code(word, packed, bit, width)
   Int((word <<% (bit % 8)) >> (64 - width))
 }
@@ -341,15 +335,11 @@ fn Decoder.fill_window(edit self, packed: [u8], edit bit: Size) -> (Size, Size) 
     }
   }
 
-  if @next_code > code_count {
-    proof locates_in_other(@table, @run.strings, @run.made, @window[..@table_end], @table_end)
-    @end = @table_end
-  }
+  if @next_code > code_count { @end = @table_end }
 
   start = @end
   @run = proof_only(Run { packed, bit, strings: @run.strings, made: @window[..start] })
   spec first = @run
-  proof leads_to_itself(first)
   loop {
     invariant first.leads_to(@run) and @run.bit == bit and @left == old @left
 

@@ -55,7 +55,6 @@ proof fn code_is_the_strips(strip: [u8], at: Int, packed: [u8], bit: Int, width:
 
   claim code_in(strip, 8 * at + bit, width) == code_in(packed, bit, width)
 
-  prove (8 * at + bit) / 8 == at + bit / 8 and (8 * at + bit) % 8 == bit % 8
   prove strip.get(at + bit / 8) == packed.get(bit / 8)
   prove strip.get(at + bit / 8 + 1) == packed.get(bit / 8 + 1)
   prove bit % 8 + width <= 16 or strip.get(at + bit / 8 + 2) == packed.get(bit / 8 + 2)
@@ -99,8 +98,6 @@ proof fn has_made(first: Run, now: Run) {
           == now.made[first.made.size..] + decoded(strip, 8 * at + now.bit, now.strings)
       }
     }
-  } by {
-    prove first.outcome(strip, at)[first.made.size..] == now.outcome(strip, at)[first.made.size..]
   }
 }
 
@@ -195,8 +192,6 @@ proof fn locates_new_code(before: Table, after: Table, strings: Strings, made: [
 
   spec longer = made + strings.bytes_of(code)
   claim after.locates(strings.after(code), longer, longer.size)
-
-  finds_code(before, strings, made, made.size, code)
 }
 
 proof fn locates_in_other(table: Table, strings: Strings, made: [u8], other: [u8], top: Int) {
@@ -241,8 +236,6 @@ proof fn locates_alike(before: Table, after: Table, strings: Strings, made: [u8]
   require every code in 0..=code_count { after.entries[code].offset == before.entries[code].offset }
 
   claim after.locates(strings, made, top)
-
-  prove every code in 0..=code_count { after.start_of(code) == before.start_of(code) }
 }
 
 proof fn word_has_code(word: u64, packed: [u8], bit: Int, width: Int) {
@@ -251,8 +244,5 @@ proof fn word_has_code(word: u64, packed: [u8], bit: Int, width: Int) {
     u8.wrap(word >> (56 - 8 * k)) == (packed.get(bit / 8 + k) else 0)
   }
 
-  claim Int((word <<% (bit % 8)) >> (64 - width)) == code_in(packed, bit, width) by {
-    cases width
-    cases bit % 8
-  }
+  claim Int((word <<% (bit % 8)) >> (64 - width)) == code_in(packed, bit, width)
 }

@@ -40,7 +40,7 @@ fn print_row<E>(
   encoder.add_row(write, (start, edit levels) => {
     invariant printed.size == min(start, row.size / 2) and is_print_of(printed, row, printer.recipe)
 
-    prove start % 3 == 0
+    prove start % 3 == 0  // Each part starts with a red sample, as the printer expects.
     printer.print(row[2 * start..2 * (start + levels.size)], edit levels)
     printed = joined(printed, levels)
   })
@@ -62,7 +62,6 @@ fn write_picture<E>(from: Scan, printer: Printer, write: fn([u8]) fails E) {
 
   var encoder = png.Encoder.start(header, write)
   from.each_row(row => { _ = print_row(printer, row, edit encoder, write) })
-
   encoder.finish(write)
 }
 

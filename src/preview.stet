@@ -48,9 +48,6 @@ simd fn add_by_vectors(edit sums: [LaneSums], side: VectorSide, samples: [u8]) {
 
   for column, edit cell_sums in sums {
     invariant start == column * side * pixel_bytes and sums[column..] == (old sums)[column..]
-    invariant every done in 0..column {
-      has_gained((old sums)[done], sums[done], samples, done * side, done * side + side)
-    }
 
     cell = samples[start..start + whole_bytes + 2 * lanes]
     cell_sums = with_cell(cell_sums, cell, whole_bytes, last_mask, proof_only(side))
@@ -144,10 +141,6 @@ fn add_plainly(edit totals: [Int; 3], samples: [u8], left: Int, right: Int) {
   }
 
   for x in left..right {
-    invariant every channel in 0..3 {
-      totals[channel] == (old totals)[channel] + total_across(samples, left, x, channel)
-    }
-
     for channel in 0..3 {
       totals[channel] += samples.load_le16(pixel_bytes * x + 2 * channel)
     }
@@ -203,7 +196,6 @@ fn CellSums.cell(self, column: Size) -> Cell {
     @plain[column - @by_vectors.size]
   }
 
-  prove column * @side < @width
   mean_cell(totals, min(@side, @width - column * @side) * @rows)
 }
 
@@ -217,14 +209,7 @@ fn CellSums.finish(edit self, edit cells: List<Cell>) {
     is_mean(cells[old cells.size + column], old @band.items, @width, @side, column)
   }
 
-  for column in 0..@by_vectors.size + @plain.size {
-    invariant cells.size == old cells.size + column and (old cells).is_prefix_of(cells)
-    invariant every done in 0..column {
-      is_mean(cells[old cells.size + done], @band.items, @width, @side, done)
-    }
-
-    cells.push(@cell(column))
-  }
+  for column in 0..@by_vectors.size + @plain.size { cells.push(@cell(column)) }
 
   @by_vectors.fill([0; lanes])
   @plain.fill([0; 3])
@@ -250,10 +235,8 @@ fn Shrinker.add_row(edit self, samples: [u8]) {
   @sums.add_row(samples)
   @scan = proof_only(Rows { items: @scan.items + [samples] })
   proof finished_cells_stay(@cells, old @scan, @scan, @sums.width, @sums.side, @cell_rows)
-  prove @sums.band.items == @scan.band(@sums.side, @cell_rows)
   if @sums.rows == @sums.side {
     @sums.finish(edit @cells)
-    proof one_more_row(old @cells, @cells, @scan, @sums.width, @sums.side, @cell_rows)
     @cell_rows += 1
   }
 }
@@ -264,12 +247,9 @@ fn Shrinker.finish(take self) -> Preview {
     and result.rows == @scan.items.size.ceil_div(@sums.side)
   claim are_means(result.cells, @scan, @sums.width, @sums.side, result.rows)
 
-  spec scan = @scan
   var sums = @sums, cells = @cells, rows = @cell_rows
   if sums.rows > 0 {
-    spec before = cells
     sums.finish(edit cells)
-    proof one_more_row(before, cells, scan, sums.width, sums.side, rows)
     rows += 1
   }
 

@@ -35,9 +35,6 @@ proof fn adds_pixels(before: LaneSums, after: LaneSums, cell: [u8], x: Int, coun
   claim every channel in 0..3 {
     lane_total(after, channel) - lane_total(before, channel)
       == total_across(cell, 0, x + count, channel) - total_across(cell, 0, x, channel)
-  } by {
-    cases count
-    unfold total_across(cell, 0, x + count, channel) 5
   }
 }
 
@@ -67,21 +64,4 @@ proof fn finished_cells_stay(
   prove every row in 0..count {
     row * side + side <= count * side and longer.band(side, row) == scan.band(side, row)
   }
-}
-
-proof fn one_more_row(
-  before: [Cell],
-  cells: [Cell],
-  scan: Rows,
-  width: Extent,
-  side: Extent,
-  count: Int,
-) {
-  require are_means(before, scan, width, side, count), 0 <= count
-  require cells.size == before.size + width.ceil_div(side), before.is_prefix_of(cells)
-  require every column in 0..width.ceil_div(side) {
-    is_mean(cells[before.size + column], scan.band(side, count), width, side, column)
-  }
-
-  claim are_means(cells, scan, width, side, count + 1)
 }

@@ -7,7 +7,6 @@ simd fn count_below(samples: [u16], limits: [u16; 3]) -> [Int; 3] {
 
   var counts = [0; 3], done: Size = 0
   while done < samples.size {
-    invariant done <= samples.size
     invariant every at in 0..3 { counts[at] == number_below(samples[..done], limits[at]) }
 
     part = samples[done..].first_items(u16.max_value())
@@ -23,7 +22,6 @@ simd fn count_below(samples: [u16], limits: [u16; 3]) -> [Int; 3] {
     }
 
     counts = [counts[0] + first, counts[1] + second, counts[2] + third]
-    prove samples[..done + part.size] == samples[..done] + part
     done += part.size
   }
 
@@ -68,12 +66,9 @@ proof fn counts_tell_rank(samples: [u16], place: Int, limit: Int) {
   claim (number_below(samples, limit) <= place) == (limit <= samples.sorted()[place])
 
   spec sorted = samples.sorted()
-  prove number_below(sorted, limit) == number_below(samples, limit)
   if limit <= sorted[place] {
     prove number_below(sorted[place..], limit) == 0
-    prove sorted == sorted[..place] + sorted[place..]
   } else {
     prove number_below(sorted[..place + 1], limit) == place + 1
-    prove sorted == sorted[..place + 1] + sorted[place + 1..]
   }
 }

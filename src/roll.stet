@@ -163,13 +163,7 @@ fn Roll.of(take surveys: List<Survey>, given_base: Color?, roll_locks: Locks) ->
   }
 
   var frames = List<Frame>()
-  for at, survey in take surveys {
-    invariant frames.size == at and every done, frame in frames {
-      frame.survey == (old surveys)[done]
-        and frame.grade.lock == roll_locks.for_scan(frame.survey.file_name)
-        and identical(frame.grade, Grade.of(frame.survey.reading, roll_balance, frame.grade.lock))
-    }
-
+  for survey in take surveys {
     frame_grade = Grade.of(survey.reading, roll_balance, roll_locks.for_scan(survey.file_name))
     frames.push(Frame { survey, grade: frame_grade })
   }

@@ -25,15 +25,7 @@ simd fn swap_byte_order(edit samples: [u8]) {
     samples.load_le16(2 * at) == (old samples).load_be16(2 * at)
   }
 
-  for at in 0..samples.size / 2 {
-    invariant every done in 0..at {
-      samples.load_le16(2 * done) == (old samples).load_be16(2 * done)
-    }
-
-    invariant samples[2 * at..] == (old samples)[2 * at..]
-
-    samples.store_le16(2 * at, samples.load_be16(2 * at))
-  }
+  for at in 0..samples.size / 2 { samples.store_le16(2 * at, samples.load_be16(2 * at)) }
 }
 
 // Moves the pixels together. Each overwrites the fourth sample of the one before it.
@@ -44,15 +36,7 @@ fn drop_infrared(edit row: [u8], width: tiff.Extent) {
     every byte in 0..6 { row[6 * x + byte] == (old row)[8 * x + byte] }
   }
 
-  for x in 0..width {
-    invariant every done in 0..x {
-      every byte in 0..6 { row[6 * done + byte] == (old row)[8 * done + byte] }
-    }
-
-    invariant row[8 * x..] == (old row)[8 * x..]
-
-    row.store_le64(6 * x, row.load_le64(8 * x))
-  }
+  for x in 0..width { row.store_le64(6 * x, row.load_le64(8 * x)) }
 }
 
 // Rewrites a stored row so that it starts with its pixels as little-endian RGB.

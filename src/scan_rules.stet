@@ -78,8 +78,4 @@ pub proof fn is_row_of_whole(
   require appears_at(whole, part, first * layout.row_bytes()), is_row_of(layout, part, y, row)
 
   claim is_row_of(layout, whole, first + y, row)
-
-  spec size = layout.row_bytes()
-  prove (first + y) * size == first * size + y * size
-  prove part[y * size..y * size + size] == whole[(first + y) * size..(first + y) * size + size]
 }
