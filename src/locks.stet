@@ -34,6 +34,9 @@ Row is csv.Csv
 
 // Spreadsheets save such rows.
 pub fn Row.is_blank(self) -> Bool {
+  // Skipping such a row never drops a value.
+  claim if result { @lock() == Lock {} }
+
   @scan.is_empty() and @exposure is none and @red is none and @green is none and @blue is none
 }
 
