@@ -71,7 +71,8 @@ def check_formats_agree(name, rows, rows_per_strip):
     os.mkdir(name)
     for number, stored_as in enumerate(FORMATS):
         write_tiff(f"{name}/{number}.tif", rows, rows_per_strip, *stored_as)
-    unmask(name, name, "--base", *map(str, make_roll.BASE))
+    base = ["--base", *map(str, make_roll.BASE)]
+    unmask(name, name, *base)
     first = read_rows(f"{name}/0.png")
     assert (len(first), len(first[0])) == (len(rows), 3 * len(rows[0])), name
     assert len(set(b"".join(first))) > 5, name  # A picture of one color would show no mistake.
@@ -80,6 +81,9 @@ def check_formats_agree(name, rows, rows_per_strip):
     with open(f"{name}/sheet.html") as sheet:
         thumbnails = re.findall(r'base64,([^"]*)', sheet.read())
     assert len(thumbnails) == len(FORMATS) and len(set(thumbnails)) == 1, name
+    unmask(name, f"{name}-plain", "--plain", *base)
+    plain = b"".join(read_rows(f"{name}-plain/0.png"))
+    assert max(abs(a - b) for a, b in zip(b"".join(first), plain, strict=True)) <= 1, name
 
 
 def noise(width, height):
