@@ -39,24 +39,57 @@ is redder. A value replaces the one that the sheet shows, and an empty cell stay
 that can't be honored, such as one that names a missing scan, stops the run.
 
 ## What's proved
-These are proved of the frames' measurements and settings, for every call that returns:
-- Adding or removing a blank frame leaves the roll's balance exactly the same, base included.
-- So does reordering the frames.
-- A frame is marked blank exactly when the balance leaves it out. One that measures as perfectly
-  even is always blank, and one whose measured range is a third of a stop or more never is.
-- Each frame's settings have the roll's base and contrast, and every value that its lock gives.
+These hold for every run that doesn't panic. Each says where its proof stops.
+
+**Blank frames and order.** A frame's settings depend only on its own measurements, its lock and the
+roll's balance, and they have the roll's base and contrast. Adding or removing a blank frame, or
+reordering the frames, leaves that balance and the other frames' settings exactly the same. A frame
+is marked blank exactly when the balance leaves it out. One that measures as perfectly even is always
+blank, and one whose measured range is a third of a stop or more never is. That whole pictures are
+then the same, byte for byte, is only tested.
+
+**Locks.** Every locks.csv in the folder is read. Each value in its rows is in the settings of the
+frame that the row names, or else the run stops. Recognizing the file's name and turning its text
+into rows are only tested.
+
+**Fast and plain.** Every level that's printed is within one of the plain version's. The proof can't
+follow the powers and logarithms, so it rests on a check at run time. Before a frame is printed, the
+two versions are compared on all 65,536 samples of each channel, which takes 1 or 2 ms. If they
+differed by more than one, the plain version would print that frame. It's proved that this check
+covers every sample, wherever it is in a row. That the check always passes is only tested.
+
+**From settings to pixels.** Every scan in the folder is one frame, and its picture is printed from
+the scan of that name with that frame's settings. As many rows are printed as the scan has, and each
+level comes from the sample in the same place. This stops where the levels are handed to the PNG
+writer. Which file names count as scans is only tested.
+
+**Reading a scan.** A scan that's read without failing gives exactly its height in rows, each of its
+width. They have the pixels that the file's strips hold, in either byte order, with or without
+infrared, LZW and its predictor, unless the file changes meanwhile. An LZW strip that decodes without
+failing gives exactly its size. No data makes the decoder panic, and it rejects a code only if the
+strip really stands for too few bytes. The formats are as src/lzw_rules.stet and src/scan_rules.stet
+state them. Reading the TIFF's directory, which gives the size and the strips, is only tested, and so
+is that a sound file is accepted.
+
+**Measuring it.** Each cell of a preview is the rounded mean of its square of pixels, and at least 1.
+The percentiles of a list of cells are those that sorting it would give. A frame's measurements are
+taken from its own preview. Choosing the cells to measure is only tested.
+
+**Your files.** Nothing is written until the whole roll has been read without failing. Then a run
+saves only .png files and the sheet, and removes only the old sheet. That goes before the first
+picture, and the new one comes after the last. Saving a file is only tested.
 
 ## What's only tested
-- That those rules hold all the way from the files to the pixels. That takes in measuring a scan,
-  reading locks.csv and matching each lock to its frame.
-- That the fast and plain versions agree within one level: on all 65,536 samples for ordinary and
-  extreme settings, on generated settings, and in the built program.
-- That the SIMD loop's table of the print curve gives its formula's level, on every finite F32.
-- That the fast ways of decoding LZW, undoing its predictor, shrinking a scan and finding its
-  percentiles match plain ones, on generated inputs. That includes decoding a strip to its exact size.
+Beside what's named above:
+- That the rows which are read reach the preview and the printing unchanged. Only their number is
+  proved.
+- That every way of storing a scan gives the same picture and thumbnail in the built program, on the
+  vector instructions of the machine that runs the tests.
+- That the SIMD version passes its check, on 5,000 generated settings that include the extremes, and
+  that its table of the print curve gives its formula's level on every finite F32.
 - That a picture is saved whole or not at all, on a simulated disk that fails and loses power.
-- Reading TIFF, writing PNG, finding the strip, and the verdicts thin and overexposed.
-- That scans are left as they were, and that a damaged one stops the run before anything is written.
+- Writing PNG, the sheet and its thumbnails, finding the strip, and the verdicts thin and overexposed.
+- That a damaged scan is noticed. TIFF has no checksum, so damage that leaves valid samples isn't.
 - That colors come out natural. This has only been tried on simulated film, and not on real scans.
 
 Indexes and arithmetic that aren't proved safe are checked at run time, as is the limit that the
