@@ -42,11 +42,11 @@ that can't be honored, such as one that names a missing scan, stops the run.
 These hold for every run that doesn't panic. Each says where its proof stops.
 
 **Blank frames and order.** A frame's settings depend only on its own measurements, its lock and the
-roll's balance, and they have the roll's base and contrast. Adding or removing a blank frame, or
-reordering the frames, leaves that balance and the other frames' settings exactly the same. A frame
-is marked blank exactly when the balance leaves it out. One that measures as perfectly even is always
-blank, and one whose measured range is a third of a stop or more never is. That whole pictures are
-then the same, byte for byte, is only tested.
+roll's balance, and they have its base and contrast, unless the whole roll is blank. Adding or
+removing a blank frame, or reordering the frames, leaves that balance and the other frames' settings
+exactly the same. A frame is marked blank exactly when the balance leaves it out. One that measures
+as perfectly even is always blank, and one whose measured range is a third of a stop or more never
+is. That whole pictures are then the same, byte for byte, is only tested.
 
 **Locks.** Every locks.csv in the folder is read. Each value in its rows is in the settings of the
 frame that the row names, or else the run stops. Recognizing the file's name and turning its text
@@ -65,15 +65,15 @@ writer. Which file names count as scans is only tested.
 
 **Reading a scan.** A scan that's read without failing gives exactly its height in rows, each of its
 width. They have the pixels that the file's strips hold, in either byte order, with or without
-infrared, LZW and its predictor, unless the file changes meanwhile. An LZW strip that decodes without
-failing gives exactly its size. No data makes the decoder panic, and it rejects a code only if the
-strip really stands for too few bytes. The formats are as src/lzw_rules.stet and src/scan_rules.stet
-state them. Reading the TIFF's directory, which gives the size and the strips, is only tested, and so
-is that a sound file is accepted.
+infrared, LZW and its predictor, unless the file changes meanwhile. An LZW strip that decodes
+without failing gives exactly its size. No data makes the decoder panic, and it rejects a code only
+if the strip really stands for too few bytes. The formats are as src/lzw_rules.stet and
+src/scan_rules.stet state them. Reading the TIFF's directory, which gives the size and the strips,
+is only tested, and so is that a sound file is accepted.
 
-**Measuring it.** Each cell of a preview is the rounded mean of its square of pixels, and at least 1.
-The percentiles of a list of cells are those that sorting it would give. A frame's measurements are
-taken from its own preview. Choosing the cells to measure is only tested.
+**Measuring it.** Each cell of a preview is the rounded mean of its square of pixels, and at least
+1. The percentiles of a list of cells are those that sorting it would give. A frame's measurements
+are taken from its own preview. Choosing the cells to measure is only tested.
 
 **Your files.** Nothing is written until the whole roll has been read without failing. Then a run
 saves only .png files and the sheet, and removes only the old sheet. That goes before the first
@@ -88,7 +88,8 @@ Beside what's named above:
 - That the SIMD version passes its check, on 5,000 generated settings that include the extremes, and
   that its table of the print curve gives its formula's level on every finite F32.
 - That a picture is saved whole or not at all, on a simulated disk that fails and loses power.
-- Writing PNG, the sheet and its thumbnails, finding the strip, and the verdicts thin and overexposed.
+- Writing PNG, the sheet and its thumbnails, finding the strip, and the verdicts thin and
+  overexposed.
 - That a damaged scan is noticed. TIFF has no checksum, so damage that leaves valid samples isn't.
 - That colors come out natural. This has only been tried on simulated film, and not on real scans.
 

@@ -42,7 +42,8 @@ def lzw(data):
 def stored_row(pixels, order, channels, packing, dust):
     samples = [sample for pixel in pixels for sample in (*pixel, dust.randrange(65536))[:channels]]
     if packing == "differences":
-        samples = [(sample - left) % 65536 for sample, left in zip(samples, [0] * channels + samples)]
+        lefts = [0] * channels + samples
+        samples = [(sample - left) % 65536 for sample, left in zip(samples, lefts)]
     return struct.pack(f"{order}{len(samples)}H", *samples)
 
 
@@ -63,7 +64,8 @@ def write_tiff(path, rows, rows_per_strip, order, channels, packing):
         entries += struct.pack(f"{order}HHII", tag, 4, len(values), value)
         lists += struct.pack(f"{order}{len(values)}I", *values)
     with open(path, "wb") as file:
-        file.write((b"II" if order == "<" else b"MM") + struct.pack(f"{order}HI", 42, end + len(lists)))
+        file.write(b"II" if order == "<" else b"MM")
+        file.write(struct.pack(f"{order}HI", 42, end + len(lists)))
         file.writelines([*strips, lists, struct.pack(f"{order}H", len(tags)), entries, bytes(4)])
 
 
