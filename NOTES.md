@@ -32,4 +32,6 @@
   roll's folder is refused, and so are two scans whose names differ only in case or extension.
 - A run replaces the pictures of the same names, and leaves other files. It removes the old sheet
   first and saves the new one last, so a folder with no sheet holds an unfinished run.
+- A scan that changes after it was measured stops the run, and its picture isn't saved. A change is
+  told by the file's size, time and identity.
 - Two runs into one folder take turns.

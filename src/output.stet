@@ -65,9 +65,13 @@ fn write_picture<E>(from: Scan, printer: Printer, write: fn([u8]) fails E) {
   encoder.finish(write)
 }
 
-fn save_picture(scan: Scan, recipe: Recipe, version: Version, folder: io.Folder, name: Str) {
+fn save_picture(scan: Scan, frame: Frame, version: Version, folder: io.Folder) {
+  recipe = frame.grade.recipe
   printer = if version is :fast { Printer.fast(recipe) } else { Printer.plain(recipe) }
-  large_file.save(folder, name, write => write_picture(scan, printer, write))
+  large_file.save(folder, "{frame.survey.name}.png", write => {
+    write_picture(scan, printer, write)
+    scan.check_unchanged(frame.survey.stat)  // Coming last, this covers both passes over the scan.
+  })
 }
 
 fn save_frame(frame: Frame, scans: Path, version: Version, folder: io.Folder) {
@@ -81,9 +85,7 @@ fn save_frame(frame: Frame, scans: Path, version: Version, folder: io.Folder) {
   claim if succeeds { large_file.save returned _ }
   claim never uses png.Encoder.add_row except [print_row]
 
-  with_scan(scans, frame.survey.file_name, scan => {
-    save_picture(scan, frame.grade.recipe, version, folder, "{frame.survey.name}.png")
-  })
+  with_scan(scans, frame.survey.file_name, scan => save_picture(scan, frame, version, folder))
 }
 
 fn sheet_path(out: Path) -> Path { "{out}/sheet.html" }

@@ -1,5 +1,4 @@
 import system { FakeDisk }
-import ./failure { Failure }
 import ./film { Film, scan_file }
 
 with Fs, Disk, FileInfo, FileControl = FakeDisk.new()
@@ -13,6 +12,6 @@ test "a scan that's replaced after it was measured isn't printed" {
   save_scan("roll/1.tif", -4.0)
   thin = Roll.read("roll", none)
   save_scan("roll/1.tif", 4.0)
-  expect save(thin, "roll", "out", :plain) fails Failure { .. }
+  expect save(thin, "roll", "out", :plain) fails io.Error { reason: :changed, .. }
   expect io.list_names("out").is_empty()
 }

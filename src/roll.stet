@@ -16,6 +16,7 @@ import ./tiff
 pub type Survey {
   pub readonly name: Text,
   pub readonly file_name: Text,
+  pub readonly stat: io.Stat,
   pub readonly orientation: tiff.Orientation,
   pub readonly preview: Preview,
   pub readonly reading: Reading,
@@ -118,6 +119,7 @@ fn Survey.of(folder: Path, name: Str, file_name: Str) -> Survey {
     Survey {
       name,
       file_name,
+      stat: scan.stat,
       orientation: scan.layout.orientation,
       reading: Reading.of(preview),
       preview,

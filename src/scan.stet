@@ -11,13 +11,20 @@ import ./tiff { Layout, Problem, Strip }
 // Each read is about this large, so that its rows are still in the cache when they're used.
 const band_bytes = 1 << 18
 
-pub type Scan { file: io.File, pub readonly layout: Layout }
+// `stat` is from before anything was read.
+pub type Scan { file: io.File, pub readonly stat: io.Stat, pub readonly layout: Layout }
   claim @layout.strips.sum(strip => strip.rows) == @layout.height
 
 pub fn Scan.open(path: Path) -> Scan {
   file = io.open(path)
+  stat = file.stat()
   layout = Layout.read(file.size(), (at, size) => file.read_exact(at, size))
-  Scan { file, layout }
+  Scan { file, stat, layout }
+}
+
+// Fails unless this is the file that had that `stat`, and it hasn't been written to since.
+pub fn Scan.check_unchanged(self, since: io.Stat) {
+  if @file.stat() != since { fail @file.error(:changed) }
 }
 
 simd fn swap_byte_order(edit samples: [u8]) {
