@@ -1,4 +1,5 @@
 import system { FakeDisk }
+import ./failure { Failure }
 import ./film { Film, scan_file }
 
 with Fs, Disk, FileInfo, FileControl = FakeDisk.new()
@@ -14,4 +15,14 @@ test "a scan that's replaced after it was measured isn't printed" {
   save_scan("roll/1.tif", 4.0)
   expect save(thin, "roll", "out", :plain) fails io.Error { reason: :changed, .. }
   expect io.list_names("out").is_empty()
+}
+
+test "a run that read the roll before a lock was added doesn't undo a later run's work" {
+  save_scan("roll/1.tif", 0.0)
+  overtaken = Roll.read("roll", none)
+  io.save("roll/locks.csv", "scan,exposure,red,green,blue\n1.tif,2,,,\n")
+  save(Roll.read("roll", none), "roll", "out", :plain)
+  locked = io.read("out/1.png")
+  save(overtaken, "roll", "out", :plain) catch Failure(_) {}
+  expect io.read("out/1.png") == locked and io.read_text("out/sheet.html").contains("+2.00 locked")
 }
