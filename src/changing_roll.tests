@@ -1,6 +1,6 @@
 // These tests change a roll before each of a run's file operations in turn.
 import sim
-import server/scenarios { read_file_bytes, run_command, write_file }
+import server/scenarios { read_file_bytes, remove_file, run_command, write_file }
 import ./film { Film, scan_file }
 import ./main
 import ./preview { Preview, cell_of }
@@ -9,7 +9,7 @@ const stock = Film {}
 const options = "--plain --base 36000 14500 8200"
 
 // A run takes fewer file operations than this.
-const max_operations = 70
+const max_operations = 100
 
 fn tiny_scan(brightness: F64) -> List<u8> {
   cells = [stock.expose(brightness), stock.expose(8.0 * brightness)].map(cell_of)
@@ -46,6 +46,46 @@ test "whenever a scan is replaced, no run mixes the old one with the new" with s
     } else {
       expect run.exit_code == 1 and run.stderr.contains("1.tif") and run.stderr.contains("changed")
       expect output_in("out") == Output { picture: none, sheet: none }
+    }
+  })
+}
+
+type Edit = add_lock | change_lock | remove_lock | add_scan | replace_scan | remove_scan
+
+fn lock_exposure(path: Str, scan: Str, stops: Int) {
+  write_file(path, "scan,exposure,red,green,blue\n{scan},{stops},,,\n")
+}
+
+fn Edit.make(self) {
+  match self {
+    :add_lock => lock_exposure("roll/LOCKS.CSV", "2.tif", 2)
+    :change_lock => lock_exposure("roll/locks.csv", "1.tif", 2)
+    :remove_lock => remove_file("roll/locks.csv")
+    :add_scan => write_file("roll/3.tif", tiny_scan(6.0))
+    :replace_scan => write_file("roll/2.tif", tiny_scan(6.0))
+    :remove_scan => remove_file("roll/2.tif")
+  }
+}
+
+test "a run that follows an edit has the last word, whenever an earlier one ends" with scenarios {
+  operation = each(1..=max_operations)
+  roll_edit = each(Edit.all)
+  scenarios.run(main.main, autostart: false, () => {
+    for name in ["1", "2"] { write_file("roll/{name}.tif", tiny_scan(0.5)) }
+    lock_exposure("roll/locks.csv", "1.tif", -1)
+    (_, later) = sim.pause_at_file_operation(
+      operation,
+      1m,
+      () => run_command("roll out {options}"),
+      _ => {
+        roll_edit.make()
+        run_command("roll out {options}")
+      },
+    )
+
+    if operation == max_operations { expect later is none }
+    if later is some(run) {
+      expect run.exit_code == 0 and output_in("out") == undisturbed_output("after")
     }
   })
 }
