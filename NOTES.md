@@ -34,4 +34,5 @@
   first and saves the new one last, so a folder with no sheet holds an unfinished run.
 - A scan that changes after it was measured stops the run, and its picture isn't saved. A change is
   told by the file's size, time and identity.
-- Two runs into one folder take turns.
+- Two runs into one folder take turns. If a run's scans or locks have changed by the time that its
+  turn comes, it stops and leaves the folder as it is.

@@ -116,7 +116,8 @@ pub fn save(roll: Roll, scans: Path, out: Path, version: Version) {
   }
 
   io.make_folders(out)
-  _lock = io.lock("{out}/")  // Two runs at once would leave some pictures from each.
+  _lock = io.lock("{out}/")    // Two runs at once would leave some pictures from each.
+  roll.check_unchanged(scans)  // A run that read the roll later may have had its turn already.
 
   // The old sheet goes first and the new one comes last, so a sheet is always true of its pictures.
   io.remove(sheet_path(out))

@@ -245,6 +245,25 @@ pub fn Roll.read(folder: Path, given_base: Color?) -> Roll {
   roll
 }
 
+// Fails unless the folder still has the scans and the locks that this roll was graded from.
+pub fn Roll.check_unchanged(self, folder: Path) {
+  file_names = io.list_names(folder)
+  scan_files = scans_among(file_names).map(((_, file)) => file)
+  if scan_files != @frames.map(frame => frame.survey.file_name) {
+    fail Failure { message: "a scan was added or removed during the run" }
+  }
+
+  lock_files = file_names.filter(name => locks.is_locks_file(name))
+  roll_locks = Locks.of(lock_files.flat_map(name => read_lock_rows(folder, name)), scan_files)
+  for frame in @frames {
+    if roll_locks.for_scan(frame.survey.file_name) != frame.grade.lock {
+      fail Failure { message: "locks.csv changed during the run" }
+    }
+
+    with_scan(folder, frame.survey.file_name, scan => scan.check_unchanged(frame.survey.stat))
+  }
+}
+
 // The rolls have the same balance. Two frames that read the same and have the same lock get the
 // same grade, whatever their names and the other frames' locks are.
 spec fn are_graded_alike(roll: Roll, other: Roll) -> Bool {
