@@ -30,3 +30,7 @@ test "a lock that can't be honored is refused" {
     expect complaint("{heading}1.tif,{cells}").contains("line 2")
   }
 }
+
+test "a correction under a heading that isn't known is refused" {
+  expect complaint("scan,exposure,red,green,blue,cyan\n1.tif,,,,,1.5") != "none"
+}
