@@ -34,3 +34,23 @@ test "a lock that can't be honored is refused" {
 test "a correction under a heading that isn't known is refused" {
   expect complaint("scan,exposure,red,green,blue,cyan\n1.tif,,,,,1.5") != "none"
 }
+
+test "whatever its heading, a filled cell is locked or refused, unless it's a note" (
+  drawn: Text,
+  value: Stops,
+  place: u8,
+) {
+  name = each("exposure", "red", "Red", "blue ", "cyan", "density", "", drawn)
+  var names: List<Text> = ["scan", "exposure", "red", "green", "blue"]
+  if name == "scan" or name.lower_ascii().starts_with("note") { return }
+  if not names.has(name) { names.insert(place % 6, name) }
+  var writer = csv.Writer.for_programs(',')
+  writer.write_row(names)
+  writer.write_row(names.map(column => {
+    if column == name { "{value}" } else if column == "scan" { "1.tif" } else { "" }
+  }))
+
+  locks = locks_in(writer.take_text()) catch _ { return }
+  lock = locks.for_scan("1.tif")
+  expect lock.exposure == value or lock.filters.has(value)
+}
