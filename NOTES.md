@@ -25,8 +25,8 @@
 - Automatic exposure lightens by at most 3 stops, and automatic filters stay within 3 stops.
 - Thin frames count toward contrast and filters only if every picture on the roll is thin.
 - A locked frame still counts toward the balance as it was scanned, so a lock changes no other frame.
-- The columns of locks.csv may come in any order, and others, such as a note, are ignored. If a
-  folder has several such files, whose names differ in case, all are read as one.
+- The columns of locks.csv may come in any order. If a folder has several such files, whose names
+  differ in case, all are read as one.
 - A picture has its scan's size and orientation tag. It isn't cropped or compressed.
 - Hidden files are ignored, and only a TIFF's first image is read. A link that leads out of the
   roll's folder is refused, and so are two scans whose names differ only in case or extension.

@@ -36,7 +36,8 @@ Put a locks.csv beside the scans. Every run reads it.
 
 Values are in stops, from -16 to 16 with up to two decimals. More exposure is lighter, and more red
 is redder. A value replaces the one that the sheet shows, and an empty cell stays automatic. A row
-that can't be honored, such as one that names a missing scan, stops the run.
+that can't be honored, such as one that names a missing scan, stops the run. So does anything in
+another column, such as cyan, unless that column's heading starts with "note".
 
 ## What's proved
 These hold for every run that doesn't panic. Each says where its proof stops.

@@ -51,8 +51,28 @@ pub fn Row.lock(self) -> Lock { Lock { exposure: @exposure, filters: [@red, @gre
 
 pub fn is_locks_file(file_name: Str) -> Bool { file_name.equals_no_case_ascii("locks.csv") }
 
+fn is_known_column(name: Str) -> Bool {
+  csv.column_names<Row>().has(name) or name.lower_ascii().starts_with("note")
+}
+
+// Decoding skips a column such as "cyan", which would drop the corrections in it.
+fn check_other_columns_are_empty(text: Str) {
+  var reader = csv.named_reader(text, ',')
+  while reader.next() {
+    for at, name in reader.names {
+      if not is_known_column(name) and not reader.row[at].is_blank() {
+        fail Failure {
+          message: "locks.csv: \"{name}\" isn't exposure, red, green, blue or note, on line {reader.line}",
+        }
+      }
+    }
+  }
+}
+
 pub fn rows_in(text: Str) -> List<Row> {
-  csv.decode<Row>(text, ',') catch e { fail Failure { message: "locks.csv: {e}" } }
+  rows = csv.decode<Row>(text, ',') catch e { fail Failure { message: "locks.csv: {e}" } }
+  check_other_columns_are_empty(text) catch csv.ParseError(_) { panic("this text was just parsed") }
+  rows
 }
 
 pub type Locks { by_scan: Map<Text, Lock> }

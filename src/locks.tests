@@ -14,7 +14,7 @@ test "each filled cell is locked, even at zero" {
   expect locks.for_scan("3.tif") == Lock {}
 }
 
-test "columns are found by name, others are ignored, and one that's there twice is refused" {
+test "columns are found by name, a note is ignored, and one that's there twice is refused" {
   locks = locks_in("blue,note,green,red,exposure,scan\n1,too dark,2,3,4,1.tif\n")
   expect locks.for_scan("1.tif") == Lock { exposure: 4, filters: [3, 2, 1] }
   expect complaint("scan,exposure,red,green,blue,red\n1.tif,,1,,,2")
@@ -32,7 +32,13 @@ test "a lock that can't be honored is refused" {
 }
 
 test "a correction under a heading that isn't known is refused" {
-  expect complaint("scan,exposure,red,green,blue,cyan\n1.tif,,,,,1.5") != "none"
+  expect complaint("scan,exposure,red,green,blue,cyan\n1.tif,,,,,1.5")
+    == "locks.csv: \"cyan\" isn't exposure, red, green, blue or note, on line 2"
+}
+
+test "an empty column is ignored, and so are notes" {
+  locks = locks_in("scan,exposure,red,green,blue,cyan,Notes,,\n1.tif,1,,,,,2,, ")
+  expect locks.for_scan("1.tif") == Lock { exposure: 1 }
 }
 
 test "whatever its heading, a filled cell is locked or refused, unless it's a note" (
