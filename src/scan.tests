@@ -32,3 +32,18 @@ test "a compressed strip that ends before its last row is damaged" {
   format = Format { packing: :lzw }
   expect samples_in(format.file(4, varied_samples(4 * 3), [(257, 4)])) fails Problem.damaged
 }
+
+test "a scan whose width has lost a bit is damaged" {
+  format = Format { packing: each(:raw, :lzw) }
+  expect samples_in(format.file(5, varied_samples(5 * 7), [(256, 4)])) fails Problem.damaged
+}
+
+test "a strip that starts in the wrong place is damaged" {
+  expect samples_in(Format {}.file(4, varied_samples(4 * 3), [(273, 10)])) fails Problem.damaged
+}
+
+test "a flipped bit that lengthens a compressed strip is damage" {
+  var file = Format { packing: :lzw }.file(4, List.filled_by(3 * 4 * 3, at => u16(513 * at + 2)))
+  file[8 + 9] ^= 0x80  // The eighth byte's code now stands for two bytes.
+  expect samples_in(file) fails Problem.damaged
+}
