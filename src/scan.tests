@@ -47,3 +47,36 @@ test "a flipped bit that lengthens a compressed strip is damage" {
   file[8 + 9] ^= 0x80  // The eighth byte's code now stands for two bytes.
   expect samples_in(file) fails Problem.damaged
 }
+
+fn is_refused(file: [u8]) -> Bool {
+  _ = samples_in(file) catch Problem(_) { return true }
+  false
+}
+
+test "a scan is read only at its own width" (
+  format: Format,
+  width: Side,
+  stated: Side,
+  height: Side,
+) {
+  file = format.file(width, varied_samples(width * height), [(256, stated)])
+  expect is_refused(file) == (stated != width)
+}
+
+test "a scan of one strip is read only at its own height and place" (
+  format: Format,
+  height: Side,
+  stated: Side,
+  start: u8,
+) {
+  whole = Format { ..format, rows_per_strip: 1000 }
+  samples = varied_samples(3 * height)
+  expect is_refused(whole.file(3, samples, [(257, stated)])) == (stated != height)
+  expect is_refused(whole.file(3, samples, [(273, start)])) == (start != 8)
+}
+
+test "a last strip may be padded to the size of the others" (format: Format, height: Side) {
+  samples = varied_samples(3 * 30)
+  file = Format { ..format, rows_per_strip: 15 }.file(3, samples, [(257, 16 + height % 15)])
+  expect samples_in(file) == samples[..3 * 3 * (16 + height % 15)]
+}

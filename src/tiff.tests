@@ -63,3 +63,14 @@ test "a damaged file is refused, or its strips still cover its height" (
   layout = layout_of(file) catch _ { return }
   expect layout.strips.sum(strip => strip.rows) == layout.height
 }
+
+test "a damaged file is refused, or no two of its strips share a byte" {
+  var file = two_by_seven(Format { rows_per_strip: 2 })
+  file[each(0..file.size)] ^= each(1, 4, 32)
+  strips = (layout_of(file) catch _ { return }).strips
+  for at, strip in strips {
+    for other in strips[..at] {
+      expect strip.at + strip.size <= other.at or other.at + other.size <= strip.at
+    }
+  }
+}
