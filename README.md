@@ -91,7 +91,8 @@ Beside what's named above:
 - That a picture is saved whole or not at all, on a simulated disk that fails and loses power.
 - Writing PNG, the sheet and its thumbnails, finding the strip, and the verdicts thin and
   overexposed.
-- That a damaged scan is noticed. TIFF has no checksum, so damage that leaves valid samples isn't.
+- That a damaged scan is noticed. TIFF has no checksum, so damage that leaves each strip its size
+  isn't, and most single flipped bits are of that kind.
 - That colors come out natural. This has only been tried on simulated film, and not on real scans.
 
 Indexes and arithmetic that aren't proved safe are checked at run time, as is the limit that the

@@ -42,6 +42,7 @@ pub type Decoder {
   next_code: NextCode = first_free_code,
   piece_start: Size = 0,
   piece_end: Size = 0,
+  has_overrun: Bool = false,  // the codes that were read stand for more than the strip's size
   pub readonly left: Size = 0,  // how many bytes of the strip are still to come
   pub readonly output: ProofOnly<List<u8>> = proof_only([]),  // those that have come
   run: ProofOnly<Run> = proof_only(fresh_run()),
@@ -94,12 +95,13 @@ simd fn Decoder.clear(edit self) {
   @run = proof_only(fresh_run())
 }
 
-// Begins a strip that stands for `size` bytes. Any codes after those are ignored.
+// Begins a strip that stands for `size` bytes. `has_more` tells if there are others.
 pub fn Decoder.start(edit self, size: Size) {
   claim @left == size and @output.size == 0 and @strings() == no_strings()
 
   @clear()
   @left = size
+  @has_overrun = false
   @output = proof_only([])
 }
 
@@ -394,6 +396,30 @@ pub fn Decoder.decode(edit self, packed: [u8], edit bit: Size) {
   (start, end) = @fill_window(packed, edit bit)
   piece = @window[start..end].first_items(@left)
   (@piece_start, @piece_end) = (start, start + piece.size)
+  @has_overrun = end - start > @left
   @left -= piece.size
   @output = proof_only(@output + piece)
+}
+
+// This many bytes are enough for `has_more`.
+pub const lookahead_bytes = 8
+
+// Whether a finished strip stands for more bytes than its size. Its unread codes are in `packed`,
+// from `bit` on.
+pub fn Decoder.has_more(self, packed: [u8], bit: Size) -> Bool {
+  if @has_overrun { return true }
+  if code_at(packed, bit, @width()) == clear_code {
+    is_data_at(packed, bit + @width(), 9)
+  } else {
+    is_data_at(packed, bit, @width())
+  }
+}
+
+// Some writers leave the end code out, or write it a bit too narrow. So a code with only zeros
+// after it counts as the end, whatever it is.
+fn is_data_at(packed: [u8], bit: Size, width: Int) -> Bool {
+  proved require 9 <= width <= 12
+
+  code = code_at(packed, bit, width) else return false
+  code != end_code and packed[(bit + width).ceil_div(8)..].any(byte => byte != 0)
 }

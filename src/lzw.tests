@@ -137,3 +137,34 @@ test "long strings spill into later pages, and leave nothing behind for the next
     expect decoder.strip(packed, size, 1 << 20) == plain_decoded(packed, size)
   }
 }
+
+// Whether a decoder that's been asked for `size` bytes finds more.
+fn has_more_than(packed: [u8], size: Size) -> Bool {
+  var decoder = Decoder.new(), bit: Size = 0
+  decoder.start(size)
+  while decoder.can_decode(packed, bit) { decoder.decode(packed, edit bit) }
+  decoder.has_more(packed[bit / 8..].first_items(lookahead_bytes), bit % 8)
+}
+
+test "a strip has more exactly if it was cut short" (bytes: List<u8>, copies: u8, cut: u16) {
+  whole = List.filled(1 + Int(copies), bytes + [0]).flatten()
+  packed = tiff_writer.lzw(whole)
+  expect not has_more_than(packed, whole.size)
+  expect has_more_than(packed, whole.size - 1 - cut % whole.size)
+}
+
+test "a clear code may come before the end, and zeros may take the end code's place" {
+  expect not has_more_than(nine_bit_codes([256, 7, 256, 257]), 1)
+  expect not has_more_than(nine_bit_codes([256, 7, 0]), 1)
+  expect not has_more_than(nine_bit_codes([256, 7, 257, 7]), 1)
+  expect has_more_than(nine_bit_codes([256, 7, 256, 7, 257]), 1)
+  expect has_more_than(nine_bit_codes([256, 7, 0, 257]), 1)
+}
+
+test "the end code may be as narrow as the code before it, as older writers have it" {
+  count = each(254, 766, 1790)  // The codes widen after this many.
+  var writer = bits.Writer.new()
+  for at in 0..count { writer.put(7, u32(258 + at).bit_width()) }
+  writer.put(257, u32(257 + count).bit_width())
+  expect not has_more_than(writer.finish() + List.filled(each(0, 1), u8(0)), count)
+}

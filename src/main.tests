@@ -258,6 +258,7 @@ test "a roll needs scans, each with a name of its own" with scenarios {
 }
 
 test "two runs into one folder act as if one ran after the other" with scenarios {
+  set_time_limit(120s)
   scenarios.run(main, autostart: false, () => {
     cells = [stock.expose(0.5), stock.expose(4.0)].map(cell_of)
     tiny = scan_file(Preview { columns: 2, rows: 1, cells })

@@ -261,6 +261,12 @@ fn Scan.each_compressed_row<E>(
     done += bit / 8
     bit %= 8
   }
+
+  if not @layout.may_be_padded(strip) {
+    size = min(strip.size - done, lzw.lookahead_bytes)
+    @read(strip.at + done, size, edit band)
+    if decoder.has_more(band[..size], bit) { fail Problem.damaged }
+  }
 }
 
 // Passes each row to `use_row`, from the top, as little-endian 16-bit RGB samples.

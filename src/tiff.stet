@@ -37,6 +37,9 @@ pub data Layout {
 
 pub fn Layout.row_bytes(self) -> Int { 2 * @samples_per_pixel * @width }
 
+// Some writers fill a short last strip out to the size of the others.
+pub fn Layout.may_be_padded(self, strip: Strip) -> Bool { strip.rows < @strips[0].rows }
+
 table Tag           | code: Int {
   width             | 256
   height            | 257
@@ -54,6 +57,7 @@ table Tag           | code: Int {
   sample_format     | 339
 }
 
+const header_size = 8
 const entry_size = 12
 const photometric_rgb = 2
 
@@ -80,10 +84,13 @@ fn unsigned(bytes: [u8], is_big_endian: Bool) -> u32 {
   number
 }
 
-type Directory { is_big_endian: Bool, entries: Map<Tag, List<u32>> }
+// A part of the file.
+data Span { start: Int, end: Int }
+
+type Directory { is_big_endian: Bool, entries: Map<Tag, List<u32>>, span: Span }
 
 fn Directory.read<E>(fetch: fn(Int, Int) -> List<u8> fails E) -> Directory {
-  header = fetch(0, 8)
+  header = fetch(0, header_size)
   is_big_endian = header.starts_with("MM")
   if not is_big_endian and not header.starts_with("II") { fail Problem.not_tiff }
   match unsigned(header[2..4], is_big_endian) {
@@ -111,7 +118,7 @@ fn Directory.read<E>(fetch: fn(Int, Int) -> List<u8> fails E) -> Directory {
     entries[tag] = values.chunks(size).map(value => unsigned(value, is_big_endian))
   }
 
-  Directory { is_big_endian, entries }
+  Directory { is_big_endian, entries, span: Span { start, end: start + 2 + listed.size } }
 }
 
 fn Directory.numbers(self, tag: Tag) -> List<u32> {
@@ -167,6 +174,22 @@ fn Layout.check_strip(self, strip: Strip, file_size: Size) {
   if Int(strip.at) + Int(strip.size) > file_size { fail Problem.cut_short }
   most_bytes = Int(strip.size) * if @packing is :raw { 1 } else { max_lzw_ratio }
   if most_bytes / strip.rows < @row_bytes() { fail Problem.damaged }
+
+  // Room for another row or column of pixels means that the stated size is wrong.
+  if @packing is :raw and not @may_be_padded(strip) {
+    spare = strip.size - strip.rows * @row_bytes()
+    if spare >= 2 * @samples_per_pixel * min(@width, strip.rows) { fail Problem.damaged }
+  }
+}
+
+// TIFF gives each byte one use at most, so an overlap means that an offset or a size is wrong.
+fn check_apart(directory: Span, strips: [Strip]) {
+  var spans = strips.map(strip => Span { start: strip.at, end: Int(strip.at) + strip.size })
+  spans.extend([Span { start: 0, end: header_size }, directory])
+  spans.sort_by(span => span.start)
+  for at in 1..spans.size {
+    if spans[at].start < spans[at - 1].end { fail Problem.damaged }
+  }
 }
 
 // Reads the layout of a file's first picture. `read_exact(at, size)` returns that part of the file,
@@ -193,5 +216,6 @@ pub fn Layout.read<E>(file_size: Size, read_exact: fn(Int, Int) -> List<u8>? fai
   }
 
   for strip in layout.strips { layout.check_strip(strip, file_size) }
+  check_apart(directory.span, layout.strips)
   layout
 }
