@@ -74,3 +74,8 @@ test "a damaged file is refused, or no two of its strips share a byte" {
     }
   }
 }
+
+test "a scan whose bits are reversed, or whose first image is a thumbnail, is refused" {
+  (code, value) = each((266, 2), (254, 1), (254, 3))
+  expect problem_with_tag(code, value) is not none
+}
