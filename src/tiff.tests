@@ -79,3 +79,28 @@ test "a scan whose bits are reversed, or whose first image is a thumbnail, is re
   (code, value) = each((266, 2), (254, 1), (254, 3))
   expect problem_with_tag(code, value) is not none
 }
+
+// These are the tags of TIFF 6 that say which image this is, or how its bytes stand for pixels,
+// each with the value that an ordinary scan has.
+const format_tags: List<(Int, Int)> = [
+  (254, 0),
+  (255, 1),
+  (258, 16),
+  (259, 1),
+  (262, 2),
+  (266, 1),
+  (284, 1),
+  (339, 1),
+]
+
+test "a tag that changes what the bytes mean is never ignored" {
+  (code, usual) = each(format_tags)
+  value = each(0..=16)
+  layout = layout_of(two_by_seven(Format {}, [(code, value)])) catch _ {
+    expect value != usual
+    return
+  }
+
+  is_full_page = (code == 254 and value % 2 == 0) or (code == 255 and value != 2)
+  expect value == usual or is_full_page or layout != layout_of(two_by_seven(Format {}))
+}
