@@ -30,8 +30,9 @@
 - A picture has its scan's size and orientation tag. It isn't cropped or compressed.
 - A scan is damaged if its strips overlap each other or its directory, or if one holds more or less
   than its rows. Only a short last strip may be padded.
-- Hidden files are ignored, and only a TIFF's first image is read. A link that leads out of the
-  roll's folder is refused, and so are two scans whose names differ only in case or extension.
+- Hidden files are ignored, and only a TIFF's first image is read, which can't be a thumbnail. A
+  link that leads out of the roll's folder is refused, and so are two scans whose names differ only
+  in case or extension.
 - A run replaces the pictures of the same names, and leaves other files. It removes the old sheet
   first and saves the new one last, so a folder with no sheet holds an unfinished run.
 - A scan that changes after it was measured stops the run, and its picture isn't saved. A change is

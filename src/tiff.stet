@@ -9,6 +9,8 @@ pub table Problem | message: Str {
   not_16_bits     | "it isn't a raw scan with 16 bits for each channel"
   not_strips      | "it's stored in tiles or planes, and only strips of whole pixels are read"
   compressed      | "it's compressed, and not with LZW"
+  reversed_bits   | "its bits are stored lowest first, and only the usual order is read"
+  thumbnail       | "it starts with a thumbnail, and only a file's first image is read"
 }
 
 pub type Extent = Int where 1 <= it < 1 << 31
@@ -41,11 +43,14 @@ pub fn Layout.row_bytes(self) -> Int { 2 * @samples_per_pixel * @width }
 pub fn Layout.may_be_padded(self, strip: Strip) -> Bool { strip.rows < @strips[0].rows }
 
 table Tag           | code: Int {
+  subfile_flags     | 254
+  subfile_kind      | 255
   width             | 256
   height            | 257
   bits_per_sample   | 258
   compression       | 259
   photometric       | 262
+  fill_order        | 266
   strip_offsets     | 273
   orientation       | 274
   samples_per_pixel | 277
@@ -134,6 +139,12 @@ fn Directory.check_pixel_format(self) {
   is_unsigned = @numbers(:sample_format).all(format => format == 1)
   if bits.is_empty() or bits.any(n => n != 16) or not is_unsigned { fail Problem.not_16_bits }
   if @entries.has(:tile_offsets) or (@number(:planar) else 1) != 1 { fail Problem.not_strips }
+  if (@number(:fill_order) else 1) != 1 { fail Problem.reversed_bits }
+}
+
+// Whether this is a smaller copy of another image. TIFF has a newer and an older way to say so.
+fn Directory.is_thumbnail(self) -> Bool {
+  (@number(:subfile_flags) else 0) % 2 == 1 or @number(:subfile_kind) == 2
 }
 
 fn Directory.packing(self) -> Packing {
@@ -202,6 +213,7 @@ pub fn Layout.read<E>(file_size: Size, read_exact: fn(Int, Int) -> List<u8>? fai
     read_exact(at, size) else fail Problem.cut_short
   })
 
+  if directory.is_thumbnail() { fail Problem.thumbnail }
   directory.check_pixel_format()
   height = directory.extent(:height)
   samples = directory.number(:samples_per_pixel) else 1

@@ -28,12 +28,15 @@ fn problem_with_tag(code: Int, value: Int) -> Problem? {
 }
 
 test problem_with_tag {
+  254, 1             => :thumbnail
+  254, 3             => :thumbnail
   256, 0             => :damaged
   256, 3             => :damaged
   257, 2_000_000_000 => :damaged
   258, 8             => :not_16_bits
   259, 7             => :compressed
   262, 1             => :not_rgb
+  266, 2             => :reversed_bits
   274, 9             => :damaged
   277, 1             => :not_rgb
   278, 0             => :damaged
@@ -73,11 +76,6 @@ test "a damaged file is refused, or no two of its strips share a byte" {
       expect strip.at + strip.size <= other.at or other.at + other.size <= strip.at
     }
   }
-}
-
-test "a scan whose bits are reversed, or whose first image is a thumbnail, is refused" {
-  (code, value) = each((266, 2), (254, 1), (254, 3))
-  expect problem_with_tag(code, value) is not none
 }
 
 // These are the tags of TIFF 6 that say which image this is, or how its bytes stand for pixels,
