@@ -266,3 +266,11 @@ test "two runs into one folder act as if one ran after the other" with scenarios
     check_concurrent("roll out --base 36000 14500 8200", "roll out --base 20000 9000 5000")
   })
 }
+
+test "--base is used even if every frame is blank, so a gray card prints gray" with scenarios {
+  scenarios.run(main, autostart: false, () => {
+    write_file("roll/card.tif", scan_file(film.preview_by((_, _) => stock.expose(1.0))))
+    run_well("roll out --base 36000 14500 8200")
+    expect picture("out/card.png").levels.all(level => 100 < level < 140)
+  })
+}
