@@ -51,6 +51,8 @@ fn in_standard_order(readings: [Reading]) -> List<Reading> { readings.sorted_by(
 
 // Balances a roll. `given_base` takes the place of the clear strips.
 pub fn of_roll(readings: [Reading], given_base: Color?) -> Outcome {
+  claim if given_base is some(base) { result is :balanced(found) and found.base == base }
+
   from_pictures(in_standard_order(readings.filter(is_picture)), given_base)
 }
 

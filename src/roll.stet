@@ -191,6 +191,11 @@ pub fn Roll.read(folder: Path, given_base: Color?) -> Roll {
   claim never uses files except [files.read]
   claim if succeeds { result.given_base == given_base }
 
+  // A base that the user gives is the one that every frame is printed with.
+  claim if succeeds and given_base is some(base) {
+    every frame in result.frames { frame.grade.recipe.base == base }
+  }
+
   // Every scan in the folder is a frame, and no two frames' pictures have the same name.
   claim if succeeds {
     any io.list_names(path) returned names {
