@@ -20,8 +20,8 @@
   leaving out 1% at each end. So a fogged frame is blank too, and no other frame has a say in it.
 - A frame is thin if its highlights are under 0.65 above the base, on average over the layers. It's
   overexposed if its middle tones are over 1.1 above the base and its shadows over 0.5.
-- Blank frames are printed too, at an exposure of 0. If the whole roll is blank, each is its own
-  base, and `--base` isn't used.
+- Blank frames are printed too, at an exposure of 0. If the whole roll is blank, it has a
+  contrast of 0.6 and no filters, and without `--base` each frame is its own base.
 - Automatic exposure lightens by at most 3 stops, and automatic filters stay within 3 stops.
 - Thin frames count toward contrast and filters only if every picture on the roll is thin.
 - A locked frame still counts toward the balance as it was scanned, so a lock changes no other frame.

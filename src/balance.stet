@@ -29,7 +29,10 @@ fn choose_base(strips: [Color]) -> Color? {
 }
 
 fn from_pictures(pictures: [Reading], given_base: Color?) -> Outcome {
-  if pictures.is_empty() { return :all_blank }
+  if pictures.is_empty() {
+    return if given_base is some(base) { :balanced(Balance.nominal(base)) } else { :all_blank }
+  }
+
   strips = pictures.filter_map(picture => picture.clear_strip)
   base = (given_base else choose_base(strips)) else return :no_clear_strip
   :balanced(Balance.estimate(pictures.map(picture => picture.tones), base))

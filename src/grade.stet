@@ -44,7 +44,7 @@ fn automatic_exposure(tones: Tones, balance: Balance) -> Stops {
   stops_within(min(metered, brightest_highlights - highlights), -16, max_automatic_exposure)
 }
 
-// A roll that's all blank has no balance, and each of its frames is then its own base.
+// A roll that's all blank may have no balance, and each of its frames is then its own base.
 pub fn Grade.of(reading: Reading, roll_balance: Balance?, lock: Lock) -> Grade {
   claim result.lock == lock
 

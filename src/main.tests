@@ -269,8 +269,9 @@ test "two runs into one folder act as if one ran after the other" with scenarios
 
 test "--base is used even if every frame is blank, so a gray card prints gray" with scenarios {
   scenarios.run(main, autostart: false, () => {
-    write_file("roll/card.tif", scan_file(film.preview_by((_, _) => stock.expose(1.0))))
+    nominal = Film { contrast: [0.6, 0.6, 0.6], speed: [1.0, 1.0, 1.0] }
+    write_file("roll/card.tif", scan_file(film.preview_by((_, _) => nominal.expose(1.0))))
     run_well("roll out --base 36000 14500 8200")
-    expect picture("out/card.png").levels.all(level => 100 < level < 140)
+    expect picture("out/card.png").levels.all(level => level == 118)
   })
 }

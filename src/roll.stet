@@ -25,7 +25,7 @@ pub type Survey {
 
 pub data Frame { survey: Survey, grade: Grade }
 
-// `balance` is none if every frame is blank.
+// `balance` is none if every frame is blank and no base was given.
 pub type Roll {
   pub readonly frames: List<Frame>,
   pub readonly balance: Balance?,
