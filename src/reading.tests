@@ -56,3 +56,8 @@ test "a speck of dust doesn't make a picture, or hide a strip" {
 test "a scan of one cell is blank" (color: Color) {
   expect Reading.of(Preview { columns: 1, rows: 1, cells: [cell_of(color)] }).is_blank()
 }
+
+test "the bare light of a warm lamp isn't taken for the base" {
+  warm_light: Color = [62_000, 54_800, 42_700]
+  expect strip_beside([warm_light, warm_light, stock.base, stock.base]) == stock.base
+}
