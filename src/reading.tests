@@ -61,3 +61,26 @@ test "the bare light of a warm lamp isn't taken for the base" {
   warm_light: Color = [62_000, 54_800, 42_700]
   expect strip_beside([warm_light, warm_light, stock.base, stock.base]) == stock.base
 }
+
+// A scanner passes this percentage of each color. Some are a good deal warmer or cooler than white.
+type Gain = Int where 50 <= it <= 100
+
+fn tinted(color: Color, gains: [Gain; 3]) -> Color {
+  per_channel<Light>(channel => color[channel] * gains[channel] / 100)
+}
+
+test "under a tinted lamp, the strip is the film's base if that shows, and else there's none" (
+  gains: [Gain; 3],
+) {
+  shows_light = each(false, true)
+  shows_base = each(false, true)
+  exposure = each(0.125, 1.0, 16.0)
+  scan = preview_by((x, y) => {
+    if shows_light and x < 2 { return tinted([60_000, 60_000, 60_000], gains) }
+    if shows_base and x >= film.columns - 2 { return tinted(stock.base, gains) }
+    tinted(stock.expose(exposure * stripes(x, y)), gains)
+  })
+
+  expected: Color? = if shows_base { tinted(stock.base, gains) } else { none }
+  expect Reading.of(scan).clear_strip == expected
+}
