@@ -26,6 +26,8 @@ Put one roll in a folder, with a frame in each .tif or .tiff file.
 - Let the picture cover the middle two thirds of the scan, which is the part that's measured.
 - Leave some clear film beside the pictures, at least 1% of the scan's length. If there's none, or
   the scanner has already made it gray, give its raw samples, as in `--base 38000 15500 8800`.
+  Without that, an even shadow may be taken for clear film.
+- If bare light shows beside the film, its blue has to be at least half as bright as its red.
 
 ## Locking a correction
 Put a locks.csv beside the scans. Every run reads it.

@@ -19,9 +19,11 @@ const blank_range_percent = 20
 // How far apart two densities can be, and still be the same film.
 const strip_tolerance = 0.05
 
-// Film's base is denser in blue than in red by at least this. Bare light and the holder are
-// neutral.
+// In a scan, film's base is denser in blue than in red by at least this, even under a cool lamp.
 const min_orange = 0.12
+
+// Film's base adds at least this much orange to the lamp's own color. It's usually about 0.6.
+const mask_orange = 0.35
 
 fn Tones.is_flat(self, channel: Channel) -> Bool {
   100 * (@shadows[channel] - @highlights[channel]) <= blank_range_percent * @highlights[channel]
@@ -77,11 +79,19 @@ fn is_no_denser(color: Color, other: Color) -> Bool {
   [0, 1, 2].all(channel => density(color[channel]) <= density(other[channel]) + strip_tolerance)
 }
 
+fn orange_of(color: Color) -> F64 { density(color[blue]) - density(color[red]) }
+
+// A warm lamp is orange too, but only a little, and the film in the same scan is far more so.
+fn is_bare_light(color: Color, others: [Color]) -> Bool {
+  orange_of(color) < mask_orange
+    and others.any(other => orange_of(other) - orange_of(color) >= mask_orange)
+}
+
 // The color of a line of cells, if it's even, orange and within the scanner's range.
 fn even_film(line: [Cell]) -> Color? {
   tones = Tones.of(line, percent: 10)
   color = tones.midtones
-  is_orange = density(color[blue]) - density(color[red]) >= min_orange
+  is_orange = orange_of(color) >= min_orange
   is_even = is_no_denser(tones.highlights, tones.shadows)
   if is_orange and is_even and not color.has(full_light) { color } else { none }
 }
@@ -112,7 +122,8 @@ fn find_clear_strip(preview: Preview, shadows: Color) -> Color? {
 
   strips =
     (strips_among(columns) + strips_among(rows)).filter(strip => is_no_denser(strip, shadows))
-  strips.max_by(strip => strip.sum())
+  clearest = strips + [shadows]
+  strips.filter(strip => not is_bare_light(strip, clearest)).max_by(strip => strip.sum())
 }
 
 pub fn Reading.of(preview: Preview) -> Reading {
