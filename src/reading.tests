@@ -84,3 +84,9 @@ test "under a tinted lamp, the strip is the film's base if that shows, and else 
   expected: Color? = if shows_base { tinted(stock.base, gains) } else { none }
   expect Reading.of(scan).clear_strip == expected
 }
+
+test "film that's clipped isn't a strip, however many of its 16 bits the scanner fills" {
+  unused_bits = each(0..=4)
+  clipped: Color = [full_light >> unused_bits << unused_bits, 34_000, 19_000]
+  expect strip_beside([clipped, clipped]) is none
+}
