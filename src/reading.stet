@@ -1,6 +1,6 @@
 // What's measured on one frame, with no knowledge of the rest of the roll.
 import ./color {
-  Channel, Color, Light, blue, density, dye_densities, full_light, green, mean, per_channel, red,
+  Channel, Color, Light, blue, density, dye_densities, green, mean, per_channel, red,
 }
 import ./preview { Cell, Preview }
 import ./ranks
@@ -24,6 +24,9 @@ const min_orange = 0.12
 
 // Film's base adds at least this much orange to the lamp's own color. It's usually about 0.6.
 const mask_orange = 0.35
+
+// A 12-bit scanner's samples go no higher, so film that's this clear may have been clipped.
+const clipped_light = 0xfff0
 
 fn Tones.is_flat(self, channel: Channel) -> Bool {
   100 * (@shadows[channel] - @highlights[channel]) <= blank_range_percent * @highlights[channel]
@@ -93,7 +96,7 @@ fn even_film(line: [Cell]) -> Color? {
   color = tones.midtones
   is_orange = orange_of(color) >= min_orange
   is_even = is_no_denser(tones.highlights, tones.shadows)
-  if is_orange and is_even and not color.has(full_light) { color } else { none }
+  if is_orange and is_even and color.all(light => light < clipped_light) { color } else { none }
 }
 
 // A strip takes two neighboring lines that match, since one alone may be the film's edge blurred

@@ -1,3 +1,4 @@
+import ./color { full_light }
 import ./film { Film, preview_by, stripes }
 import ./preview { cell_of }
 
