@@ -1,3 +1,4 @@
+import file_details
 import system { FakeDisk }
 import ./failure { Failure }
 import ./film { Film, scan_file }
@@ -25,4 +26,14 @@ test "a run that read the roll before a lock was added doesn't undo a later run'
   locked = io.read("out/1.png")
   save(overtaken, "roll", "out", :plain) catch Failure(_) {}
   expect io.read("out/1.png") == locked and io.read_text("out/sheet.html").contains("+2.00 locked")
+}
+
+test "a scan that's a link to a file that the run would write is never replaced" {
+  name = each("1.png", "2.png", "sheet.html")
+  save_scan("roll/2.tif", 0.0)
+  save_scan("roll/{name}", 1.0)
+  file_details.make_symlink_below(io.Folder.open_to_edit("roll"), "1.tif", name)
+  scanned = io.read("roll/1.tif")
+  save(Roll.read("roll", none), "roll", "roll", :plain) catch _ {}
+  expect io.read("roll/1.tif") == scanned
 }
