@@ -34,7 +34,8 @@
   link that leads out of the roll's folder is refused, and so are two scans whose names differ only
   in case or extension.
 - A run replaces the pictures of the same names, and leaves other files. It removes the old sheet
-  first and saves the new one last, so a folder with no sheet holds an unfinished run.
+  first and saves the new one last, so a folder with no sheet holds an unfinished run. It stops
+  if one of those files is also a scan, through a link.
 - A scan that changes after it was measured stops the run, and its picture isn't saved. A change is
   told by the file's size, time and identity.
 - Two runs into one folder take turns. If a run's scans or locks have changed by the time that its

@@ -1,6 +1,7 @@
 // Writes a graded roll's pictures and its sheet.
 import cores
 import io
+import ./failure { Failure }
 import ./fast_print { Printer }
 import ./large_file
 import ./png
@@ -68,7 +69,7 @@ fn write_picture<E>(from: Scan, printer: Printer, write: fn([u8]) fails E) {
 fn save_picture(scan: Scan, frame: Frame, version: Version, folder: io.Folder) {
   recipe = frame.grade.recipe
   printer = if version is :fast { Printer.fast(recipe) } else { Printer.plain(recipe) }
-  large_file.save(folder, "{frame.survey.name}.png", write => {
+  large_file.save(folder, frame.picture_name(), write => {
     write_picture(scan, printer, write)
     scan.check_unchanged(frame.survey.stat)  // Coming last, this covers both passes over the scan.
   })
@@ -88,14 +89,26 @@ fn save_frame(frame: Frame, scans: Path, version: Version, folder: io.Folder) {
   with_scan(scans, frame.survey.file_name, scan => save_picture(scan, frame, version, folder))
 }
 
-fn sheet_path(out: Path) -> Path { "{out}/sheet.html" }
+const sheet_name = "sheet.html"
+
+fn sheet_path(out: Path) -> Path { "{out}/{sheet_name}" }
+
+// A scan may be a link to a file of any name.
+fn check_spares_scans(roll: Roll, folder: io.Folder) {
+  for name in roll.frames.map(frame => frame.picture_name()) + [sheet_name] {
+    existing = folder.stat(name) else continue
+    if roll.frames.first_where(frame => frame.survey.stat.is_same_file(existing)) is some(frame) {
+      fail Failure { message: "saving {name} would replace the scan {frame.survey.file_name}" }
+    }
+  }
+}
 
 pub fn save(roll: Roll, scans: Path, out: Path, version: Version) {
   claim if succeeds {
     every frame in roll.frames { save_frame(frame: frame) returned _ }
   }
 
-  // Rule 5: only the sheet is removed, and only it and PNG files are saved, so no scan is changed.
+  // Rule 5: only the sheet is removed, and only it and PNG files are saved.
   claim never uses files except [
     files.read,
     io.make_folders,
@@ -118,10 +131,11 @@ pub fn save(roll: Roll, scans: Path, out: Path, version: Version) {
   io.make_folders(out)
   _lock = io.lock("{out}/")    // Two runs at once would leave some pictures from each.
   roll.check_unchanged(scans)  // A run that read the roll later may have had its turn already.
+  folder = io.Folder.open_to_edit(out)
+  check_spares_scans(roll, folder)
 
   // The old sheet goes first and the new one comes last, so a sheet is always true of its pictures.
   io.remove(sheet_path(out))
-  folder = io.Folder.open_to_edit(out)
   _ = cores.map(roll.frames, frame => save_frame(frame, scans, version, folder))
   io.save_with(sheet_path(out), write => sheet.write_page(roll, write))
 }

@@ -25,6 +25,8 @@ pub type Survey {
 
 pub data Frame { survey: Survey, grade: Grade }
 
+pub fn Frame.picture_name(self) -> Text { "{@survey.name}.png" }
+
 // `balance` is none if every frame is blank and no base was given.
 pub type Roll {
   pub readonly frames: List<Frame>,
