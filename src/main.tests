@@ -275,3 +275,14 @@ test "--base is used even if every frame is blank, so a gray card prints gray" w
     expect picture("out/card.png").levels.all(level => level == 118)
   })
 }
+
+test "the sheet links to each picture, whatever bytes its name has" with scenarios {
+  byte = each(0x23, 0x5c, 0x80, 0xe9, 0xff)
+  scenarios.run(main, autostart: false, () => {
+    name = system.decode_file_name(['a', u8(byte)])
+    write_file("roll/{name}.tif", scan_file(stock.blank_frame()))
+    run_well("roll out --plain")
+    page = read_file("out/sheet.html") else panic("there's no sheet")
+    expect page.contains("href=\"./a%{byte.hex(2).upper_ascii()}.png\"")
+  })
+}
