@@ -2,6 +2,7 @@
 import codec
 import markup
 import parallel
+import system
 import unicode
 import ./balance { Balance }
 import ./grade { Grade, Verdict }
@@ -70,6 +71,12 @@ fn thumbnail(frame: Frame) -> Url {
   Url.picture("data:image/png;base64,{codec.base64(file)}") else panic("a PNG is a picture")
 }
 
+// A file's name needn't be UTF-8, so this encodes its bytes and not its text.
+fn link_to_picture(frame: Frame) -> Href {
+  encoded = system.raw_name_bytes(frame.picture_name()).percent_encode()
+  safe_href("./{encoded}") else panic("an encoded name is a relative address")
+}
+
 fn figure(frame: Frame) -> Html {
   var values = List<Html>()
   for at, value in correction_texts(frame.grade) {
@@ -80,7 +87,7 @@ fn figure(frame: Frame) -> Html {
   verdict = frame.grade.verdict.name
   """
     <figure class="{verdict}">
-    <a href="./{name}.png"><img alt="Frame {name}" src="{thumbnail(frame)}"></a>
+    <a href="{link_to_picture(frame)}"><img alt="Frame {name}" src="{thumbnail(frame)}"></a>
     <figcaption>{frame.survey.file_name} <mark>{verdict}</mark><dl>{values}</dl></figcaption>
     </figure>
     """
