@@ -56,6 +56,11 @@ fn in_standard_order(readings: [Reading]) -> List<Reading> { readings.sorted_by(
 pub fn of_roll(readings: [Reading], given_base: Color?) -> Outcome {
   claim if given_base is some(base) { result is :balanced(found) and found.base == base }
 
+  // A roll that has a picture is never taken for a blank one.
+  claim if result is :all_blank {
+    every reading in readings { reading.is_blank() }
+  }
+
   from_pictures(in_standard_order(readings.filter(is_picture)), given_base)
 }
 

@@ -243,7 +243,7 @@ pub type Printer { pub readonly recipe: Recipe, by_lanes: LaneRecipe? }
   claim if @by_lanes is some(fast) { fast.agrees_below(@recipe, 1 << 16) }
 
 pub fn Printer.plain(recipe: Recipe) -> Printer {
-  claim identical(result.recipe, recipe)
+  claim identical(result.recipe, recipe) and not result.is_fast()
 
   Printer { recipe, by_lanes: none }
 }

@@ -48,12 +48,20 @@ fn automatic_exposure(tones: Tones, balance: Balance) -> Stops {
 pub fn Grade.of(reading: Reading, roll_balance: Balance?, lock: Lock) -> Grade {
   claim result.lock == lock
 
-  // The sheet calls a frame blank exactly when the balance left it out.
+  // The sheet judges what's blank as the balance does.
   claim (result.verdict == :blank) == reading.is_blank()
 
   // Every frame is printed with the roll's base and contrast.
   claim if roll_balance is some(roll) {
     result.recipe.base == roll.base and identical(result.recipe.contrast, roll.contrast)
+  }
+
+  // It has the roll's filters too, apart from those that are locked.
+  claim if roll_balance is some(roll) {
+    every channel in 0..3 {
+      result.recipe.correction.filters[channel]
+        == (lock.filters[channel] else roll.filters[channel])
+    }
   }
 
   used = roll_balance else Balance.nominal(reading.tones.midtones)

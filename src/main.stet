@@ -26,6 +26,15 @@ claim before output.save(saved, scans, _, _) {
 }
 
 fn run(options: Options) {
+  claim before output.save(_, _, _, version) { (version == :plain) == options.plain }
+  claim before Roll.read(_, given) {
+    if options.base is some((red, green, blue)) {
+      given == [red, green, blue]
+    } else {
+      given is none
+    }
+  }
+
   base: Color? = if options.base is some((red, green, blue)) { [red, green, blue] } else { none }
   graded = Roll.read(options.roll.path(), base)
   version: output.Version = if options.plain { :plain } else { :fast }

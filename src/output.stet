@@ -82,6 +82,7 @@ fn save_frame(frame: Frame, scans: Path, version: Version, folder: io.Folder) {
   }
 
   claim before print_row(printer, _, _, _) { identical(printer.recipe, frame.grade.recipe) }
+  claim before print_row(printer, _, _, _) { version is :fast or not printer.is_fast() }
   claim before large_file.save(_, name, _, _) { name == "{frame.survey.name}.png" }
   claim if succeeds { large_file.save returned _ }
   claim never uses png.Encoder.add_row except [print_row]
@@ -107,6 +108,8 @@ pub fn save(roll: Roll, scans: Path, out: Path, version: Version) {
   claim if succeeds {
     every frame in roll.frames { save_frame(frame: frame) returned _ }
   }
+
+  claim before save_frame(_, from, used, _) { from == scans and used == version }
 
   // Rule 5: only the sheet is removed, and only it and PNG files are saved.
   claim never uses files except [
