@@ -6,7 +6,18 @@
 - A blank frame is the clearest film there is, but the base's tint is part of the color balance. So
   the base is never measured on a blank frame. Is that reading too strict?
 - A locked value is taken to replace the automatic one, and not to be added to it.
-- No real scans came with the spec. Do the limits below for blank, thin and overexposed suit the lab?
+- No real scans came with the spec. Do the limits below for blank, thin and overexposed suit the
+  lab? A half-fogged leader counts as a picture, and so has a say in the balance.
+- Are scans ever cropped to the picture? Then an even shadow can pass for clear film, and several
+  can outvote one real strip, with no warning. The alternative is to stop if few frames agree on a
+  base.
+- Is an output folder ever reused for another customer? The earlier roll's extra pictures stay in
+  it. The alternative is to refuse a folder that has pictures which aren't this roll's.
+- Does any scanner put several frames in one TIFF? All but the first are skipped without a word,
+  since some scanners keep a thumbnail or infrared there. The alternative is to print or refuse
+  them.
+- Should a file with a name like lock.csv or locks.csv.txt stop the run? It's ignored, like any
+  other.
 
 ## Rules that must always hold
 1. A frame judged blank never influences the roll's color balance.
@@ -20,11 +31,14 @@
   leaving out 1% at each end. So a fogged frame is blank too, and no other frame has a say in it.
 - A frame is thin if its highlights are under 0.65 above the base, on average over the layers. It's
   overexposed if its middle tones are over 1.1 above the base and its shadows over 0.5.
+- A strip isn't used if it has a sample of 65,520 or more, which may be clipped. Nor is a faintly
+  orange one beside film that's far more orange, since that's taken for a warm lamp's bare light.
 - Blank frames are printed too, at an exposure of 0. If the whole roll is blank, it has a
   contrast of 0.6 and no filters, and without `--base` each frame is its own base.
 - Automatic exposure lightens by at most 3 stops, and automatic filters stay within 3 stops.
 - Thin frames count toward contrast and filters only if every picture on the roll is thin.
-- A locked frame still counts toward the balance as it was scanned, so a lock changes no other frame.
+- A locked frame still counts toward the balance as it was scanned, so a lock changes no other
+  frame.
 - The columns of locks.csv may come in any order. If a folder has several such files, whose names
   differ in case, all are read as one.
 - A picture has its scan's size and orientation tag. It isn't cropped or compressed.

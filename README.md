@@ -24,9 +24,9 @@ Put one roll in a folder, with a frame in each .tif or .tiff file.
 - Save them as linear 16-bit RGB, uncompressed or LZW. An infrared channel is ignored.
 - Use the same scanner exposure for the whole roll, low enough that clear film isn't clipped.
 - Let the picture cover the middle two thirds of the scan, which is the part that's measured.
-- Leave some clear film beside the pictures, at least 1% of the scan's length. If there's none, or
-  the scanner has already made it gray, give its raw samples, as in `--base 38000 15500 8800`.
-  Without that, an even shadow may be taken for clear film.
+- Leave some clear film beside the pictures, at least 1% of the scan's length and 12 pixels. If
+  there's none, or the scanner has already made it gray, give its raw samples, as in
+  `--base 38000 15500 8800`. Without that, an even shadow may be taken for clear film.
 - If bare light shows beside the film, its blue has to be at least half as bright as its red.
 
 ## Locking a correction
@@ -45,21 +45,23 @@ another column, such as cyan, unless that column's heading starts with "note".
 These hold for every run that doesn't panic. Each says where its proof stops.
 
 **Blank frames and order.** A frame's settings depend only on its own measurements, its lock and the
-roll's balance, and they have its base and contrast, unless the whole roll is blank. Adding or
-removing a blank frame, or reordering the frames, leaves that balance and the other frames' settings
-exactly the same. A frame is marked blank exactly when the balance leaves it out. One that measures
-as perfectly even is always blank, and one whose measured range is a third of a stop or more never
-is. That whole pictures are then the same, byte for byte, is only tested.
+roll's balance. They have its base and contrast, and its filters where those aren't locked. Only a
+roll that's all blank can be without a balance, and `--base` is always every frame's base. Adding or
+removing a frame that's marked blank, or reordering the frames, leaves the balance and the other
+frames' settings exactly the same. That whole pictures are then the same, byte for byte, is only
+tested. A frame that measures as perfectly even is always blank, and one whose measured range is a
+third of a stop or more never is. How the other frames add up to a balance is only tested.
 
 **Locks.** Every locks.csv in the folder is read. Each value in its rows is in the settings of the
-frame that the row names, or else the run stops. Recognizing the file's name and turning its text
-into rows are only tested.
+frame that the row names, or else the run stops. Recognizing the file's name, turning its text into
+rows, and that a stop of correction doubles the light are only tested.
 
 **Fast and plain.** Every level that's printed is within one of the plain version's. The proof can't
 follow the powers and logarithms, so it rests on a check at run time. Before a frame is printed, the
 two versions are compared on all 65,536 samples of each channel, which takes 1 or 2 ms. If they
 differed by more than one, the plain version would print that frame. It's proved that this check
-covers every sample, wherever it is in a row. That the check always passes is only tested.
+covers every sample, wherever it is in a row, and that `--plain` prints with the plain version. That
+the check always passes is only tested.
 
 **From settings to pixels.** Every scan in the folder is one frame, and its picture is printed from
 the scan of that name with that frame's settings. As many rows are printed as the scan has, and each
@@ -69,10 +71,10 @@ writer. Which file names count as scans is only tested.
 **Reading a scan.** A scan that's read without failing gives exactly its height in rows, each of its
 width. They have the pixels that the file's strips hold, in either byte order, with or without
 infrared, LZW and its predictor, unless the file changes meanwhile. An LZW strip that decodes
-without failing gives exactly its size. No data makes the decoder panic, and it rejects a code only
-if the strip really stands for too few bytes. The formats are as src/lzw_rules.stet and
+without failing gives exactly its size. No data makes decoding panic, and it rejects a code only if
+the strip really stands for too few bytes. The formats are as src/lzw_rules.stet and
 src/scan_rules.stet state them. Reading the TIFF's directory, which gives the size and the strips,
-is only tested, and so is that a sound file is accepted.
+is only tested. So are noticing a strip that holds too much, and that a sound file is accepted.
 
 **Measuring it.** Each cell of a preview is the rounded mean of its square of pixels, and at least
 1. The percentiles of a list of cells are those that sorting it would give. A frame's measurements
@@ -80,7 +82,8 @@ are taken from its own preview. Choosing the cells to measure is only tested.
 
 **Your files.** Nothing is written until the whole roll has been read without failing. Then a run
 saves only .png files and the sheet, and removes only the old sheet. That goes before the first
-picture, and the new one comes after the last. Saving a file is only tested.
+picture, and the new one comes after the last. Saving a file, and that no scan is a link to one of
+those files, are only tested.
 
 ## What's only tested
 Beside what's named above:
@@ -91,6 +94,8 @@ Beside what's named above:
 - That the SIMD version passes its check, on 5,000 generated settings that include the extremes, and
   that its table of the print curve gives its formula's level on every finite F32.
 - That a picture is saved whole or not at all, on a simulated disk that fails and loses power.
+- That a run stops if a scan changes under it, and never undoes a later run whose locks or scans
+  differ.
 - Writing PNG, the sheet and its thumbnails, finding the strip, and the verdicts thin and
   overexposed.
 - That a damaged scan is noticed. TIFF has no checksum, so damage that leaves each strip its size
