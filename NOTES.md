@@ -42,14 +42,15 @@
 - The columns of locks.csv may come in any order. If a folder has several such files, whose names
   differ in case, all are read as one.
 - A picture has its scan's size and orientation tag. It isn't cropped or compressed.
-- A scan is damaged if its strips overlap each other or its directory, or if one holds more or less
-  than its rows. Only a short last strip may be padded.
+- A scan is damaged if its strips overlap each other or its directory, or if one holds less than its
+  rows or more than a few spare bytes. Only a short last strip may be padded with whole rows.
 - Hidden files are ignored, and only a TIFF's first image is read, which can't be a thumbnail. A
   link that leads out of the roll's folder is refused, and so are two scans whose names differ only
   in case or extension.
 - A run replaces the pictures of the same names, and leaves other files. It removes the old sheet
-  first and saves the new one last, so a folder with no sheet holds an unfinished run. It stops
-  if one of those files is also a scan, through a link.
+  first and saves the new one last, so a folder with no sheet holds an unfinished run. It stops if
+  one of those files is also a scan, through a link. A run that's killed can leave hidden drafts,
+  which the next run's saves of the same pictures remove.
 - A scan that changes after it was measured stops the run, and its picture isn't saved. A change is
   told by the file's size, time and identity.
 - Two runs into one folder take turns. If a run's scans or locks have changed by the time that its
