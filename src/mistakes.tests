@@ -1,0 +1,78 @@
+// These tests run the real main on mistakes that have to stop it, and on near misses that mustn't.
+import server/scenarios { CommandResult, main_host, read_file, run_command, write_file }
+import ./color { Color }
+import ./main
+import ./png_reader
+import ./preview { cell_of }
+import ./tiff_writer { Format }
+
+const film_base: Color = [24_576, 12_288, 6_144]
+const shadow: Color = [12_288, 6_144, 3_072]
+const highlight: Color = [3_072, 1_536, 768]
+
+fn one_row(pixels: [Color]) -> List<u8> {
+  Format {}.file(pixels.size, pixels.flat_map(pixel => cell_of(pixel).list()))
+}
+
+// A picture with an even shadow, beside a border of this color.
+fn scan_with(border: Color) -> List<u8> {
+  one_row(List.filled(12, border) + List.filled(16, shadow) + List.filled(20, highlight))
+}
+
+fn with_one_scan(scene: fn()) {
+  scenarios.run(main.main, autostart: false, () => {
+    write_file("roll/01.tif", scan_with(film_base))
+    scene()
+  })
+}
+
+// Each file below out/, by its path from there.
+fn output_files() -> Map<Text, List<u8>> {
+  main_host().edit_disk(disk => {
+    Map.of_pairs(disk.files.filter_map((path, bytes) => {
+      (Text(try path.strip_prefix("out/")), bytes)
+    }))
+  })
+}
+
+fn expect_stop(message: Str) {
+  before = output_files()
+  expect run_command("roll out") == CommandResult { exit_code: 1, stderr: "unmask: {message}\n" }
+  expect output_files() == before
+}
+
+fn stranger(name: Str) -> Text {
+  "the output folder holds {name}, which isn't one of this roll's pictures: move it, or use another folder"
+}
+
+test "a picture from an earlier roll stops the run" with scenarios {
+  with_one_scan(() => {
+    write_file("out/01.png", "old")
+    write_file("out/02.png", "from an earlier roll")
+    write_file("out/sheet.html", "old")
+    expect output_files().size == 3
+    expect_stop(stranger("02.png"))
+  })
+}
+
+test "a roll's own picture is replaced, and other files are left" with scenarios {
+  with_one_scan(() => {
+    write_file("roll/Lockwood.txt", "an order")
+    write_file("out/01.png", "old")
+    write_file("out/.02.png", "hidden")
+    write_file("out/order.txt", "an order")
+    expect run_command("roll out") == CommandResult {
+      stdout: """
+        scan    verdict  exposure  red    green  blue
+        01.tif  ok       +1.51     +0.00  +0.00  +0.00
+
+        1 frame: 1 ok, 0 blank, 0 thin, 0 overexposed.
+        Base 24576 12288 6144, contrast 0.56 0.56 0.56 (red, green, blue).
+
+        """,
+    }
+
+    expect png_reader.decode(output_files()["01.png"]).width == 48
+    expect read_file("out/.02.png") == "hidden" and read_file("out/order.txt") == "an order"
+  })
+}
