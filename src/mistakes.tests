@@ -1,4 +1,5 @@
 // These tests run the real main on mistakes that have to stop it, and on near misses that mustn't.
+import sim
 import server/scenarios { CommandResult, main_host, read_file, run_command, write_file }
 import ./color { Color }
 import ./main
@@ -74,5 +75,46 @@ test "a roll's own picture is replaced, and other files are left" with scenarios
 
     expect png_reader.decode(output_files()["01.png"]).width == 48
     expect read_file("out/.02.png") == "hidden" and read_file("out/order.txt") == "an order"
+  })
+}
+
+test "any visible PNG stops the run, unless it has exactly a picture's name" with scenarios {
+  stem = each("01", "1", "01 (1)", "01.tif", "sheet", "é", ".01", "", "earlier/02")
+  extension = each("png", "PNG", "pNg", "png.bak", "apng", "jpg")
+  name = "{stem}.{extension}"
+  is_png = extension is "png" | "PNG" | "pNg"
+  is_in_sight = stem is not ".01" | "" | "earlier/02"
+  with_one_scan(() => {
+    write_file("out/sheet.html", "old")
+    write_file("out/{name}", "old")
+    if is_png and is_in_sight and name != "01.png" {
+      expect_stop(stranger(name))
+    } else {
+      expect run_command("roll out").exit_code == 0
+      expect (read_file("out/{name}") == "old") == (name != "01.png")
+    }
+  })
+}
+
+// A run on one scan takes fewer file operations than this.
+const max_operations = 90
+
+test "of two rolls that are printed into one folder at once, one stops" with scenarios {
+  operation = each(1..=max_operations)
+  with_one_scan(() => {
+    write_file("other/02.tif", scan_with(film_base))
+    (first, meanwhile) = sim.pause_at_file_operation(
+      operation,
+      1m,
+      () => run_command("roll out --plain"),
+      _ => run_command("other out --plain"),
+    )
+
+    if operation == max_operations { expect meanwhile is none }
+    second = meanwhile else run_command("other out --plain")
+    (saved, stopped) = if first.exit_code == 0 { ("01", second) } else { ("02", first) }
+    expect stopped == CommandResult { exit_code: 1, stderr: "unmask: {stranger("{saved}.png")}\n" }
+    expect output_files().keys().sorted() == ["{saved}.png", "sheet.html"]
+    expect (read_file("out/sheet.html") else panic("there's no sheet")).contains("{saved}.tif")
   })
 }

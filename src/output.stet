@@ -104,6 +104,14 @@ fn check_spares_scans(roll: Roll, folder: io.Folder) {
   }
 }
 
+spec fn has_only_pictures_of(names: [Text], roll: Roll) -> Bool {
+  every name in names {
+    if name.lower_ascii().ends_with(".png") and not name.starts_with(".") {
+      any frame in roll.frames { name == frame.picture_name() }
+    }
+  }
+}
+
 pub fn save(roll: Roll, scans: Path, out: Path, version: Version) {
   claim if succeeds {
     every frame in roll.frames { save_frame(frame: frame) returned _ }
@@ -130,6 +138,15 @@ pub fn save(roll: Roll, scans: Path, out: Path, version: Version) {
   claim before io.save_with(_, _, _) {
     every frame in roll.frames { save_frame(frame: frame) returned _ }
   }
+
+  // Rules 6 and 7: nothing is changed until this run has its turn, and has then found no PNG in the
+  // folder but its own.
+  claim before io.list_names(_) { io.lock returned _ }
+  claim before io.remove(_, _) {
+    any io.list_names(path) returned names { path == out and has_only_pictures_of(names, roll) }
+  }
+
+  claim before io.save_with(_, _, _) { io.remove returned _ }
 
   io.make_folders(out)
   _lock = io.lock("{out}/")    // Two runs at once would leave some pictures from each.
