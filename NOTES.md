@@ -11,8 +11,6 @@
 - Are scans ever cropped to the picture? Then an even shadow can pass for clear film, and several
   can outvote one real strip, with no warning. The alternative is to stop if few frames agree on a
   base.
-- Is an output folder ever reused for another customer? The earlier roll's extra pictures stay in
-  it. The alternative is to refuse a folder that has pictures which aren't this roll's.
 - Does any scanner put several frames in one TIFF? All but the first are skipped without a word,
   since some scanners keep a thumbnail or infrared there. The alternative is to print or refuse
   them.
@@ -25,6 +23,8 @@
 3. The fast and plain versions agree within one level per channel.
 4. A locked manual correction is always honored.
 5. My scans are never changed, and a damaged one is reported instead of printed.
+6. After a run succeeds, every visible PNG in the output folder is a picture of that roll.
+7. A run that's stopped by another roll's picture changes nothing in the output folder.
 
 ## Other rules
 - A frame is blank if, in the middle of its scan, no layer's density ranges over more than 0.08,
@@ -55,3 +55,5 @@
   told by the file's size, time and identity.
 - Two runs into one folder take turns. If a run's scans or locks have changed by the time that its
   turn comes, it stops and leaves the folder as it is.
+- A run looks for other PNGs once, when its turn comes, so it misses one that another program adds
+  while it prints. A link or a subfolder whose own name ends in .png counts as one.

@@ -13,6 +13,10 @@ That writes a PNG for each scan, and sheet.html, a contact sheet that marks the 
 overexposed frames. It also prints the sheet as text. It exits with 1 if it can't read the roll or
 write the pictures, and with 2 for a wrong option.
 
+Give each roll a folder of its own. The run stops and changes nothing if the output folder holds a
+name ending in .png, in any case, that isn't exactly one of this roll's pictures. Hidden files and
+the contents of subfolders don't count.
+
 On four cores, a roll of 36 grainy scans of 6000 by 4000 pixels (5 GB, in the disk cache) takes
 about 1.4 seconds, most of it to get 2.6 GB of pictures onto the disk. Saved with LZW, it takes 2.5
 to 4 seconds, since each scan is decoded once to measure it and again to print it. Either way it
@@ -84,6 +88,10 @@ are taken from its own preview. Choosing the cells to measure is only tested.
 saves only .png files and the sheet, and removes only the old sheet. That goes before the first
 picture, and the new one comes after the last. Saving a file, and that no scan is a link to one of
 those files, are only tested.
+
+**Other rolls' pictures.** A run saves or removes nothing until it has its turn at the output
+folder, has then listed it, and has found no visible PNG but this roll's pictures. That check
+refuses no other folder. That two runs really take turns is only tested.
 
 ## What's only tested
 Beside what's named above:

@@ -73,7 +73,7 @@ test "a run that follows an edit has the last word, whenever an earlier one ends
   scenarios.run(main.main, autostart: false, () => {
     for name in ["1", "2"] { write_file("roll/{name}.tif", tiny_scan(0.5)) }
     lock_exposure("roll/locks.csv", "1.tif", -1)
-    (_, later) = sim.pause_at_file_operation(
+    (earlier, later) = sim.pause_at_file_operation(
       operation,
       1m,
       () => run_command("roll out {options}"),
@@ -84,7 +84,15 @@ test "a run that follows an edit has the last word, whenever an earlier one ends
     )
 
     if operation == max_operations { expect later is none }
-    if later is some(run) {
+    run = later else return
+    if roll_edit is :remove_scan and read_file_bytes("out/2.png") is not none {
+      // The earlier run had its turn first, and its second picture is no longer of this roll.
+      expect run.exit_code == 1 and run.stderr.contains("the output folder holds 2.png")
+
+      // Its work stays, though a pause this long may have timed out one of its saves.
+      write_file("roll/2.tif", tiny_scan(0.5))
+      if earlier.exit_code == 0 { expect output_in("out") == undisturbed_output("before") }
+    } else {
       expect run.exit_code == 0 and output_in("out") == undisturbed_output("after")
     }
   })

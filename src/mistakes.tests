@@ -105,7 +105,7 @@ test "of two rolls that are printed into one folder at once, one stops" with sce
     write_file("other/02.tif", scan_with(film_base))
     (first, meanwhile) = sim.pause_at_file_operation(
       operation,
-      1m,
+      1s,  // This is time for a whole run, and too little for a paused listing to give up.
       () => run_command("roll out --plain"),
       _ => run_command("other out --plain"),
     )

@@ -112,6 +112,20 @@ spec fn has_only_pictures_of(names: [Text], roll: Roll) -> Bool {
   }
 }
 
+// A picture that's left from another roll would be mailed to the wrong customer.
+fn check_no_other_pictures(roll: Roll, names: [Text]) {
+  claim succeeds == has_only_pictures_of(names, roll)
+
+  for name in names {
+    is_visible_png = name.lower_ascii().ends_with(".png") and not name.starts_with(".")
+    if is_visible_png and not roll.frames.any(frame => frame.picture_name() == name) {
+      fail Failure {
+        message: "the output folder holds {name}, which isn't one of this roll's pictures: move it, or use another folder",
+      }
+    }
+  }
+}
+
 pub fn save(roll: Roll, scans: Path, out: Path, version: Version) {
   claim if succeeds {
     every frame in roll.frames { save_frame(frame: frame) returned _ }
@@ -153,6 +167,7 @@ pub fn save(roll: Roll, scans: Path, out: Path, version: Version) {
   roll.check_unchanged(scans)  // A run that read the roll later may have had its turn already.
   folder = io.Folder.open_to_edit(out)
   check_spares_scans(roll, folder)
+  check_no_other_pictures(roll, io.list_names(out))
 
   // The old sheet goes first and the new one comes last, so a sheet is always true of its pictures.
   io.remove(sheet_path(out))
