@@ -118,3 +118,54 @@ test "of two rolls that are printed into one folder at once, one stops" with sce
     expect (read_file("out/sheet.html") else panic("there's no sheet")).contains("{saved}.tif")
   })
 }
+
+// The same picture with no border, so that its shadow passes for a strip.
+fn cropped_scan() -> List<u8> { scan_with(shadow) }
+
+fn disputed(scan: Str, samples: Str) -> Text {
+  "{scan} has a much clearer strip than the roll's base: if that's the film, pass --base {samples}"
+}
+
+test "shadows that outvote a real strip stop the run, until --base settles it" with scenarios {
+  with_one_scan(() => {
+    write_file("roll/02.tif", scan_with(film_base))
+    for name in ["01", "03", "04"] { write_file("roll/{name}.tif", cropped_scan()) }
+    expect_stop(disputed("02.tif", "24576 12288 6144"))
+    expect run_command("roll out --base 24576 12288 6144") == CommandResult {
+      stdout: """
+        scan    verdict  exposure  red    green  blue
+        01.tif  ok       +0.81     +0.00  +0.00  +0.00
+        02.tif  ok       +0.81     +0.00  +0.00  +0.00
+        03.tif  ok       +0.81     +0.00  +0.00  +0.00
+        04.tif  ok       +0.81     +0.00  +0.00  +0.00
+
+        4 frames: 4 ok, 0 blank, 0 thin, 0 overexposed.
+        Base 24576 12288 6144, contrast 0.50 0.50 0.50 (red, green, blue).
+
+        """,
+    }
+  })
+}
+
+test "a slightly clearer strip doesn't stop the run, nor a much clearer blank frame"
+    with scenarios {
+  with_one_scan(() => {
+    write_file("roll/01.tif", scan_with([27_648, 13_824, 6_912]))
+    for name in ["02", "03", "04"] { write_file("roll/{name}.tif", scan_with(film_base)) }
+    write_file("roll/05.tif", one_row(List.filled<Color>(48, [32_512, 20_480, 12_288])))
+    expect run_command("roll out") == CommandResult {
+      stdout: """
+        scan    verdict  exposure  red    green  blue
+        01.tif  ok       +1.51     +0.00  +0.00  +0.00
+        02.tif  ok       +1.51     +0.00  +0.00  +0.00
+        03.tif  ok       +1.51     +0.00  +0.00  +0.00
+        04.tif  ok       +1.51     +0.00  +0.00  +0.00
+        05.tif  blank    +0.00     +0.00  +0.00  +0.00
+
+        5 frames: 4 ok, 1 blank, 0 thin, 0 overexposed.
+        Base 24576 12288 6144, contrast 0.56 0.56 0.56 (red, green, blue).
+
+        """,
+    }
+  })
+}
