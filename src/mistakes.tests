@@ -1,7 +1,7 @@
 // These tests run the real main on mistakes that have to stop it, and on near misses that mustn't.
 import sim
 import server/scenarios { CommandResult, main_host, read_file, run_command, write_file }
-import ./color { Color }
+import ./color { Color, Light, per_channel }
 import ./main
 import ./png_reader
 import ./preview { cell_of }
@@ -168,4 +168,48 @@ test "a slightly clearer strip doesn't stop the run, nor a much clearer blank fr
         """,
     }
   })
+}
+
+// How much light a border passes, in 64ths of what the film's base does.
+type Gain = Int where 64 <= it <= 128
+
+// Runs a roll of eight, whose scans 03 and 06 have borders with these gains.
+fn expect_clearest_is_offered(gains: [[Gain; 3]; 2]) {
+  borders = gains.map(gain => per_channel<Light>(at => film_base[at] * gain[at] / 64))
+  products = gains.map(gain => gain[0] * gain[1] * gain[2])
+  clearest = if products[1] > products[0] { 1 } else { 0 }
+  names = ["03.tif", "06.tif"]
+  with_one_scan(() => {
+    for number in 2..=8 { write_file("roll/0{number}.tif", scan_with(film_base)) }
+    for at, border in borders { write_file("roll/{names[at]}", scan_with(border)) }
+
+    // A density of 0.1 in each of three layers is a product of 64^3 * 10^0.3, or 523,046.04.
+    if products[clearest] > 523_046 {
+      [red, green, blue] = borders[clearest]
+      expect_stop(disputed(names[clearest], "{red} {green} {blue}"))
+    } else {
+      expect run_command("roll out").stdout.contains("Base 24576 12288 6144,")
+    }
+
+    expect run_command("roll out --base 12288 6144 3072").exit_code == 0
+  })
+}
+
+test "the clearest strip is offered, exactly if it's over 0.1 clearer than the base" (
+  gains: [[Gain; 3]; 2],
+) with scenarios {
+  expect_clearest_is_offered(gains)
+}
+
+test "strips are compared by their mean density, and a tie goes to the first" with scenarios {
+  expect_clearest_is_offered(
+    each<[[Gain; 3]; 2]>(
+      [[64, 64, 64], [127, 64, 64]],    // This is just under the limit,
+      [[64, 64, 64], [128, 64, 64]],    // and this is just over it.
+      [[128, 66, 66], [64, 100, 100]],  // The first has the larger sum, and the second is clearer.
+      [[64, 100, 100], [100, 100, 64]],
+      [[100, 100, 64], [64, 100, 100]],
+      [[90, 90, 90], [90, 90, 90]],
+    )
+  )
 }

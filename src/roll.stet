@@ -3,7 +3,7 @@ import cores
 import io
 import unicode
 import ./balance { Balance }
-import ./color { Color }
+import ./color { Color, dye_densities, mean }
 import ./failure { Failure }
 import ./grade { Grade }
 import ./locks { Locks, Row }
@@ -41,6 +41,16 @@ pub type Roll {
   // else.
   claim every frame in @frames {
     identical(frame.grade, Grade.of(frame.survey.reading, @balance, frame.grade.lock))
+  }
+
+  // Nothing is clearer than unexposed film, so no picture's strip is much clearer than a base that
+  // was measured.
+  claim if @given_base is none and @balance is some(found) {
+    every frame in @frames {
+      if frame.grade.verdict is not :blank and frame.survey.reading.clear_strip is some(strip) {
+        not (mean(dye_densities(found.base, strip)) > 0.1)
+      }
+    }
   }
 
 // Returns none for a file that isn't a scan. A Mac leaves hidden files such as ._01.tif beside
