@@ -8,9 +8,6 @@
 - A locked value is taken to replace the automatic one, and not to be added to it.
 - No real scans came with the spec. Do the limits below for blank, thin and overexposed suit the
   lab? A half-fogged leader counts as a picture, and so has a say in the balance.
-- Are scans ever cropped to the picture? Then an even shadow can pass for clear film, and several
-  can outvote one real strip, with no warning. The alternative is to stop if few frames agree on a
-  base.
 - Does any scanner put several frames in one TIFF? All but the first are skipped without a word,
   since some scanners keep a thumbnail or infrared there. The alternative is to print or refuse
   them.
@@ -24,7 +21,8 @@
 4. A locked manual correction is always honored.
 5. My scans are never changed, and a damaged one is reported instead of printed.
 6. After a run succeeds, every visible PNG in the output folder is a picture of that roll.
-7. A run that's stopped by another roll's picture changes nothing in the output folder.
+7. A run that's stopped by another roll's picture or by a strip that's clearer than the base
+   changes nothing in the output folder.
 
 ## Other rules
 - A frame is blank if, in the middle of its scan, no layer's density ranges over more than 0.08,

@@ -30,8 +30,14 @@ Put one roll in a folder, with a frame in each .tif or .tiff file.
 - Let the picture cover the middle two thirds of the scan, which is the part that's measured.
 - Leave some clear film beside the pictures, at least 1% of the scan's length and 12 pixels. If
   there's none, or the scanner has already made it gray, give its raw samples, as in
-  `--base 38000 15500 8800`. Without that, an even shadow may be taken for clear film.
+  `--base 38000 15500 8800`. Without that, a roll with no real strip at all can still be misjudged,
+  since an even shadow may be taken for clear film.
 - If bare light shows beside the film, its blue has to be at least half as bright as its red.
+
+Without `--base`, the run stops if any picture's strip is clearer than the roll's base by more than
+0.1 in density, on average over the layers. Shadows may have outvoted the real strip, or one scan
+may have had a much higher exposure. The message names the scan with the clearest strip, and offers
+its samples for `--base`. Blank frames have no say in this.
 
 ## Locking a correction
 Put a locks.csv beside the scans. Every run reads it.
@@ -55,6 +61,10 @@ removing a frame that's marked blank, or reordering the frames, leaves the balan
 frames' settings exactly the same. That whole pictures are then the same, byte for byte, is only
 tested. A frame that measures as perfectly even is always blank, and one whose measured range is a
 third of a stop or more never is. How the other frames add up to a balance is only tested.
+
+**The base.** Without `--base`, no roll is printed if a strip that was found beside a picture is
+over 0.1 clearer than its base. A run with `--base` never stops for this. Which scan is named, and
+that no other roll is stopped for it, are only tested.
 
 **Locks.** Every locks.csv in the folder is read. Each value in its rows is in the settings of the
 frame that the row names, or else the run stops. Recognizing the file's name, turning its text into

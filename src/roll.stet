@@ -155,7 +155,24 @@ spec fn outcome_of(roll_balance: Balance?) -> balance.Outcome {
 
 spec fn readings_of(frames: [Frame]) -> [Reading] { frames.map(frame => frame.survey.reading) }
 
+// Even shadows may have outvoted the real strip, or one scan may have had more exposure. The scans
+// can't settle which.
+fn check_base_is_undisputed(surveys: [Survey], base: Color) {
+  claim succeeds == every survey in surveys { survey.reading.strip_that_disputes(base) is none }
+
+  rivals =
+    surveys.filter_map(survey => (survey.file_name, try survey.reading.strip_that_disputes(base)))
+
+  // The largest product has the lowest mean density, and no rounding breaks its ties.
+  clearest = rivals.max_by(((_, strip)) => strip[0] * strip[1] * strip[2])
+  (file_name, [red, green, blue]) = clearest else return
+  fail Failure {
+    message: "{file_name} has a much clearer strip than the roll's base: if that's the film, pass --base {red} {green} {blue}",
+  }
+}
+
 fn Roll.of(take surveys: List<Survey>, given_base: Color?, roll_locks: Locks) -> Roll {
+  claim if given_base is not none { succeeds }
   claim if succeeds {
     result.given_base == given_base and result.frames.size == (old surveys).size
   }
@@ -176,6 +193,10 @@ fn Roll.of(take surveys: List<Survey>, given_base: Color?, roll_locks: Locks) ->
     }
   }
 
+  if given_base is none and roll_balance is some(found) {
+    check_base_is_undisputed(surveys, found.base)
+  }
+
   var frames = List<Frame>()
   for survey in take surveys {
     frame_grade = Grade.of(survey.reading, roll_balance, roll_locks.for_scan(survey.file_name))
@@ -183,6 +204,11 @@ fn Roll.of(take surveys: List<Survey>, given_base: Color?, roll_locks: Locks) ->
   }
 
   prove identical(readings_of(frames), readings)
+  prove every at, frame in frames { frame.survey == (old surveys)[at] }
+  prove if given_base is none and roll_balance is some(found) {
+    every frame in frames { frame.survey.reading.strip_that_disputes(found.base) is none }
+  }
+
   Roll { frames, balance: roll_balance, given_base }
 }
 
