@@ -213,3 +213,17 @@ test "strips are compared by their mean density, and a tie goes to the first" wi
     )
   )
 }
+
+const corrections = "scan,exposure,red,green,blue\n01.tif,-1.5,,,\n"
+
+fn misnamed(names: Str) -> Text {
+  "the roll has no locks.csv, but it has {names}: save any corrections as locks.csv"
+}
+
+test "corrections under a name that isn't quite locks.csv stop the run" with scenarios {
+  with_one_scan(() => {
+    write_file("roll/Locks.csv.txt", corrections)
+    expect_stop(misnamed("Locks.csv.txt"))
+    expect not main_host().edit_disk(disk => disk.is_folder("out"))
+  })
+}
