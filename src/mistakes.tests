@@ -227,3 +227,35 @@ test "corrections under a name that isn't quite locks.csv stop the run" with sce
     expect not main_host().edit_disk(disk => disk.is_folder("out"))
   })
 }
+
+test "beside no locks.csv, a file stops the run exactly if it's named like one" with scenarios {
+  start = each("lock", "locks", "LOCK", "lOcKs", "loc", "block", ".locks")
+  rest = each("", ".csv", ".csv.txt", " (1).csv", "2.xlsx", "_old", "–1", "wood", "ss", "é", ".PNG")
+  name = "{start}{rest}"
+  is_like_locks =
+    start is not "loc" | "block" | ".locks" and rest is not "wood" | "ss" | "é" | ".PNG"
+  with_one_scan(() => {
+    write_file("out/sheet.html", "old")
+    write_file("roll/{name}", corrections)
+    is_real = name is "locks.csv" | "lOcKs.csv"
+    if is_like_locks and not is_real {
+      expect_stop(misnamed(name))
+    } else {
+      run = run_command("roll out")
+      expect run.exit_code == 0 and run.stdout.contains("-1.50 locked") == is_real
+    }
+
+    if not is_real { write_file("roll/LOCKS.CSV", corrections) }
+    expect run_command("roll out").stdout.contains("-1.50 locked")
+  })
+}
+
+test "every misnamed file is named, and no scan, picture or folder is one" with scenarios {
+  with_one_scan(() => {
+    for name in ["lock.tif", "Locks 2.TIFF"] { write_file("roll/{name}", scan_with(film_base)) }
+    for name in ["lock.png", "lock 17/order.txt"] { write_file("roll/{name}", "") }
+    expect run_command("roll out").exit_code == 0
+    for name in ["lock.csv", "locks.tif.txt"] { write_file("roll/{name}", corrections) }
+    expect_stop(misnamed("lock.csv, locks.tif.txt"))
+  })
+}

@@ -28,6 +28,14 @@ test "a run that read the roll before a lock was added doesn't undo a later run'
   expect io.read("out/1.png") == locked and io.read_text("out/sheet.html").contains("+2.00 locked")
 }
 
+test "misnamed locks that are saved before a run gets its turn stop it" {
+  save_scan("roll/1.tif", 0.0)
+  waiting = Roll.read("roll", none)
+  io.save("roll/lock.csv", "scan,exposure,red,green,blue\n1.tif,2,,,\n")
+  expect save(waiting, "roll", "out", :plain) fails Failure { .. }
+  expect io.list_names("out").is_empty()
+}
+
 test "a scan that's a link to a file that the run would write is never replaced" {
   name = each("1.png", "2.png", "sheet.html")
   save_scan("roll/2.tif", 0.0)
