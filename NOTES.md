@@ -11,8 +11,6 @@
 - Does any scanner put several frames in one TIFF? All but the first are skipped without a word,
   since some scanners keep a thumbnail or infrared there. The alternative is to print or refuse
   them.
-- Should a file with a name like lock.csv or locks.csv.txt stop the run? It's ignored, like any
-  other.
 
 ## Rules that must always hold
 1. A frame judged blank never influences the roll's color balance.
@@ -21,8 +19,8 @@
 4. A locked manual correction is always honored.
 5. My scans are never changed, and a damaged one is reported instead of printed.
 6. After a run succeeds, every visible PNG in the output folder is a picture of that roll.
-7. A run that's stopped by another roll's picture or by a strip that's clearer than the base
-   changes nothing in the output folder.
+7. A run that's stopped by another roll's picture, a strip that's clearer than the base or
+   misnamed locks changes nothing in the output folder.
 
 ## Other rules
 - A frame is blank if, in the middle of its scan, no layer's density ranges over more than 0.08,
@@ -39,6 +37,8 @@
   frame.
 - The columns of locks.csv may come in any order. If a folder has several such files, whose names
   differ in case, all are read as one.
+- A subfolder is never taken for misnamed locks. A letter after "lock" or "locks" may be of any
+  alphabet. A misnamed file that's saved while a run waits for its turn stops that run too.
 - A picture has its scan's size and orientation tag. It isn't cropped or compressed.
 - A scan is damaged if its strips overlap each other or its directory, or if one holds less than its
   rows or more than a few spare bytes. Only a short last strip may be padded with whole rows.

@@ -51,6 +51,10 @@ is redder. A value replaces the one that the sheet shows, and an empty cell stay
 that can't be honored, such as one that names a missing scan, stops the run. So does anything in
 another column, such as cyan, unless that column's heading starts with "note".
 
+If the roll has no locks.csv, a file whose name begins with "lock" or "locks", in any case, and then
+no letter stops the run. So lock.csv, locks.csv.txt and locks.xlsx do, and Lockwood.txt doesn't. Nor
+does a .tif, .tiff or .png file.
+
 ## What's proved
 These hold for every run that doesn't panic. Each says where its proof stops.
 
@@ -67,8 +71,8 @@ over 0.1 clearer than its base. A run with `--base` never stops for this. Which 
 that no other roll is stopped for it, are only tested.
 
 **Locks.** Every locks.csv in the folder is read. Each value in its rows is in the settings of the
-frame that the row names, or else the run stops. Recognizing the file's name, turning its text into
-rows, and that a stop of correction doubles the light are only tested.
+frame that the row names, or else the run stops. Recognizing the file's name or a near miss of it,
+turning its text into rows, and that a stop of correction doubles the light are only tested.
 
 **Fast and plain.** Every level that's printed is within one of the plain version's. The proof can't
 follow the powers and logarithms, so it rests on a check at run time. Before a frame is printed, the

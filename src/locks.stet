@@ -1,5 +1,6 @@
 // Manual corrections, which an operator locks by listing them in locks.csv beside the scans.
 import csv
+import unicode
 import ./color { per_channel }
 import ./failure { Failure }
 import ./recipe { Correction, Stops }
@@ -50,6 +51,14 @@ pub spec fn Row.is_honored_by(self, correction: Correction) -> Bool {
 pub fn Row.lock(self) -> Lock { Lock { exposure: @exposure, filters: [@red, @green, @blue] } }
 
 pub fn is_locks_file(file_name: Str) -> Bool { file_name.equals_no_case_ascii("locks.csv") }
+
+// Whether a file may have been meant as locks.csv, as locks.csv.txt was and Lockwood.txt wasn't.
+pub fn is_like_locks_file(file_name: Str) -> Bool {
+  name = file_name.lower_ascii()
+  if name.cut_last('.').1 is some("tif" | "tiff" | "png") { return false }
+  rest = (name.strip_prefix("locks") else name.strip_prefix("lock")) else return false
+  not (rest.bytes.decode_char(0) is some((next, _)) and unicode.is_letter(next))
+}
 
 fn is_known_column(name: Str) -> Bool {
   csv.column_names<Row>().has(name) or name.lower_ascii().starts_with("note")

@@ -216,6 +216,20 @@ fn read_lock_rows(folder: Path, file_name: Str) -> List<Row> {
   locks.rows_in(io.read_text("{folder}/{file_name}"))
 }
 
+// Corrections that were saved under the wrong name would be dropped.
+fn check_no_misnamed_locks(folder: Path, file_names: [Text]) {
+  if file_names.any(name => locks.is_locks_file(name)) { return }
+  misnamed = file_names.filter(name => {
+    locks.is_like_locks_file(name) and io.stat("{folder}/{name}")?.kind != :folder
+  })
+
+  if not misnamed.is_empty() {
+    fail Failure {
+      message: "the roll has no locks.csv, but it has {misnamed.join(", ")}: save any corrections as locks.csv",
+    }
+  }
+}
+
 // The roll has the scan that each row names, and prints it with the row's values.
 spec fn Roll.honors(self, rows: [Row]) -> Bool {
   every row in rows {
@@ -265,6 +279,7 @@ pub fn Roll.read(folder: Path, given_base: Color?) -> Roll {
 
   file_names = io.list_names(folder)
   scans = scans_among(file_names)
+  check_no_misnamed_locks(folder, file_names)
   var lock_rows = List<Row>()
   for at, file_name in file_names {
     invariant every name in file_names[..at] {
@@ -296,6 +311,7 @@ pub fn Roll.check_unchanged(self, folder: Path) {
     fail Failure { message: "a scan was added or removed during the run" }
   }
 
+  check_no_misnamed_locks(folder, file_names)
   lock_files = file_names.filter(name => locks.is_locks_file(name))
   roll_locks = Locks.of(lock_files.flat_map(name => read_lock_rows(folder, name)), scan_files)
   for frame in @frames {
