@@ -123,3 +123,56 @@ pub fn Format.file(self, width: Int, samples: [u16], overrides: [(Int, Int)] = [
   @put_directory(edit out, tags)
   out
 }
+
+fn Format.get(self, file: [u8], at: Int, size: Int) -> Int {
+  var value = 0
+  for place in 0..size {
+    value = 256 * value + file[at + if @is_big_endian { place } else { size - 1 - place }]
+  }
+
+  value
+}
+
+pub fn Format.set(self, edit file: List<u8>, at: Int, value: Int, size: Int) {
+  var bytes = List<u8>()
+  @put(edit bytes, value, size)
+  for place, byte in bytes { file[at + place] = byte }
+}
+
+// Makes the file's last image lead on to a directory at `start`.
+pub fn Format.link_to(self, edit file: List<u8>, start: Int) {
+  var link = 4
+  while @get(file, link, 4) != 0 {
+    directory = @get(file, link, 4)
+    link = directory + 2 + 12 * @get(file, directory, 2)
+  }
+
+  @set(edit file, link, start, 4)
+}
+
+// Adds an uncompressed image after a file's others, and returns where its directory starts.
+pub fn Format.add_image(
+  self,
+  edit file: List<u8>,
+  width: Int,
+  height: Int,
+  channels: Int,
+  overrides: [(Int, Int)] = [],
+) -> Int {
+  size = 2 * channels * width * height
+  var tags = Map<Int, List<Int>>()
+  tags[256] = [width]
+  tags[257] = [height]
+  tags[258] = List.filled(channels, 16)
+  tags[262] = [if channels < 3 { 1 } else { 2 }]
+  tags[273] = [file.size]
+  tags[277] = [channels]
+  tags[279] = [size]
+  for (code, value) in overrides { tags[code] = [value] }
+
+  file.grow_by(size, 0x70)
+  start = file.size
+  @link_to(edit file, start)
+  @put_directory(edit file, tags)
+  start
+}
