@@ -8,9 +8,6 @@
 - A locked value is taken to replace the automatic one, and not to be added to it.
 - No real scans came with the spec. Do the limits below for blank, thin and overexposed suit the
   lab? A half-fogged leader counts as a picture, and so has a say in the balance.
-- Does any scanner put several frames in one TIFF? All but the first are skipped without a word,
-  since some scanners keep a thumbnail or infrared there. The alternative is to print or refuse
-  them.
 
 ## Rules that must always hold
 1. A frame judged blank never influences the roll's color balance.
@@ -19,8 +16,8 @@
 4. A locked manual correction is always honored.
 5. My scans are never changed, and a damaged one is reported instead of printed.
 6. After a run succeeds, every visible PNG in the output folder is a picture of that roll.
-7. A run that's stopped by another roll's picture, a strip that's clearer than the base or
-   misnamed locks changes nothing in the output folder.
+7. A run that's stopped by another roll's picture, a strip that's clearer than the base,
+   misnamed locks or a scan of several frames changes nothing in the output folder.
 
 ## Other rules
 - A frame is blank if, in the middle of its scan, no layer's density ranges over more than 0.08,
@@ -45,6 +42,9 @@
 - Hidden files are ignored, and only a TIFF's first image is read, which can't be a thumbnail. A
   link that leads out of the roll's folder is refused, and so are two scans whose names differ only
   in case or extension.
+- A TIFF's later images are those in its main list, and not in a SubIFD. One that doesn't give its
+  size and channels as whole numbers is skipped. The list is damaged if the file ends before it
+  does, or if its directories add up to more than the file.
 - A run replaces the pictures of the same names, and leaves other files. It removes the old sheet
   first and saves the new one last, so a folder with no sheet holds an unfinished run. It stops if
   one of those files is also a scan, through a link. A run that's killed can leave hidden drafts,

@@ -25,6 +25,9 @@ uses the plain version of the loop, it takes about 50 seconds.
 
 ## Scans
 Put one roll in a folder, with a frame in each .tif or .tiff file.
+- A file's later images, such as thumbnails and infrared, are skipped. But one with three or more
+  channels and over half as many pixels as the first is another frame, and stops the run. A list of
+  images that loops or leads outside the file is damage.
 - Save them as linear 16-bit RGB, uncompressed or LZW. An infrared channel is ignored.
 - Use the same scanner exposure for the whole roll, low enough that clear film isn't clipped.
 - Let the picture cover the middle two thirds of the scan, which is the part that's measured.
@@ -92,7 +95,8 @@ infrared, LZW and its predictor, unless the file changes meanwhile. An LZW strip
 without failing gives exactly its size. No data makes decoding panic, and it rejects a code only if
 the strip really stands for too few bytes. The formats are as src/lzw_rules.stet and
 src/scan_rules.stet state them. Reading the TIFF's directory, which gives the size and the strips,
-is only tested. So are noticing a strip that holds too much, and that a sound file is accepted.
+is only tested. So are noticing a second frame or a strip that holds too much, and that a sound file
+is accepted.
 
 **Measuring it.** Each cell of a preview is the rounded mean of its square of pixels, and at least
 1. The percentiles of a list of cells are those that sorting it would give. A frame's measurements

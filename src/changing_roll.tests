@@ -9,7 +9,7 @@ const stock = Film {}
 const options = "--plain --base 36000 14500 8200"
 
 // A run takes fewer file operations than this.
-const max_operations = 130
+const max_operations = 140
 
 fn tiny_scan(brightness: F64) -> List<u8> {
   cells = [stock.expose(brightness), stock.expose(8.0 * brightness)].map(cell_of)

@@ -11,6 +11,7 @@ pub table Problem | message: Str {
   compressed      | "it's compressed, and not with LZW"
   reversed_bits   | "its bits are stored lowest first, and only the usual order is read"
   thumbnail       | "it starts with a thumbnail, and only a file's first image is read"
+  several_frames  | "it holds more than one frame, and each needs a file of its own"
 }
 
 pub type Extent = Int where 1 <= it < 1 << 31
@@ -64,6 +65,7 @@ table Tag           | code: Int {
 
 const header_size = 8
 const entry_size = 12
+const link_size = 4
 const photometric_rgb = 2
 
 // An LZW code takes more than a byte, and stands for fewer bytes than this.
@@ -74,6 +76,13 @@ table value_size(field_type: u32) -> Int? {
   1    => 1
   3    => 2
   4    => 4
+  else => none
+}
+
+table signed_value_size(field_type: u32) -> Int? {
+  6    => 1
+  8    => 2
+  9    => 4
   else => none
 }
 
@@ -94,6 +103,16 @@ data Span { start: Int, end: Int }
 
 type Directory { is_big_endian: Bool, entries: Map<Tag, List<u32>>, span: Span }
 
+// The entries of the directory at `start`, as they're stored after their count.
+fn read_entries<E>(
+  start: Int,
+  is_big_endian: Bool,
+  fetch: fn(Int, Int) -> List<u8> fails E,
+) -> List<u8> {
+  count = Int(unsigned(fetch(start, 2), is_big_endian))
+  fetch(start + 2, count * entry_size)
+}
+
 fn Directory.read<E>(fetch: fn(Int, Int) -> List<u8> fails E) -> Directory {
   header = fetch(0, header_size)
   is_big_endian = header.starts_with("MM")
@@ -105,8 +124,7 @@ fn Directory.read<E>(fetch: fn(Int, Int) -> List<u8> fails E) -> Directory {
   }
 
   start = Int(unsigned(header[4..8], is_big_endian))
-  count = Int(unsigned(fetch(start, 2), is_big_endian))
-  listed = fetch(start + 2, count * entry_size)
+  listed = read_entries(start, is_big_endian, fetch)
   var entries = Map<Tag, List<u32>>()
   for entry in listed.chunks(entry_size) {
     code = unsigned(entry[0..2], is_big_endian)
@@ -203,6 +221,49 @@ fn check_apart(directory: Span, strips: [Strip]) {
   }
 }
 
+// The number that a tag's own entry holds. Unlike `Directory.read`, this refuses nothing, since an
+// image that isn't printed may be stored in any way.
+fn number_among(listed: [u8], tag: Tag, is_big_endian: Bool) -> u32? {
+  for entry in listed.chunks(entry_size) {
+    if unsigned(entry[0..2], is_big_endian) != tag.code { continue }
+    field_type = unsigned(entry[2..4], is_big_endian)
+    size = try (value_size(field_type) else signed_value_size(field_type))
+    total = size * Int(unsigned(entry[4..8], is_big_endian))
+    return if 0 < total <= 4 { unsigned(entry[8..8 + size], is_big_endian) } else { none }
+  }
+
+  none
+}
+
+// Whether a later image's entries are those of another frame, and not of a thumbnail or infrared.
+fn Layout.is_another_frame(self, listed: [u8]) -> Bool {
+  channels = number_among(listed, :samples_per_pixel, @is_big_endian) else return false
+  width = number_among(listed, :width, @is_big_endian) else return false
+  height = number_among(listed, :height, @is_big_endian) else return false
+  channels >= 3 and 2 * i128(width) * i128(height) > @width * @height
+}
+
+// Follows the file's list of images. Each directory ends with the start of the next, or with 0.
+fn Layout.check_later_images<E>(
+  self,
+  first: Span,
+  file_size: Size,
+  fetch: fn(Int, Int) -> List<u8> fails E,
+) {
+  var link = first.end, starts = Set.of([first.start]), listed_bytes = 0
+  loop {
+    start = Int(unsigned(fetch(link, link_size), @is_big_endian))
+    if start == 0 { return }
+    if starts.has(start) { fail Problem.damaged }
+    starts.add(start)
+    listed = read_entries(start, @is_big_endian, fetch)
+    listed_bytes += listed.size
+    if listed_bytes > file_size { fail Problem.damaged }  // Some directories overlap.
+    if @is_another_frame(listed) { fail Problem.several_frames }
+    link = start + 2 + listed.size
+  }
+}
+
 // Reads the layout of a file's first picture. `read_exact(at, size)` returns that part of the file,
 // and is never asked for more than the file holds.
 pub fn Layout.read<E>(file_size: Size, read_exact: fn(Int, Int) -> List<u8>? fails E) -> Layout {
@@ -229,5 +290,10 @@ pub fn Layout.read<E>(file_size: Size, read_exact: fn(Int, Int) -> List<u8>? fai
 
   for strip in layout.strips { layout.check_strip(strip, file_size) }
   check_apart(directory.span, layout.strips)
+  layout.check_later_images(directory.span, file_size, (at, size) => {
+    if at + size > file_size { fail Problem.damaged }
+    read_exact(at, size) else fail Problem.cut_short
+  })
+
   layout
 }
