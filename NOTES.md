@@ -1,14 +1,5 @@
 # Notes
 
-## Open questions
-- SPEC.md names no file formats. Scans are taken to be 16-bit linear RGB TIFFs, a frame in each file
-  and a roll in each folder. Pictures are 8-bit PNGs, and the sheet is a web page.
-- A blank frame is the clearest film there is, but the base's tint is part of the color balance. So
-  the base is never measured on a blank frame. Is that reading too strict?
-- A locked value is taken to replace the automatic one, and not to be added to it.
-- No real scans came with the spec. Do the limits below for blank, thin and overexposed suit the
-  lab? A half-fogged leader counts as a picture, and so has a say in the balance.
-
 ## Rules that must always hold
 1. A frame judged blank never influences the roll's color balance.
 2. Reordering the frames changes no output pixel.
@@ -21,7 +12,9 @@
 
 ## Other rules
 - A frame is blank if, in the middle of its scan, no layer's density ranges over more than 0.08,
-  leaving out 1% at each end. So a fogged frame is blank too, and no other frame has a say in it.
+  leaving out 1% at each end. So a fogged frame is blank too, and no other frame has a say in it. A
+  half-fogged leader counts as a picture, and so has a say in the balance.
+- The base is never measured on a blank frame, though that's the clearest film there is.
 - A frame is thin if its highlights are under 0.65 above the base, on average over the layers. It's
   overexposed if its middle tones are over 1.1 above the base and its shadows over 0.5.
 - A strip isn't used if it has a sample of 65,520 or more, which may be clipped. Nor is a faintly
