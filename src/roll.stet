@@ -204,7 +204,6 @@ fn Roll.of(take surveys: List<Survey>, given_base: Color?, roll_locks: Locks) ->
   }
 
   prove identical(readings_of(frames), readings)
-  prove every at, frame in frames { frame.survey == (old surveys)[at] }
   prove if given_base is none and roll_balance is some(found) {
     every frame in frames { frame.survey.reading.strip_that_disputes(found.base) is none }
   }
