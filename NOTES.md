@@ -43,7 +43,8 @@
   one of those files is also a scan, through a link. A run that's killed can leave hidden drafts,
   which the next run's saves of the same pictures remove.
 - A scan that changes after it was measured stops the run, and its picture isn't saved. A change is
-  told by the file's size, time and identity.
+  told by the file's size, time and identity. If printing has begun, the run is left unfinished,
+  even if the new file is refused for holding several frames.
 - Two runs into one folder take turns. If a run's scans or locks have changed by the time that its
   turn comes, it stops and leaves the folder as it is.
 - A run looks for other PNGs once, when its turn comes, so it misses one that another program adds

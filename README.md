@@ -109,7 +109,8 @@ those files, are only tested.
 
 **Other rolls' pictures.** A run saves or removes nothing until it has its turn at the output
 folder, has then listed it, and has found no visible PNG but this roll's pictures. That check
-refuses no other folder. That two runs really take turns is only tested.
+refuses no other folder. That two runs really take turns is only tested, and a PNG that another
+program adds after the listing isn't noticed.
 
 ## What's only tested
 Beside what's named above:
