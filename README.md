@@ -25,10 +25,10 @@ uses the plain version of the loop, it takes about 50 seconds.
 
 ## Scans
 Put one roll in a folder, with a frame in each .tif or .tiff file.
+- Save them as linear 16-bit RGB, uncompressed or LZW. An infrared channel is ignored.
 - A file's later images, such as thumbnails and infrared, are skipped. But one with three or more
   channels and over half as many pixels as the first is another frame, and stops the run. A list of
   images that loops or leads outside the file is damage.
-- Save them as linear 16-bit RGB, uncompressed or LZW. An infrared channel is ignored.
 - Use the same scanner exposure for the whole roll, low enough that clear film isn't clipped.
 - Let the picture cover the middle two thirds of the scan, which is the part that's measured.
 - Leave some clear film beside the pictures, at least 1% of the scan's length and 12 pixels. If
@@ -70,8 +70,8 @@ tested. A frame that measures as perfectly even is always blank, and one whose m
 third of a stop or more never is. How the other frames add up to a balance is only tested.
 
 **The base.** Without `--base`, no roll is printed if a strip that was found beside a picture is
-over 0.1 clearer than its base. A run with `--base` never stops for this. Which scan is named, and
-that no other roll is stopped for it, are only tested.
+over 0.1 clearer than its base. A run with `--base` never stops for this. Working out the densities,
+which scan is named, and that no other roll is stopped for it are only tested.
 
 **Locks.** Every locks.csv in the folder is read. Each value in its rows is in the settings of the
 frame that the row names, or else the run stops. Recognizing the file's name or a near miss of it,
