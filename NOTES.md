@@ -9,6 +9,10 @@
 6. After a run succeeds, every visible PNG in the output folder is a picture of that roll.
 7. A run that's stopped by another roll's picture, a strip that's clearer than the base,
    misnamed locks or a scan of several frames changes nothing in the output folder.
+8. A cropped picture is, pixel for pixel, the part of the uncropped one inside the sheet's margins.
+   Cropping changes no verdict, color or exposure.
+9. Neither a blank frame nor the order of the frames changes another frame's margins.
+10. A locked margin is always the one that's cut.
 
 ## Other rules
 - A frame is blank if, in the middle of its scan, no layer's density ranges over more than 0.08,
@@ -29,7 +33,15 @@
   differ in case, all are read as one.
 - A subfolder is never taken for misnamed locks. A letter after "lock" or "locks" may be of any
   alphabet. A misnamed file that's saved while a run waits for its turn stops that run too.
-- A picture has its scan's size and orientation tag. It isn't cropped or compressed.
+- A picture has its scan's orientation tag, and its size less any margins. It isn't compressed.
+- Cells are counted from the top left of the scan as it's stored, so those at its right and bottom
+  may be smaller. Each still counts as a line. A thumbnail starts at the cell that holds its
+  picture's first pixel, and has as many cells as it takes to match the picture's size.
+- A frame's own margins count toward the usual pair even if they're then replaced by a guess or a
+  lock. Both margins of a guessed pair are marked, even one that equals the frame's own. The 0 and 0
+  of a blank frame with no usual pair aren't marked.
+- A locked margin may be more than a quarter of the scan, and 20.0 is read as 20. If several scans
+  have no pixel left, the first by name is the one that's named.
 - A scan is damaged if its strips overlap each other or its directory, or if one holds less than its
   rows or more than a few spare bytes. Only a short last strip may be padded with whole rows.
 - Hidden files are ignored, and only a TIFF's first image is read, which can't be a thumbnail. A
