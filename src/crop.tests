@@ -1,0 +1,48 @@
+const scan = Dimensions { width: 40, height: 30 }
+const unlocked: LockedMargins = [none; 4]
+
+fn own(pixels: [Pixels; 4]) -> Margins { per_side(side => Margin { pixels: pixels[Int(side)] }) }
+
+fn crop_of(orientation: Orientation, locked: LockedMargins) -> Crop {
+  Crop.of(scan, orientation, own([1, 2, 3, 4]), locked) else panic("these leave a pixel")
+}
+
+fn shown_with(orientation: Orientation) -> [Pixels; 4] {
+  per_side(side => crop_of(orientation, unlocked).shown(side).pixels)
+}
+
+test shown_with {
+  1 => [1, 2, 3, 4]
+  2 => [3, 2, 1, 4]  // mirrored
+  3 => [3, 4, 1, 2]  // turned half around
+  4 => [1, 4, 3, 2]  // upside down
+  5 => [2, 1, 4, 3]  // flipped about the top left corner
+  6 => [4, 1, 2, 3]  // turned to the right
+  7 => [4, 3, 2, 1]  // flipped about the top right corner
+  8 => [2, 3, 4, 1]  // turned to the left
+}
+
+test "the picture is the scan less its margins, however it's shown" {
+  expect crop_of(each(1..=8), unlocked).picture() == Dimensions { width: 36, height: 24 }
+}
+
+test "a lock replaces the margin that's shown on its side, and no other" {
+  orientation = each(1..=8)
+  locked_side = each(Side.all)
+  pixels: Pixels = each(0, 20)
+  crop =
+    crop_of(orientation, per_side<Pixels?>(side => if side == locked_side { pixels } else { none }))
+  for side in Side.all {
+    automatic = crop_of(orientation, unlocked).shown(side)
+    expect crop.shown(side)
+      == if side == locked_side { Margin { pixels, source: :locked } } else { automatic }
+  }
+}
+
+test "margins have to leave a pixel" {
+  expect crop_of(1, [36, 25, none, none]).picture() == Dimensions { width: 1, height: 1 }
+  expect Crop.of(scan, 1, own([1, 2, 3, 4]), [37, none, none, none]) is none
+  expect Crop.of(scan, 1, own([1, 2, 3, 4]), [none, 26, none, none]) is none
+  expect Crop.of(scan, 6, no_margins, [30, none, none, none]) is none
+  expect Crop.of(scan, 1, no_margins, [Int.max_value(); 4]) is none
+}
