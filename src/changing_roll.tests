@@ -50,6 +50,28 @@ test "whenever a scan is replaced, no run mixes the old one with the new" with s
   })
 }
 
+test "a scan that's replaced by one too small for its margins stops the run" with scenarios {
+  operation = each(1..=max_operations)
+  scenarios.run(main.main, autostart: false, () => {
+    write_file("roll/1.tif", scan_file(stock.frame(0.0)))
+    write_file("roll/locks.csv", "scan,exposure,red,green,blue,left\n1.tif,,,,,20\n")
+    before = undisturbed_output("before")
+    (run, _) = sim.pause_at_file_operation(
+      operation,
+      1m,
+      () => run_command("roll out {options}"),
+      _ => write_file("roll/1.tif", tiny_scan(6.0)),
+    )
+
+    if run.exit_code == 0 {
+      expect output_in("out") == before
+    } else {
+      expect run.exit_code == 1 and run.stderr.contains("1.tif")
+      expect output_in("out") == Output { picture: none, sheet: none }
+    }
+  })
+}
+
 type Edit = add_lock | change_lock | remove_lock | add_scan | replace_scan | remove_scan
 
 fn lock_exposure(path: Str, scan: Str, stops: Int) {

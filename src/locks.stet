@@ -2,11 +2,16 @@
 import csv
 import unicode
 import ./color { per_channel }
+import ./crop { LockedMargins, Pixels }
 import ./failure { Failure }
 import ./recipe { Correction, Stops }
 
 // A value that's none stays automatic.
-pub data Lock { exposure: Stops? = none, filters: [Stops?; 3] = [none, none, none] }
+pub data Lock {
+  exposure: Stops? = none,
+  filters: [Stops?; 3] = [none, none, none],
+  margins: LockedMargins = [none, none, none, none],
+}
 
 pub spec fn Lock.is_honored_by(self, correction: Correction) -> Bool {
   (@exposure is none or @exposure == correction.exposure) and every channel in 0..3 {
@@ -29,7 +34,17 @@ pub fn Lock.apply(self, automatic: Correction) -> Correction {
   }
 }
 
-pub data Row { scan: Text, exposure: Stops?, red: Stops?, green: Stops?, blue: Stops? }
+pub data Row {
+  scan: Text,
+  exposure: Stops?,
+  red: Stops?,
+  green: Stops?,
+  blue: Stops?,
+  left: Pixels?,
+  top: Pixels?,
+  right: Pixels?,
+  bottom: Pixels?,
+}
 
 Row is csv.Csv
 
@@ -38,7 +53,15 @@ pub fn Row.is_blank(self) -> Bool {
   // Skipping such a row never drops a value.
   claim if result { @lock() == Lock {} }
 
-  @scan.is_empty() and @exposure is none and @red is none and @green is none and @blue is none
+  @scan.is_empty()
+    and @exposure is none
+    and @red is none
+    and @green is none
+    and @blue is none
+    and @left is none
+    and @top is none
+    and @right is none
+    and @bottom is none
 }
 
 pub spec fn Row.is_honored_by(self, correction: Correction) -> Bool {
@@ -48,7 +71,13 @@ pub spec fn Row.is_honored_by(self, correction: Correction) -> Bool {
     and (@blue is none or @blue == correction.filters[color.blue])
 }
 
-pub fn Row.lock(self) -> Lock { Lock { exposure: @exposure, filters: [@red, @green, @blue] } }
+pub fn Row.lock(self) -> Lock {
+  Lock {
+    exposure: @exposure,
+    filters: [@red, @green, @blue],
+    margins: [@left, @top, @right, @bottom],
+  }
+}
 
 pub fn is_locks_file(file_name: Str) -> Bool { file_name.equals_no_case_ascii("locks.csv") }
 
@@ -71,7 +100,7 @@ fn check_other_columns_are_empty(text: Str) {
     for at, name in reader.names {
       if not is_known_column(name) and not reader.row[at].is_blank() {
         fail Failure {
-          message: "locks.csv: \"{name}\" isn't exposure, red, green, blue or note, on line {reader.line}",
+          message: "locks.csv: \"{name}\" isn't exposure, red, green, blue, left, top, right, bottom or note, on line {reader.line}",
         }
       }
     }
@@ -79,7 +108,8 @@ fn check_other_columns_are_empty(text: Str) {
 }
 
 pub fn rows_in(text: Str) -> List<Row> {
-  rows = csv.decode<Row>(text, ',') catch e { fail Failure { message: "locks.csv: {e}" } }
+  options = csv.RecordOptions { allow_missing: ["left", "top", "right", "bottom"] }
+  rows = csv.decode<Row>(text, ',', options) catch e { fail Failure { message: "locks.csv: {e}" } }
   check_other_columns_are_empty(text) catch csv.ParseError(_) { panic("this text was just parsed") }
   rows
 }

@@ -31,9 +31,27 @@ test "a lock that can't be honored is refused" {
   }
 }
 
+test "any of the margins may have a column" {
+  locks = locks_in("bottom,scan,exposure,red,green,blue,left\n 7,1.tif,,,,,0\n,2.tif,1,,,,\n")
+  expect locks.for_scan("1.tif") == Lock { margins: [0, none, none, 7] }
+  expect locks.for_scan("2.tif") == Lock { exposure: 1 }
+  all_four = locks_in("scan,exposure,red,green,blue,left,top,right,bottom\n1.tif,,,,,1,2,3,20.0")
+  expect all_four.for_scan("1.tif") == Lock { margins: [1, 2, 3, 20] }
+}
+
+test "a margin is refused unless it's a whole number from 0 up, in a row that names a scan" {
+  start = "scan,exposure,red,green,blue,{each("left", "top", "right", "bottom")}\n"
+  for cell in ["-4", "2.5", "8px", "20 guessed", "99999999999999999999"] {
+    expect complaint("{start}1.tif,,,,,{cell}").contains("line 2")
+  }
+
+  expect complaint("{start},,,,,8") == "locks.csv: the roll has no scan named \"\""
+  expect complaint("scan,exposure,red,green,blue,Left\n1.tif,,,,,8").contains("\"Left\" isn't")
+}
+
 test "a correction under a heading that isn't known is refused" {
   expect complaint("scan,exposure,red,green,blue,cyan\n1.tif,,,,,1.5")
-    == "locks.csv: \"cyan\" isn't exposure, red, green, blue or note, on line 2"
+    == "locks.csv: \"cyan\" isn't exposure, red, green, blue, left, top, right, bottom or note, on line 2"
 }
 
 test "an empty column is ignored, and so are notes" {
@@ -46,7 +64,7 @@ test "whatever its heading, a filled cell is locked or refused, unless it's a no
   value: Stops,
   place: u8,
 ) {
-  name = each("exposure", "red", "Red", "blue ", "cyan", "density", "", drawn)
+  name = each("exposure", "red", "Red", "blue ", "cyan", "density", "left", "Top", "", drawn)
   var names: List<Text> = ["scan", "exposure", "red", "green", "blue"]
   if name == "scan" or name.lower_ascii().starts_with("note") { return }
   if not names.has(name) { names.insert(place % 6, name) }
@@ -58,5 +76,7 @@ test "whatever its heading, a filled cell is locked or refused, unless it's a no
 
   locks = locks_in(writer.take_text()) catch _ { return }
   lock = locks.for_scan("1.tif")
-  expect lock.exposure == value or lock.filters.has(value)
+  expect lock.exposure == value
+    or lock.filters.has(value)
+    or lock.margins.any(margin => margin is some(pixels) and 100 * pixels == value.units)
 }

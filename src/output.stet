@@ -1,6 +1,7 @@
 // Writes a graded roll's pictures and its sheet.
 import cores
 import io
+import ./crop { Crop, Dimensions }
 import ./failure { Failure }
 import ./fast_print { Printer }
 import ./large_file
@@ -49,20 +50,26 @@ fn print_row<E>(
   printed
 }
 
-fn write_picture<E>(from: Scan, printer: Printer, write: fn([u8]) fails E) {
-  // Every row of the scan is printed.
-  claim if succeeds { print_row.calls.size == scan.give_row.calls.size }
-  claim if succeeds { print_row.calls.size == from.layout.height }
-
-  layout = from.layout
-  header = png.Header {
-    width: layout.width,
-    height: layout.height,
-    orientation: layout.orientation,
+fn write_picture<E>(from: Scan, crop: Crop, printer: Printer, write: fn([u8]) fails E) {
+  // The whole scan is read, and every row between its margins is printed.
+  claim if succeeds { scan.give_row.calls.size == from.layout.height }
+  claim if succeeds {
+    print_row.calls.size == from.layout.height - crop.cut(:top) - crop.cut(:bottom)
   }
 
-  var encoder = png.Encoder.start(header, write)
-  from.each_row(row => { _ = print_row(printer, row, edit encoder, write) })
+  from.check_dimensions(crop.scan)  // The margins may not fit a scan that has been replaced.
+  Dimensions { width, height } = crop.picture()
+  (left, top) = (crop.cut(:left), crop.cut(:top))
+  header = png.Header { width, height, orientation: crop.orientation }
+  var encoder = png.Encoder.start(header, write), y = 0
+  from.each_row(row => {
+    if top <= y < top + height {
+      _ = print_row(printer, row[6 * left..6 * (left + width)], edit encoder, write)
+    }
+
+    y += 1
+  })
+
   encoder.finish(write)
 }
 
@@ -70,7 +77,7 @@ fn save_picture(scan: Scan, frame: Frame, version: Version, folder: io.Folder) {
   recipe = frame.grade.recipe
   printer = if version is :fast { Printer.fast(recipe) } else { Printer.plain(recipe) }
   large_file.save(folder, frame.picture_name(), write => {
-    write_picture(scan, printer, write)
+    write_picture(scan, frame.crop, printer, write)
     scan.check_unchanged(frame.survey.stat)  // Coming last, this covers both passes over the scan.
   })
 }

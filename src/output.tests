@@ -28,6 +28,15 @@ test "a run that read the roll before a lock was added doesn't undo a later run'
   expect io.read("out/1.png") == locked and io.read_text("out/sheet.html").contains("+2.00 locked")
 }
 
+test "a margin that's locked before a run gets its turn stops it" {
+  save_scan("roll/1.tif", 0.0)
+  waiting = Roll.read("roll", none)
+  io.save("roll/locks.csv", "scan,exposure,red,green,blue,top\n1.tif,,,,,2\n")
+  expect save(waiting, "roll", "out", :plain) fails Failure {
+    message: "locks.csv changed during the run",
+  }
+}
+
 test "misnamed locks that are saved before a run gets its turn stop it" {
   save_scan("roll/1.tif", 0.0)
   waiting = Roll.read("roll", none)

@@ -269,8 +269,12 @@ fn with_side<E>(
   shrinker.finish()
 }
 
+// How many pixels square a scan's cells are.
+pub fn cell_side(width: Extent, height: Extent) -> Extent {
+  max(max(width, height).ceil_div(max_cells_across), min_cell_side)
+}
+
 // `each_row` has to pass each row of little-endian RGB samples to the function that it's given.
 pub fn Preview.of<E>(width: Extent, height: Extent, each_row: fn(fn([u8])) fails E) -> Preview {
-  side = max(max(width, height).ceil_div(max_cells_across), min_cell_side)
-  with_side(side, width, height, each_row)
+  with_side(cell_side(width, height), width, height, each_row)
 }

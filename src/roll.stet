@@ -4,6 +4,7 @@ import io
 import unicode
 import ./balance { Balance }
 import ./color { Color, dye_densities, mean }
+import ./crop { Crop, Dimensions, no_margins }
 import ./failure { Failure }
 import ./grade { Grade }
 import ./locks { Locks, Row }
@@ -17,13 +18,14 @@ pub type Survey {
   pub readonly name: Text,
   pub readonly file_name: Text,
   pub readonly stat: io.Stat,
+  pub readonly dimensions: Dimensions,
   pub readonly orientation: tiff.Orientation,
   pub readonly preview: Preview,
   pub readonly reading: Reading,
 }
   claim @reading == Reading.of(@preview)
 
-pub data Frame { survey: Survey, grade: Grade }
+pub data Frame { survey: Survey, grade: Grade, crop: Crop }
 
 pub fn Frame.picture_name(self) -> Text { "{@survey.name}.png" }
 
@@ -132,6 +134,7 @@ fn Survey.of(folder: Path, name: Str, file_name: Str) -> Survey {
       name,
       file_name,
       stat: scan.stat,
+      dimensions: scan.dimensions(),
       orientation: scan.layout.orientation,
       reading: Reading.of(preview),
       preview,
@@ -171,8 +174,15 @@ fn check_base_is_undisputed(surveys: [Survey], base: Color) {
   }
 }
 
+fn Survey.crop(self, roll_locks: Locks) -> Crop? {
+  Crop.of(@dimensions, @orientation, no_margins, roll_locks.for_scan(@file_name).margins)
+}
+
 fn Roll.of(take surveys: List<Survey>, given_base: Color?, roll_locks: Locks) -> Roll {
-  claim if given_base is not none { succeeds }
+  claim if given_base is not none {
+    succeeds == every survey in old surveys { survey.crop(roll_locks) is not none }
+  }
+
   claim if succeeds {
     result.given_base == given_base and result.frames.size == (old surveys).size
   }
@@ -200,7 +210,10 @@ fn Roll.of(take surveys: List<Survey>, given_base: Color?, roll_locks: Locks) ->
   var frames = List<Frame>()
   for survey in take surveys {
     frame_grade = Grade.of(survey.reading, roll_balance, roll_locks.for_scan(survey.file_name))
-    frames.push(Frame { survey, grade: frame_grade })
+    frame_crop = survey.crop(roll_locks)
+      else fail Failure { message: "locks.csv: the margins leave no pixel of {survey.file_name}" }
+
+    frames.push(Frame { survey, grade: frame_grade, crop: frame_crop })
   }
 
   prove identical(readings_of(frames), readings)

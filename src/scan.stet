@@ -1,5 +1,6 @@
 // Reads a scan a row at a time, so that a whole frame needn't be in memory.
 import io
+import ./crop { Dimensions }
 import ./lzw
 import ./predictor
 import ./scan_rules {
@@ -25,6 +26,15 @@ pub fn Scan.open(path: Path) -> Scan {
 // Fails unless this is the file that had that `stat`, and it hasn't been written to since.
 pub fn Scan.check_unchanged(self, since: io.Stat) {
   if @file.stat() != since { fail @file.error(:changed) }
+}
+
+pub fn Scan.dimensions(self) -> Dimensions {
+  Dimensions { width: @layout.width, height: @layout.height }
+}
+
+// Fails unless the scan still has the size that it was measured at.
+pub fn Scan.check_dimensions(self, measured: Dimensions) {
+  if @dimensions() != measured { fail @file.error(:changed) }
 }
 
 simd fn swap_byte_order(edit samples: [u8]) {

@@ -5,9 +5,10 @@ import parallel
 import system
 import unicode
 import ./balance { Balance }
+import ./crop { Crop, Side }
 import ./grade { Grade, Verdict }
 import ./png
-import ./preview { Cell, Preview }
+import ./preview { Cell, Preview, cell_side }
 import ./recipe { Recipe, Stops }
 import ./roll { Frame, Roll }
 
@@ -27,6 +28,19 @@ fn correction_texts(grade: Grade) -> List<Text> {
   correction = grade.recipe.correction
   [stops_text(correction.exposure, grade.lock.exposure)]
     + List.filled_by(3, at => stops_text(correction.filters[at], grade.lock.filters[at]))
+}
+
+const side_names: List<Text> = Side.all.map(side => Text(side.name))
+
+fn margin_texts(crop: Crop) -> List<Text> {
+  Side.all.map(side => {
+    margin = crop.shown(side)
+    if margin.source is :own { "{margin.pixels}" } else { "{margin.pixels} {margin.source.name}" }
+  })
+}
+
+fn gives_margins(roll: Roll) -> Bool {
+  roll.frames.any(frame => frame.grade.lock.margins.any(margin => margin is not none))
 }
 
 fn counts_text(roll: Roll) -> Text {
@@ -50,6 +64,11 @@ pub fn text(roll: Roll) -> Text {
     rows.push([frame.survey.file_name, frame.grade.verdict.name] + correction_texts(frame.grade))
   }
 
+  if gives_margins(roll) {
+    rows[0] += side_names
+    for at, frame in roll.frames { rows[at + 1] += margin_texts(frame.crop) }
+  }
+
   "{unicode.format_table(rows, [])}\n{counts_text(roll)}\n{balance_text(roll.balance)}"
 }
 
@@ -63,9 +82,23 @@ fn printed_cells(cells: [Cell], recipe: Recipe) -> List<u8> {
   levels
 }
 
+// The cells that show a cropped picture. Their edges and their size are each within a cell of its.
+fn cropped(whole: Preview, crop: Crop) -> Preview {
+  side = cell_side(crop.scan.width, crop.scan.height)
+  (left, top) = (crop.cut(:left) / side, crop.cut(:top) / side)
+  (columns, rows) = (crop.picture().width.ceil_div(side), crop.picture().height.ceil_div(side))
+  var cells = List<Cell>()
+  for y in top..top + rows {
+    start = y * whole.columns + left
+    cells.extend(whole.cells[start..start + columns])
+  }
+
+  Preview { columns, rows, cells }
+}
+
 // The frame's preview, printed as the frame is. It's inside the page, so that can be sent alone.
 fn thumbnail(frame: Frame) -> Url {
-  Preview { columns, rows, cells } = frame.survey.preview
+  Preview { columns, rows, cells } = cropped(frame.survey.preview, frame.crop)
   header = png.Header { width: columns, height: rows, orientation: frame.survey.orientation }
   file = png.encode(header, printed_cells(cells, frame.grade.recipe))
   Url.picture("data:image/png;base64,{codec.base64(file)}") else panic("a PNG is a picture")
@@ -77,30 +110,37 @@ fn link_to_picture(frame: Frame) -> Href {
   safe_href("./{encoded}") else panic("an encoded name is a relative address")
 }
 
-fn figure(frame: Frame) -> Html {
+fn value_list(names: [Text], texts: [Text]) -> Html {
   var values = List<Html>()
-  for at, value in correction_texts(frame.grade) {
-    values.push("<div><dt>{correction_names[at]}</dt><dd>{value}</dd></div>")
+  for at, value in texts {
+    values.push("<div><dt>{names[at]}</dt><dd>{value}</dd></div>")
   }
 
+  "<dl>{values}</dl>"
+}
+
+fn figure(frame: Frame, with_margins: Bool) -> Html {
+  var lists: List<Html> = [value_list(correction_names, correction_texts(frame.grade))]
+  if with_margins { lists.push(value_list(side_names, margin_texts(frame.crop))) }
   name = frame.survey.name
   verdict = frame.grade.verdict.name
   """
     <figure class="{verdict}">
     <a href="{link_to_picture(frame)}"><img alt="Frame {name}" src="{thumbnail(frame)}"></a>
-    <figcaption>{frame.survey.file_name} <mark>{verdict}</mark><dl>{values}</dl></figcaption>
+    <figcaption>{frame.survey.file_name} <mark>{verdict}</mark>{lists}</figcaption>
     </figure>
     """
 }
 
 fn page_start(roll: Roll) -> Html {
+  units = if gives_margins(roll) { "stops, and margins in pixels" } else { "stops" }
   """
     <!doctype html>
     <html lang="en">
     <head><meta charset="utf-8"><title>Contact sheet</title>{style}</head>
     <body>
     <h1>Contact sheet</h1>
-    <p>{counts_text(roll)} {balance_text(roll.balance)} Corrections are in stops.</p>
+    <p>{counts_text(roll)} {balance_text(roll.balance)} Corrections are in {units}.</p>
     <main>
     """
 }
@@ -108,8 +148,9 @@ fn page_start(roll: Roll) -> Html {
 // Passes the page to `write` in pieces, since its thumbnails add up to many megabytes.
 pub fn write_page<E>(roll: Roll, write: fn([u8]) fails E) {
   write(page_start(roll).text())
+  with_margins = gives_margins(roll)
   for frames in roll.frames.chunks(figures_at_once) {
-    for made in parallel.map(frames, figure) { write(made.text()) }
+    for made in parallel.map(frames, frame => figure(frame, with_margins)) { write(made.text()) }
   }
 
   write("</main>\n</body>\n</html>")
