@@ -1,9 +1,12 @@
 // These tests run the real main on rolls that it crops.
 import codec
 import server/scenarios { CommandResult, read_file, read_file_bytes, run_command, write_file }
+import ./color { Color }
 import ./film { Film, scan_file }
 import ./main
 import ./png_reader { Picture }
+import ./preview { cell_of }
+import ./tiff_writer { Format }
 
 const heading = "scan,exposure,red,green,blue"
 
@@ -139,5 +142,82 @@ test "a bad margin, or margins that leave no pixel, change nothing" with scenari
     expect run_command("roll out")
       == CommandResult { exit_code: 1, stderr: "unmask: locks.csv: {message}\n" }
     expect (picture("out/01.png"), page("out")) == before
+  })
+}
+
+const base: Color = [30_840, 24_672, 18_504]
+const shadow: Color = [15_420, 12_336, 9_252]
+const highlight: Color = [3_855, 3_084, 2_313]
+const holder: Color = [32, 32, 32]
+const bare_light: Color = [32_382, 32_382, 32_382]
+
+fn runs(parts: [(Int, Color)]) -> List<Color> {
+  parts.flat_map(((count, color)) => List.filled(count, color))
+}
+
+fn write_scan(name: Str, rows: [List<Color>], orientation: Int = 1) {
+  samples = rows.flatten().flat_map(pixel => cell_of(pixel).list())
+  write_file("roll/{name}.tif", Format {}.file(rows[0].size, samples, [(274, orientation)]))
+}
+
+// A row with a highlight at its center, and these colors at its ends.
+fn row_between(width: Int, left: (Int, Color), right: (Int, Color)) -> List<Color> {
+  half = width / 2 - 16
+  runs([left, (half - left.0, shadow), (32, highlight), (half - right.0, shadow), right])
+}
+
+fn expect_sheet(arguments: Str, table: Str, counts: Str) {
+  balance = "Base 30840 24672 18504, contrast 0.50 0.50 0.50 (red, green, blue)."
+  expect run_well(arguments) == "{table}\n\n{counts}, 0 thin, 0 overexposed.\n{balance}\n"
+}
+
+test "--crop cuts clear film, the holder and sprocket holes" with scenarios {
+  film_edge = runs([(76, base), (4, holder)])
+  even = runs([(12, base), (64, shadow), (4, holder)])
+  lit = runs([(12, base), (20, shadow), (16, highlight), (28, shadow), (4, holder)])
+  holes =
+    List.filled_by(80, x => if x >= 76 { holder } else if x % 16 < 8 { bare_light } else { base })
+  bands = [(4, film_edge), (20, even), (16, lit), (16, even), (4, film_edge), (4, holes)]
+  with_machine(() => {
+    write_scan("01", bands.flat_map(((count, row)) => List.filled(count, row)))
+    table = """
+      scan    verdict  exposure  red    green  blue   left  top  right  bottom
+      01.tif  ok       +0.81     +0.00  +0.00  +0.00  20    12   12     16
+      """
+
+    expect_sheet("roll out --crop", table, "1 frame: 1 ok, 0 blank")
+    _ = run_well("roll whole")
+    expect (picture("out/01.png").width, picture("out/01.png").height) == (48, 36)
+    expect picture("out/01.png") == inside(picture("whole/01.png"), [20, 12, 12, 16])
+    expect first_thumbnail("out") == inside(first_thumbnail("whole"), [5, 3, 3, 4])
+    expect page("out").contains("<dt>bottom</dt><dd>16</dd>")
+  })
+}
+
+test "scans of different sizes keep their own margins, by the base that's given" with scenarios {
+  with_machine(() => {
+    write_scan("01", [
+      row_between(256, (12, [24_672, 19_738, 14_848]), (20, [24_671, 19_738, 14_848])),
+    ])
+    write_scan("02", [row_between(512, (12, [309, 32, 32]), (20, [308, 32, 32]))])
+    write_scan("03", List.filled(2, row_between(64, (12, base), (12, base))))
+    write_scan("04", List.filled(2, List.filled(256, base)))
+    table = """
+      scan    verdict  exposure  red    green  blue   left  top  right  bottom
+      01.tif  ok       +0.81     +0.00  +0.00  +0.00  20    0    0      0
+      02.tif  ok       +0.81     +0.00  +0.00  +0.00  0     0    28     0
+      03.tif  ok       -0.99     +0.00  +0.00  +0.00  16    0    16     0
+      04.tif  blank    +0.00     +0.00  +0.00  +0.00  0     0    0      0
+      """
+
+    expect_sheet("roll out --crop --base 30840 24672 18504", table, "4 frames: 3 ok, 1 blank")
+  })
+}
+
+test "a roll that's all blank isn't cropped" with scenarios {
+  with_machine(() => {
+    write_scan("01", [List.filled(256, base)])
+    expect run_well("roll out --crop").contains("+0.00  0     0    0      0\n")
+    expect picture("out/01.png").width == 256
   })
 }

@@ -83,7 +83,7 @@ fn Tones.of(cells: [Cell], percent: Int) -> Tones {
 
 // The middle two thirds of a scan's rows or columns, which are clear of the holder and the sprocket
 // holes.
-fn middle(count: Int) -> List<Int> {
+pub fn middle(count: Int) -> List<Int> {
   margin = count / 6
   List.filled_by(count - 2 * margin, at => margin + at)
 }

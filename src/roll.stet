@@ -5,6 +5,7 @@ import unicode
 import ./balance { Balance }
 import ./color { Color, dye_densities, mean }
 import ./crop { Crop, Dimensions, no_margins }
+import ./edges { Edges }
 import ./failure { Failure }
 import ./grade { Grade }
 import ./locks { Locks, Row }
@@ -34,6 +35,7 @@ pub type Roll {
   pub readonly frames: List<Frame>,
   pub readonly balance: Balance?,
   pub readonly given_base: Color?,
+  pub readonly finds_margins: Bool,
 }
   // The balance is the one that the frames' own readings give.
   claim balance.of_roll(readings_of(@frames), @given_base) returns _
@@ -174,13 +176,39 @@ fn check_base_is_undisputed(surveys: [Survey], base: Color) {
   }
 }
 
-fn Survey.crop(self, roll_locks: Locks) -> Crop? {
-  Crop.of(@dimensions, @orientation, no_margins, roll_locks.for_scan(@file_name).margins)
+// A blank frame has no edges to find.
+fn Survey.edges(self, roll_balance: Balance?) -> Edges? {
+  if @reading.is_blank() { return none }
+  Edges.of(@preview, @dimensions, (try roll_balance).base)
 }
 
-fn Roll.of(take surveys: List<Survey>, given_base: Color?, roll_locks: Locks) -> Roll {
+// Returns each frame's crop, which is none if its margins leave no pixel.
+fn crops_of(
+  surveys: [Survey],
+  roll_balance: Balance?,
+  finds_margins: Bool,
+  roll_locks: Locks,
+) -> List<Crop?> {
+  surveys.map(survey => {
+    own = if finds_margins { survey.edges(roll_balance) } else { none }
+    automatic = own?.margins() else no_margins
+    Crop.of(
+      survey.dimensions,
+      survey.orientation,
+      automatic,
+      roll_locks.for_scan(survey.file_name).margins,
+    )
+  })
+}
+
+fn Roll.of(
+  take surveys: List<Survey>,
+  given_base: Color?,
+  finds_margins: Bool,
+  roll_locks: Locks,
+) -> Roll {
   claim if given_base is not none {
-    succeeds == every survey in old surveys { survey.crop(roll_locks) is not none }
+    succeeds or any crops_of returned crops { crops.has(none) }
   }
 
   claim if succeeds {
@@ -207,10 +235,11 @@ fn Roll.of(take surveys: List<Survey>, given_base: Color?, roll_locks: Locks) ->
     check_base_is_undisputed(surveys, found.base)
   }
 
+  crops = crops_of(surveys, roll_balance, finds_margins, roll_locks)
   var frames = List<Frame>()
-  for survey in take surveys {
+  for at, survey in take surveys {
     frame_grade = Grade.of(survey.reading, roll_balance, roll_locks.for_scan(survey.file_name))
-    frame_crop = survey.crop(roll_locks)
+    frame_crop = crops[at]
       else fail Failure { message: "locks.csv: the margins leave no pixel of {survey.file_name}" }
 
     frames.push(Frame { survey, grade: frame_grade, crop: frame_crop })
@@ -221,7 +250,7 @@ fn Roll.of(take surveys: List<Survey>, given_base: Color?, roll_locks: Locks) ->
     every frame in frames { frame.survey.reading.strip_that_disputes(found.base) is none }
   }
 
-  Roll { frames, balance: roll_balance, given_base }
+  Roll { frames, balance: roll_balance, given_base, finds_margins }
 }
 
 fn read_lock_rows(folder: Path, file_name: Str) -> List<Row> {
@@ -251,7 +280,7 @@ spec fn Roll.honors(self, rows: [Row]) -> Bool {
   }
 }
 
-pub fn Roll.read(folder: Path, given_base: Color?) -> Roll {
+pub fn Roll.read(folder: Path, given_base: Color?, finds_margins: Bool = false) -> Roll {
   claim never uses files except [files.read]
   claim if succeeds { result.given_base == given_base }
 
@@ -309,7 +338,7 @@ pub fn Roll.read(folder: Path, given_base: Color?) -> Roll {
   scan_files = scans.map(((_, file)) => file)
   roll_locks = Locks.of(lock_rows, scan_files)
   surveys = survey_all(folder, scans)
-  roll = Roll.of(surveys, given_base, roll_locks)
+  roll = Roll.of(surveys, given_base, finds_margins, roll_locks)
   prove every at, frame in roll.frames { frame.survey.file_name == scan_files[at] }
   prove roll.honors(lock_rows)
   roll

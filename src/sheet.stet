@@ -40,7 +40,8 @@ fn margin_texts(crop: Crop) -> List<Text> {
 }
 
 fn gives_margins(roll: Roll) -> Bool {
-  roll.frames.any(frame => frame.grade.lock.margins.any(margin => margin is not none))
+  roll.finds_margins
+    or roll.frames.any(frame => frame.grade.lock.margins.any(margin => margin is not none))
 }
 
 fn counts_text(roll: Roll) -> Text {

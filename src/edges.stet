@@ -1,0 +1,51 @@
+// Finds the film's edge and the holder around one frame, as its scan is stored.
+import arrays
+import ./color { Color, red }
+import ./crop { Dimensions, Margin, Margins, Pixels }
+import ./preview { Cell, Preview, cell_side }
+import ./reading { middle }
+import ./tiff { Extent }
+
+// A margin also takes this many lines of cells inside the border.
+const inner_lines = 2
+
+// The left and right margins, or the top and bottom ones.
+pub data Pair { first: Pixels, last: Pixels }
+
+// A frame's own margins.
+pub data Edges { scan: Dimensions, across: Pair, down: Pair }
+
+pub fn Edges.margins(self) -> Margins {
+  arrays.map([@across.first, @down.first, @across.last, @down.last], pixels => Margin { pixels })
+}
+
+fn is_outside(cell: Cell, base: Color) -> Bool {
+  is_clear = [0, 1, 2].all(channel => 5 * Int(cell[channel]) >= 4 * base[channel])
+  is_holder = 100 * Int(cell[red]) <= base[red]
+  is_clear or is_holder
+}
+
+fn is_border(line: [Cell], base: Color) -> Bool {
+  10 * line.count(cell => is_outside(cell, base)) >= 9 * line.size
+}
+
+// The margins at the ends of `length` pixels, given which of their lines of cells are border.
+fn Pair.of(borders: [Bool], length: Extent, side: Extent) -> Pair {
+  measured = middle(borders.size)
+  (start, end) = (measured[0], measured[0] + measured.size)
+  before = borders[..start].find_last_where(border => border)
+  after = borders[end..].find(true)
+  first = if before is some(line) { (line + 1 + inner_lines) * side } else { 0 }
+  last = if after is some(past) { length - (end + past - inner_lines) * side } else { 0 }
+  Pair { first: min(first, length / 4), last: min(last, length / 4) }
+}
+
+pub fn Edges.of(preview: Preview, scan: Dimensions, base: Color) -> Edges {
+  (middle_columns, middle_rows) = (middle(preview.columns), middle(preview.rows))
+  columns =
+    List.filled_by(preview.columns, x => is_border(middle_rows.map(y => preview.cell(x, y)), base))
+  rows =
+    List.filled_by(preview.rows, y => is_border(middle_columns.map(x => preview.cell(x, y)), base))
+  side = cell_side(scan.width, scan.height)
+  Edges { scan, across: Pair.of(columns, scan.width, side), down: Pair.of(rows, scan.height, side) }
+}
