@@ -31,8 +31,6 @@ pub data Margin { pixels: Pixels = 0, source: Source = :own }
 // By the sides of the scan as it's stored.
 pub type Margins = [Margin; 4]
 
-pub const no_margins: Margins = [Margin {}; 4]
-
 // By the sides of the picture as it's shown. One that's none stays automatic.
 pub type LockedMargins = [Pixels?; 4]
 

@@ -43,6 +43,6 @@ test "margins have to leave a pixel" {
   expect crop_of(1, [36, 25, none, none]).picture() == Dimensions { width: 1, height: 1 }
   expect Crop.of(scan, 1, own([1, 2, 3, 4]), [37, none, none, none]) is none
   expect Crop.of(scan, 1, own([1, 2, 3, 4]), [none, 26, none, none]) is none
-  expect Crop.of(scan, 6, no_margins, [30, none, none, none]) is none
-  expect Crop.of(scan, 1, no_margins, [Int.max_value(); 4]) is none
+  expect Crop.of(scan, 6, own([0; 4]), [30, none, none, none]) is none
+  expect Crop.of(scan, 1, own([0; 4]), [Int.max_value(); 4]) is none
 }

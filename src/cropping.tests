@@ -1,5 +1,6 @@
 // These tests run the real main on rolls that it crops.
 import codec
+import random
 import server/scenarios { CommandResult, read_file, read_file_bytes, run_command, write_file }
 import ./color { Color }
 import ./film { Film, scan_file }
@@ -219,5 +220,123 @@ test "a roll that's all blank isn't cropped" with scenarios {
     write_scan("01", [List.filled(256, base)])
     expect run_well("roll out --crop").contains("+0.00  0     0    0      0\n")
     expect picture("out/01.png").width == 256
+  })
+}
+
+// Frames 04 to 06 have a black sky at one end or both, and 07 is blank.
+fn write_night_roll() {
+  for at, (left, right) in [(12, 20), (16, 16), (20, 20), (48, 16), (8, 60), (60, 60)] {
+    write_scan("0{at + 1}", [row_between(256, (left, base), (right, base))])
+  }
+
+  write_scan("07", [List.filled(256, base)])
+  write_scan("08", [row_between(256, (4, base), (16, base))])
+}
+
+test "night scenes and blank frames get the roll's usual margins" with scenarios {
+  with_machine(() => {
+    write_night_roll()
+    table = """
+      scan    verdict  exposure  red    green  blue   left        top        right       bottom
+      01.tif  ok       +0.81     +0.00  +0.00  +0.00  20          0          28          0
+      02.tif  ok       +0.81     +0.00  +0.00  +0.00  24          0          24          0
+      03.tif  ok       +0.81     +0.00  +0.00  +0.00  28          0          28          0
+      04.tif  ok       +0.81     +0.00  +0.00  +0.00  24 guessed  0          24 guessed  0
+      05.tif  ok       +0.81     +0.00  +0.00  +0.00  16 guessed  0          32 guessed  0
+      06.tif  ok       +0.81     +0.00  +0.00  +0.00  20 guessed  0          28 guessed  0
+      07.tif  blank    +0.00     +0.00  +0.00  +0.00  20 guessed  0 guessed  28 guessed  0 guessed
+      08.tif  ok       +0.81     +0.00  +0.00  +0.00  12          0          24          0
+      """
+
+    expect_sheet("roll out --crop", table, "8 frames: 7 ok, 1 blank")
+    expect page("out").contains("<dt>right</dt><dd>32 guessed</dd>")
+    _ = run_well("roll whole")
+    expect picture("out/05.png") == inside(picture("whole/05.png"), [16, 0, 32, 0])
+  })
+}
+
+test "a lock changes no other margin, and applies without --crop too" with scenarios {
+  with_machine(() => {
+    write_night_roll()
+    rows = "01.tif,-1.5,,,,,0\n04.tif,,,,,,101\n07.tif,,,,,5,\n"
+    write_file("roll/locks.csv", "{heading},right,left\n{rows}")
+    cropped = """
+      scan    verdict  exposure      red    green  blue   left        top        right       bottom
+      01.tif  ok       -1.50 locked  +0.00  +0.00  +0.00  0 locked    0          28          0
+      02.tif  ok       +0.81         +0.00  +0.00  +0.00  24          0          24          0
+      03.tif  ok       +0.81         +0.00  +0.00  +0.00  28          0          28          0
+      04.tif  ok       +0.81         +0.00  +0.00  +0.00  101 locked  0          24 guessed  0
+      05.tif  ok       +0.81         +0.00  +0.00  +0.00  16 guessed  0          32 guessed  0
+      06.tif  ok       +0.81         +0.00  +0.00  +0.00  20 guessed  0          28 guessed  0
+      07.tif  blank    +0.00         +0.00  +0.00  +0.00  20 guessed  0 guessed  5 locked    0 guessed
+      08.tif  ok       +0.81         +0.00  +0.00  +0.00  12          0          24          0
+      """
+
+    expect_sheet("roll out --crop", cropped, "8 frames: 7 ok, 1 blank")
+    only_locked = """
+      scan    verdict  exposure      red    green  blue   left        top  right     bottom
+      01.tif  ok       -1.50 locked  +0.00  +0.00  +0.00  0 locked    0    0         0
+      02.tif  ok       +0.81         +0.00  +0.00  +0.00  0           0    0         0
+      03.tif  ok       +0.81         +0.00  +0.00  +0.00  0           0    0         0
+      04.tif  ok       +0.81         +0.00  +0.00  +0.00  101 locked  0    0         0
+      05.tif  ok       +0.81         +0.00  +0.00  +0.00  0           0    0         0
+      06.tif  ok       +0.81         +0.00  +0.00  +0.00  0           0    0         0
+      07.tif  blank    +0.00         +0.00  +0.00  +0.00  0           0    5 locked  0
+      08.tif  ok       +0.81         +0.00  +0.00  +0.00  0           0    0         0
+      """
+
+    expect_sheet("roll out", only_locked, "8 frames: 7 ok, 1 blank")
+  })
+}
+
+test "a lock can leave no pixel beside an automatic margin, or be negative" with scenarios {
+  (left, message) =
+    each((232, "the margins leave no pixel of 02.tif"), (-4, "left: must be at least 0, on line 2"))
+
+  with_machine(() => {
+    write_night_roll()
+    write_file("roll/locks.csv", "{heading},left\n02.tif,,,,,{left}\n")
+    expect run_command("roll out --crop")
+      == CommandResult { exit_code: 1, stderr: "unmask: locks.csv: {message}\n" }
+    expect read_file_bytes("out/01.png") is none
+  })
+}
+
+test "turned scans are compared as they're stored, and named as they're shown" with scenarios {
+  with_machine(() => {
+    for at, orientation in [6, 2, 8] {
+      write_scan("0{at + 1}", [row_between(256, (12, base), (20, base))], orientation)
+    }
+
+    write_scan("04", [List.filled(256, base)], orientation: 3)
+    write_file("roll/locks.csv", "{heading},top\n03.tif,,,,,7\n")
+    table = """
+      scan    verdict  exposure  red    green  blue   left        top        right       bottom
+      01.tif  ok       +0.81     +0.00  +0.00  +0.00  0           20         0           28
+      02.tif  ok       +0.81     +0.00  +0.00  +0.00  28          0          20          0
+      03.tif  ok       +0.81     +0.00  +0.00  +0.00  0           7 locked   0           20
+      04.tif  blank    +0.00     +0.00  +0.00  +0.00  28 guessed  0 guessed  20 guessed  0 guessed
+      """
+
+    expect_sheet("roll out --crop --plain", table, "4 frames: 3 ok, 1 blank")
+  })
+}
+
+test "blank frames and the frames' order change no cropped picture" (seed: u8) with scenarios {
+  var rng = random.new(seed), places: List<Int> = [0, 1, 2, 3, 4, 5]
+  rng.shuffle(edit places)
+  rows = places.map(_ => row_between(256, (8 + rng.below(30), base), (rng.below(30), base)))
+  with_machine(() => {
+    for at, row in rows { write_scan("{at}", [row]) }
+    _ = run_well("roll first --crop")
+    for at, row in rows { write_scan("{places[at]}", [row]) }
+    for name in ["0b", "9"] {
+      write_scan(name, [List.filled(256, [base, shadow, holder][rng.below(3)])])
+    }
+
+    _ = run_well("roll second --crop")
+    for at, place in places {
+      expect picture("first/{at}.png") == picture("second/{place}.png")
+    }
   })
 }

@@ -1,7 +1,6 @@
 // Finds the film's edge and the holder around one frame, as its scan is stored.
-import arrays
 import ./color { Color, red }
-import ./crop { Dimensions, Margin, Margins, Pixels }
+import ./crop { Dimensions, Pixels }
 import ./preview { Cell, Preview, cell_side }
 import ./reading { middle }
 import ./tiff { Extent }
@@ -12,12 +11,10 @@ const inner_lines = 2
 // The left and right margins, or the top and bottom ones.
 pub data Pair { first: Pixels, last: Pixels }
 
+pub fn Pair.total(self) -> Int { @first + @last }
+
 // A frame's own margins.
 pub data Edges { scan: Dimensions, across: Pair, down: Pair }
-
-pub fn Edges.margins(self) -> Margins {
-  arrays.map([@across.first, @down.first, @across.last, @down.last], pixels => Margin { pixels })
-}
 
 fn is_outside(cell: Cell, base: Color) -> Bool {
   is_clear = [0, 1, 2].all(channel => 5 * Int(cell[channel]) >= 4 * base[channel])

@@ -4,7 +4,7 @@ import io
 import unicode
 import ./balance { Balance }
 import ./color { Color, dye_densities, mean }
-import ./crop { Crop, Dimensions, no_margins }
+import ./crop { Crop, Dimensions }
 import ./edges { Edges }
 import ./failure { Failure }
 import ./grade { Grade }
@@ -13,6 +13,7 @@ import ./preview { Preview }
 import ./reading { Reading }
 import ./scan { Scan }
 import ./tiff
+import ./usual { Usual }
 
 // What the first pass over a scan finds. A frame's name is its file's, without the extension.
 pub type Survey {
@@ -189,15 +190,14 @@ fn crops_of(
   finds_margins: Bool,
   roll_locks: Locks,
 ) -> List<Crop?> {
-  surveys.map(survey => {
-    own = if finds_margins { survey.edges(roll_balance) } else { none }
-    automatic = own?.margins() else no_margins
-    Crop.of(
-      survey.dimensions,
-      survey.orientation,
-      automatic,
-      roll_locks.for_scan(survey.file_name).margins,
-    )
+  // Without --crop no frame has edges, so every automatic margin is 0.
+  own = surveys.map(survey => if finds_margins { survey.edges(roll_balance) } else { none })
+  roll_usual = Usual.of(own)
+  List.filled_by(surveys.size, at => {
+    survey = surveys[at]
+    automatic = roll_usual.margins(survey.dimensions, own[at])
+    locked = roll_locks.for_scan(survey.file_name).margins
+    Crop.of(survey.dimensions, survey.orientation, automatic, locked)
   })
 }
 
