@@ -263,6 +263,15 @@ fn Printer.checked(recipe: Recipe, by_lanes: LaneRecipe) -> Printer {
 
 pub fn Printer.is_fast(self) -> Bool { @by_lanes is not none }
 
+// The level that a sample gets, wherever it is in a row.
+pub spec fn Printer.level(self, channel: Channel, sample: u16) -> u8 {
+  if @by_lanes is some(fast) {
+    print_curve.by_formula(fast.light(channel, sample))
+  } else {
+    @recipe.level(channel, sample)
+  }
+}
+
 // Prints little-endian 16-bit RGB samples as 8-bit levels.
 pub fn Printer.print(self, samples: [u8], edit levels: [u8]) {
   require samples.size == 2 * levels.size
@@ -272,6 +281,9 @@ pub fn Printer.print(self, samples: [u8], edit levels: [u8]) {
     plain = @recipe.level(at % 3, samples.load_le16(2 * at))
     plain - 1 <= level <= plain + 1 and (@is_fast() or level == plain)
   }
+
+  // Rule 8: cropping a row changes none of the levels that are left.
+  claim every at, level in levels { level == @level(at % 3, samples.load_le16(2 * at)) }
 
   if @by_lanes is some(fast) {
     fast.print(samples, edit levels)
