@@ -41,6 +41,8 @@ pub type Crop {
   pub readonly orientation: Orientation,
   pub readonly margins: Margins,
 }
+  claim @margins[0].pixels + @margins[2].pixels < @scan.width
+  claim @margins[1].pixels + @margins[3].pixels < @scan.height
 
 // How much is cut from this side of the scan as it's stored.
 pub fn Crop.cut(self, side: Side) -> Pixels { @margins[Int(side)].pixels }
@@ -48,6 +50,15 @@ pub fn Crop.cut(self, side: Side) -> Pixels { @margins[Int(side)].pixels }
 // The margin on this side of the picture as it's shown.
 pub fn Crop.shown(self, side: Side) -> Margin {
   @margins[Int(stored_sides(@orientation)[Int(side)])]
+}
+
+// Rule 10: each margin that's locked is the one that's shown on its side.
+pub spec fn Crop.honors(self, locked: LockedMargins) -> Bool {
+  every side: Side {
+    if locked[Int(side)] is some(pixels) {
+      @shown(side).pixels == pixels and @shown(side).source is :locked
+    }
+  }
 }
 
 // The size of what's left, as it's stored.
@@ -71,10 +82,60 @@ pub fn Crop.of(
   automatic: Margins,
   locked: LockedMargins,
 ) -> Crop? {
+  claim if result is some(crop) {
+    crop.scan == scan and crop.orientation == orientation and crop.honors(locked)
+  }
+
+  // A lock changes no margin but its own.
+  claim if result is some(crop) {
+    every at, stored in stored_sides(orientation) {
+      locked[at] is not none or crop.margins[Int(stored)] == automatic[Int(stored)]
+    }
+  }
+
+  // Margins that leave a pixel are never refused.
+  spec wanted = per_side<Pixels>(
+    side => locked[Int(side)] else automatic[Int(stored_sides(orientation)[Int(side)])].pixels
+  )
+  spec shown_size = if orientation < 5 {
+    (scan.width, scan.height)
+  } else {
+    (scan.height, scan.width)
+  }
+
+  claim (result is not none)
+    == (wanted[0] + wanted[2] < shown_size.0 and wanted[1] + wanted[3] < shown_size.1)
+
   var margins = automatic
   for shown, stored in stored_sides(orientation) {
     if locked[shown] is some(pixels) { margins[Int(stored)] = Margin { pixels, source: :locked } }
   }
 
   if leaves_a_pixel(scan, margins) { Crop { scan, orientation, margins } } else { none }
+}
+
+// How far a stored pixel is from a side of the scan as it's shown. TIFF defines each orientation by
+// where it shows the first row and the first column.
+spec fn Crop.distance(self, x: Int, y: Int, side: Side) -> Int {
+  (first_row, first_column): (Side, Side) = match @orientation {
+    1 => (:top, :left)
+    2 => (:top, :right)
+    3 => (:bottom, :right)
+    4 => (:bottom, :left)
+    5 => (:left, :top)
+    6 => (:right, :top)
+    7 => (:right, :bottom)
+    else => (:left, :bottom)
+  }
+
+  if side == first_row { return y }
+  if side == first_column { return x }
+  if Int(side) % 2 == Int(first_row) % 2 { @scan.height - 1 - y } else { @scan.width - 1 - x }
+}
+
+// Rule 8: the pixels that are kept are those that a viewer shows inside the sheet's margins.
+pub proof fn cuts_the_sides_that_are_shown(crop: Crop, x: Int, y: Int) {
+  spec is_kept = crop.cut(:left) <= x < crop.scan.width - crop.cut(:right)
+    and crop.cut(:top) <= y < crop.scan.height - crop.cut(:bottom)
+  claim is_kept == Side.all.all(side => crop.distance(x, y, side) >= crop.shown(side).pixels)
 }

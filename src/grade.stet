@@ -75,3 +75,11 @@ pub fn Grade.of(reading: Reading, roll_balance: Balance?, lock: Lock) -> Grade {
     recipe: Recipe { base: used.base, contrast: used.contrast, correction: lock.apply(automatic) },
   }
 }
+
+// Rule 8: locking a margin changes no verdict, color or exposure.
+pub proof fn margins_change_no_grade(reading: Reading, roll: Balance?, lock: Lock, other: Lock) {
+  require lock.exposure == other.exposure and lock.filters == other.filters
+
+  claim Grade.of(reading, roll, lock).verdict == Grade.of(reading, roll, other).verdict
+  claim identical(Grade.of(reading, roll, lock).recipe, Grade.of(reading, roll, other).recipe)
+}

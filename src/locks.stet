@@ -2,7 +2,7 @@
 import csv
 import unicode
 import ./color { per_channel }
-import ./crop { LockedMargins, Pixels }
+import ./crop { Crop, LockedMargins, Pixels }
 import ./failure { Failure }
 import ./recipe { Correction, Stops }
 
@@ -69,6 +69,13 @@ pub spec fn Row.is_honored_by(self, correction: Correction) -> Bool {
     and (@red is none or @red == correction.filters[color.red])
     and (@green is none or @green == correction.filters[color.green])
     and (@blue is none or @blue == correction.filters[color.blue])
+}
+
+pub spec fn Row.is_cut_by(self, crop: Crop) -> Bool {
+  (@left is none or @left == crop.shown(:left).pixels)
+    and (@top is none or @top == crop.shown(:top).pixels)
+    and (@right is none or @right == crop.shown(:right).pixels)
+    and (@bottom is none or @bottom == crop.shown(:bottom).pixels)
 }
 
 pub fn Row.lock(self) -> Lock {

@@ -48,6 +48,13 @@ pub type Roll {
     identical(frame.grade, Grade.of(frame.survey.reading, @balance, frame.grade.lock))
   }
 
+  // Rule 10: each frame's crop is of its own scan, and has the margins that its lock gives.
+  claim every frame in @frames {
+    frame.crop.scan == frame.survey.dimensions
+      and frame.crop.orientation == frame.survey.orientation
+      and frame.crop.honors(frame.grade.lock.margins)
+  }
+
   // Nothing is clearer than unexposed film, so no picture's strip is much clearer than a base that
   // was measured.
   claim if @given_base is none and @balance is some(found) {
@@ -275,7 +282,9 @@ fn check_no_misnamed_locks(folder: Path, file_names: [Text]) {
 spec fn Roll.honors(self, rows: [Row]) -> Bool {
   every row in rows {
     row.is_blank() or any frame in @frames {
-      frame.survey.file_name == row.scan and row.is_honored_by(frame.grade.recipe.correction)
+      frame.survey.file_name == row.scan
+        and row.is_honored_by(frame.grade.recipe.correction)
+        and row.is_cut_by(frame.crop)
     }
   }
 }
@@ -304,7 +313,8 @@ pub fn Roll.read(folder: Path, given_base: Color?, finds_margins: Bool = false) 
     }
   }
 
-  // Rule 4: every locks.csv in the folder is read, and each of its rows reaches its own frame.
+  // Rules 4 and 10: every locks.csv in the folder is read, and each of its rows reaches its own
+  // frame.
   claim if succeeds {
     any io.list_names(path) returned names {
       path == folder and every name in names {
