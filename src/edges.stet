@@ -1,6 +1,6 @@
 // Finds the film's edge and the holder around one frame, as its scan is stored.
 import ./color { Color, red }
-import ./crop { Dimensions, Pixels }
+import ./crop { Dimensions }
 import ./preview { Cell, Preview, cell_side }
 import ./reading { middle }
 import ./tiff { Extent }
@@ -8,13 +8,21 @@ import ./tiff { Extent }
 // A margin also takes this many lines of cells inside the border.
 const inner_lines = 2
 
+// Unlike a lock, a margin that's found is within its scan.
+pub type Inset = Int where 0 <= it < 1 << 31
+
 // The left and right margins, or the top and bottom ones.
-pub data Pair { first: Pixels, last: Pixels }
+pub data Pair { first: Inset, last: Inset }
 
 pub fn Pair.total(self) -> Int { @first + @last }
 
+pub fn Pair.is_within_quarters(self, length: Extent) -> Bool {
+  @first <= length / 4 and @last <= length / 4
+}
+
 // A frame's own margins.
 pub data Edges { scan: Dimensions, across: Pair, down: Pair }
+  where across.is_within_quarters(scan.width) and down.is_within_quarters(scan.height)
 
 fn is_outside(cell: Cell, base: Color) -> Bool {
   is_clear = [0, 1, 2].all(channel => 5 * Int(cell[channel]) >= 4 * base[channel])
@@ -38,6 +46,8 @@ fn Pair.of(borders: [Bool], length: Extent, side: Extent) -> Pair {
 }
 
 pub fn Edges.of(preview: Preview, scan: Dimensions, base: Color) -> Edges {
+  claim result.scan == scan
+
   (middle_columns, middle_rows) = (middle(preview.columns), middle(preview.rows))
   columns =
     List.filled_by(preview.columns, x => is_border(middle_rows.map(y => preview.cell(x, y)), base))

@@ -1,4 +1,6 @@
 // Reads a roll's folder, and grades its frames. Nothing is written until all of this has succeeded.
+part roll_proofs
+
 import cores
 import io
 import unicode
@@ -8,7 +10,7 @@ import ./crop { Crop, Dimensions }
 import ./edges { Edges }
 import ./failure { Failure }
 import ./grade { Grade }
-import ./locks { Locks, Row }
+import ./locks { Lock, Locks, Row }
 import ./preview { Preview }
 import ./reading { Reading }
 import ./scan { Scan }
@@ -27,7 +29,7 @@ pub type Survey {
 }
   claim @reading == Reading.of(@preview)
 
-pub data Frame { survey: Survey, grade: Grade, crop: Crop }
+pub data Frame { survey: Survey, grade: Grade, edges: Edges?, crop: Crop }
 
 pub fn Frame.picture_name(self) -> Text { "{@survey.name}.png" }
 
@@ -37,6 +39,7 @@ pub type Roll {
   pub readonly balance: Balance?,
   pub readonly given_base: Color?,
   pub readonly finds_margins: Bool,
+  usual: Usual,
 }
   // The balance is the one that the frames' own readings give.
   claim balance.of_roll(readings_of(@frames), @given_base) returns _
@@ -46,6 +49,19 @@ pub type Roll {
   // else.
   claim every frame in @frames {
     identical(frame.grade, Grade.of(frame.survey.reading, @balance, frame.grade.lock))
+  }
+
+  // Each frame's crop comes from the roll's base and usual pairs, its own scan and its lock, and
+  // nothing else.
+  claim @usual == Usual.of(edges_of(@frames))
+  claim every frame in @frames {
+    frame.survey.edges(base_for_edges(@balance, @finds_margins)) returns _
+  }
+  claim every frame in @frames {
+    frame.edges == frame.survey.edges(base_for_edges(@balance, @finds_margins))
+  }
+  claim every frame in @frames {
+    frame.survey.crop(frame.edges, @usual, frame.grade.lock) == frame.crop
   }
 
   // Rule 10: each frame's crop is of its own scan, and has the margins that its lock gives.
@@ -168,6 +184,8 @@ spec fn outcome_of(roll_balance: Balance?) -> balance.Outcome {
 
 spec fn readings_of(frames: [Frame]) -> [Reading] { frames.map(frame => frame.survey.reading) }
 
+spec fn edges_of(frames: [Frame]) -> [Edges?] { frames.map(frame => frame.edges) }
+
 // Even shadows may have outvoted the real strip, or one scan may have had more exposure. The scans
 // can't settle which.
 fn check_base_is_undisputed(surveys: [Survey], base: Color) {
@@ -184,28 +202,26 @@ fn check_base_is_undisputed(surveys: [Survey], base: Color) {
   }
 }
 
-// A blank frame has no edges to find.
-fn Survey.edges(self, roll_balance: Balance?) -> Edges? {
-  if @reading.is_blank() { return none }
-  Edges.of(@preview, @dimensions, (try roll_balance).base)
+// The base to find edges by. Without --crop there's none, and so every automatic margin is 0.
+fn base_for_edges(roll_balance: Balance?, finds_margins: Bool) -> Color? {
+  if finds_margins { roll_balance?.base } else { none }
 }
 
-// Returns each frame's crop, which is none if its margins leave no pixel.
-fn crops_of(
-  surveys: [Survey],
-  roll_balance: Balance?,
-  finds_margins: Bool,
-  roll_locks: Locks,
-) -> List<Crop?> {
-  // Without --crop no frame has edges, so every automatic margin is 0.
-  own = surveys.map(survey => if finds_margins { survey.edges(roll_balance) } else { none })
-  roll_usual = Usual.of(own)
-  List.filled_by(surveys.size, at => {
-    survey = surveys[at]
-    automatic = roll_usual.margins(survey.dimensions, own[at])
-    locked = roll_locks.for_scan(survey.file_name).margins
-    Crop.of(survey.dimensions, survey.orientation, automatic, locked)
-  })
+// A blank frame has no edges to find.
+fn find_edges(preview: Preview, reading: Reading, scan: Dimensions, base: Color?) -> Edges? {
+  if reading.is_blank() { none } else { Edges.of(preview, scan, try base) }
+}
+
+fn Survey.edges(self, base: Color?) -> Edges? { find_edges(@preview, @reading, @dimensions, base) }
+
+// Returns none if the margins leave no pixel.
+fn Survey.crop(self, own: Edges?, roll_usual: Usual, lock: Lock) -> Crop? {
+  // Only a lock can do that.
+  claim if (own is none or own?.scan == @dimensions) and lock.margins == [none; 4] {
+    result is not none
+  }
+
+  Crop.of(@dimensions, @orientation, roll_usual.margins(@dimensions, own), lock.margins)
 }
 
 fn Roll.of(
@@ -214,12 +230,12 @@ fn Roll.of(
   finds_margins: Bool,
   roll_locks: Locks,
 ) -> Roll {
-  claim if given_base is not none {
-    succeeds or any crops_of returned crops { crops.has(none) }
-  }
+  claim if given_base is not none { succeeds or Survey.crop returned none }
 
   claim if succeeds {
-    result.given_base == given_base and result.frames.size == (old surveys).size
+    result.given_base == given_base
+      and result.finds_margins == finds_margins
+      and result.frames.size == (old surveys).size
   }
 
   claim if succeeds {
@@ -242,22 +258,25 @@ fn Roll.of(
     check_base_is_undisputed(surveys, found.base)
   }
 
-  crops = crops_of(surveys, roll_balance, finds_margins, roll_locks)
+  edge_base = base_for_edges(roll_balance, finds_margins)
+  own = surveys.map(survey => survey.edges(edge_base))
+  roll_usual = Usual.of(own)
   var frames = List<Frame>()
   for at, survey in take surveys {
     frame_grade = Grade.of(survey.reading, roll_balance, roll_locks.for_scan(survey.file_name))
-    frame_crop = crops[at]
+    frame_crop = survey.crop(own[at], roll_usual, frame_grade.lock)
       else fail Failure { message: "locks.csv: the margins leave no pixel of {survey.file_name}" }
 
-    frames.push(Frame { survey, grade: frame_grade, crop: frame_crop })
+    frames.push(Frame { survey, grade: frame_grade, edges: own[at], crop: frame_crop })
   }
 
   prove identical(readings_of(frames), readings)
+  prove identical(edges_of(frames), own)
   prove if given_base is none and roll_balance is some(found) {
     every frame in frames { frame.survey.reading.strip_that_disputes(found.base) is none }
   }
 
-  Roll { frames, balance: roll_balance, given_base, finds_margins }
+  Roll { frames, balance: roll_balance, given_base, finds_margins, usual: roll_usual }
 }
 
 fn read_lock_rows(folder: Path, file_name: Str) -> List<Row> {
@@ -291,7 +310,9 @@ spec fn Roll.honors(self, rows: [Row]) -> Bool {
 
 pub fn Roll.read(folder: Path, given_base: Color?, finds_margins: Bool = false) -> Roll {
   claim never uses files except [files.read]
-  claim if succeeds { result.given_base == given_base }
+  claim if succeeds {
+    result.given_base == given_base and result.finds_margins == finds_margins
+  }
 
   // A base that the user gives is the one that every frame is printed with.
   claim if succeeds and given_base is some(base) {

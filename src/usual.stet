@@ -8,8 +8,13 @@ const max_extra_cells = 2
 
 data Vote { scan: Dimensions, pair: Pair }
 
+fn across_vote(own: Edges) -> Vote { Vote { scan: own.scan, pair: own.across } }
+fn down_vote(own: Edges) -> Vote { Vote { scan: own.scan, pair: own.down } }
+
 // The pairs of all the roll's pictures, smallest first.
 pub type Usual { across: List<Vote>, down: List<Vote> }
+  claim every vote in @across { vote.pair.is_within_quarters(vote.scan.width) }
+  claim every vote in @down { vote.pair.is_within_quarters(vote.scan.height) }
 
 // Different votes have different keys, so their order doesn't depend on the frames'.
 fn sort_key(vote: Vote) -> (Int, Int, Int, Int) {
@@ -21,10 +26,7 @@ fn in_order(votes: [Vote]) -> List<Vote> { votes.sorted_by(sort_key) }
 // A blank frame's edges are none.
 pub fn Usual.of(frames: [Edges?]) -> Usual {
   pictures = frames.filter_map(frame => frame)
-  Usual {
-    across: in_order(pictures.map(own => Vote { scan: own.scan, pair: own.across })),
-    down: in_order(pictures.map(own => Vote { scan: own.scan, pair: own.down })),
-  }
+  Usual { across: in_order(pictures.map(across_vote)), down: in_order(pictures.map(down_vote)) }
 }
 
 fn usual_pair(votes: [Vote], scan: Dimensions) -> Pair? {
@@ -53,6 +55,22 @@ fn chosen_pair(own_pair: Pair?, votes: [Vote], scan: Dimensions) -> (Pair, Sourc
 
 // A frame's margins, before any lock.
 pub fn Usual.margins(self, scan: Dimensions, own: Edges?) -> Margins {
+  // The roll never takes more from a picture than its own edges do.
+  claim if own is some(found) {
+    result[0].pixels <= found.across.first
+      and result[2].pixels <= found.across.last
+      and result[1].pixels <= found.down.first
+      and result[3].pixels <= found.down.last
+  }
+
+  // No frame loses more than a quarter from any side.
+  claim if own is none or own?.scan == scan {
+    result[0].pixels <= scan.width / 4
+      and result[2].pixels <= scan.width / 4
+      and result[1].pixels <= scan.height / 4
+      and result[3].pixels <= scan.height / 4
+  }
+
   (across, across_source) = chosen_pair(own?.across, @across, scan)
   (down, down_source) = chosen_pair(own?.down, @down, scan)
   [
@@ -61,4 +79,57 @@ pub fn Usual.margins(self, scan: Dimensions, own: Edges?) -> Margins {
     Margin { pixels: across.last, source: across_source },
     Margin { pixels: down.last, source: down_source },
   ]
+}
+
+// Rule 9: taking a blank frame out of a roll leaves its usual pairs exactly as they were.
+pub proof fn ignores_blank_frames(roll: [Edges?], at: Size, without: [Edges?]) {
+  require at < roll.size and roll[at] is none and without == roll.without(at)
+
+  claim Usual.of(without) == Usual.of(roll)
+}
+
+// Nor does reordering the frames change them.
+pub proof fn ignores_order(roll: [Edges?], reordered: [Edges?]) {
+  require is_permutation(roll, reordered)
+
+  claim Usual.of(reordered) == Usual.of(roll)
+
+  spec a = roll.filter_map(frame => frame)
+  spec b = reordered.filter_map(frame => frame)
+  pictures_are_reordered(roll, reordered)
+  permutation_map(a, b, across_vote)
+  permutation_map(a, b, down_vote)
+  sorting_forgets_order(a.map(across_vote), b.map(across_vote))
+  sorting_forgets_order(a.map(down_vote), b.map(down_vote))
+}
+
+proof fn pictures_are_reordered(a: [Edges?], b: [Edges?]) {
+  require is_permutation(a, b)
+
+  claim is_permutation(a.filter_map(frame => frame), b.filter_map(frame => frame))
+
+  prove every own: Edges {
+    a.filter_map(frame => frame).count_of(own) == b.filter_map(frame => frame).count_of(own)
+  } by {
+    counts_agree(a, own)
+    counts_agree(b, own)
+    permutation_count_of<Edges?>(a, b, own)
+  }
+}
+
+proof fn counts_agree(frames: [Edges?], own: Edges) {
+  claim frames.filter_map(frame => frame).count_of(own) == frames.count_of(own)
+
+  if frames.size > 0 { counts_agree(frames[..frames.size - 1], own) }
+}
+
+proof fn sorting_forgets_order(a: [Vote], b: [Vote]) {
+  require is_permutation(a, b)
+
+  claim in_order(a) == in_order(b)
+
+  spec sorted = in_order(b)
+  prove every i in 1..sorted.size {
+    sort_key(sorted[i - 1]) < sort_key(sorted[i]) or identical(sorted[i - 1], sorted[i])
+  }
 }

@@ -41,6 +41,6 @@ test "a total that's over two cells too large gives way to the usual pair, shift
   expect beside_usual(41, 28) == (20, 28, :guessed)
   expect beside_usual(48, 24) == (24, 24, :guessed)
   expect beside_usual(16, 60) == (16, 32, :guessed)
-  expect beside_usual(0, 900) == (0, 48, :guessed)
-  expect beside_usual(900, 0) == (48, 0, :guessed)
+  expect beside_usual(0, 600) == (0, 48, :guessed)
+  expect beside_usual(600, 0) == (48, 0, :guessed)
 }

@@ -1,0 +1,70 @@
+// Why blank frames and the frames' order have no say in any margin.
+part of roll
+
+// What a frame's scan shows, whatever its name is.
+spec data View { preview: Preview, reading: Reading, dimensions: Dimensions }
+
+spec fn View.edges(self, base: Color?) -> Edges? {
+  if find_edges(@preview, @reading, @dimensions, base) returns _ {
+    find_edges(@preview, @reading, @dimensions, base)
+  } else {
+    none
+  }
+}
+
+spec fn Frame.view(self) -> View {
+  View { preview: @survey.preview, reading: @survey.reading, dimensions: @survey.dimensions }
+}
+
+spec fn Roll.views(self) -> [View] { @frames.map(frame => frame.view()) }
+
+// Two frames that show the same, are turned alike and have the same lock get the same margins.
+spec fn are_cropped_alike(roll: Roll, other: Roll) -> Bool {
+  every frame in roll.frames {
+    every twin in other.frames {
+      if frame.view() == twin.view()
+          and frame.survey.orientation == twin.survey.orientation
+          and frame.grade.lock == twin.grade.lock {
+        frame.crop == twin.crop
+      }
+    }
+  }
+}
+
+// Rule 9: taking out a frame that the sheet marks as blank changes no other frame's margins.
+pub proof fn blank_frames_change_no_margin(roll: Roll, at: Size, without: Roll) {
+  require without.given_base == roll.given_base and without.finds_margins == roll.finds_margins
+  require at < roll.frames.size and roll.frames[at].grade.verdict is :blank
+  require without.views() == roll.views().without(at)
+
+  claim are_cropped_alike(roll, without)
+
+  blank_frames_change_no_grade(roll, at, without)
+  usual.ignores_blank_frames(edges_of(roll.frames), at, edges_of(without.frames))
+}
+
+// Nor does reordering the frames.
+pub proof fn order_changes_no_margin(roll: Roll, reordered: Roll) {
+  require reordered.given_base == roll.given_base and reordered.finds_margins == roll.finds_margins
+  require is_permutation(roll.views(), reordered.views())
+
+  claim are_cropped_alike(roll, reordered)
+
+  spec base = base_for_edges(roll.balance, roll.finds_margins)
+  views_decide(roll, base)
+  views_decide(reordered, base_for_edges(reordered.balance, reordered.finds_margins))
+  permutation_map(roll.views(), reordered.views(), view => view.reading)
+  order_changes_no_grade(roll, reordered)
+  views_decide(reordered, base)
+  permutation_map(roll.views(), reordered.views(), view => view.edges(base))
+  usual.ignores_order(edges_of(roll.frames), edges_of(reordered.frames))
+}
+
+proof fn views_decide(roll: Roll, base: Color?) {
+  require base == base_for_edges(roll.balance, roll.finds_margins)
+
+  claim identical(readings_of(roll.frames), roll.views().map(view => view.reading))
+  claim identical(edges_of(roll.frames), roll.views().map(view => view.edges(base)))
+
+  prove every frame in roll.frames { frame.edges == frame.view().edges(base) }
+}
