@@ -98,7 +98,7 @@ fn write_picture<E>(from: Scan, crop: Crop, printer: Printer, write: fn([u8]) fa
   header = png.Header { width, height, orientation: crop.orientation }
   var encoder = png.Encoder.start(header, write), y = 0
   from.each_row(row => print_inside(crop, edit y, row, printer, edit encoder, write))
-  prove y == print_inside.calls.size
+  prove y == print_inside.calls.size  // The prover then tries this in each of the scan's loops.
 
   encoder.finish(write)
 }

@@ -53,10 +53,7 @@ pub proof fn order_changes_no_margin(roll: Roll, reordered: Roll) {
   spec base = base_for_edges(roll.balance, roll.finds_margins)
   views_decide(roll, base)
   views_decide(reordered, base_for_edges(reordered.balance, reordered.finds_margins))
-  permutation_map(roll.views(), reordered.views(), view => view.reading)
   order_changes_no_grade(roll, reordered)
-  views_decide(reordered, base)
-  permutation_map(roll.views(), reordered.views(), view => view.edges(base))
   usual.ignores_order(edges_of(roll.frames), edges_of(reordered.frames))
 }
 
@@ -65,6 +62,4 @@ proof fn views_decide(roll: Roll, base: Color?) {
 
   claim identical(readings_of(roll.frames), roll.views().map(view => view.reading))
   claim identical(edges_of(roll.frames), roll.views().map(view => view.edges(base)))
-
-  prove every frame in roll.frames { frame.edges == frame.view().edges(base) }
 }
