@@ -42,6 +42,27 @@ Without `--base`, the run stops if any picture's strip is clearer than the roll'
 may have had a much higher exposure. The message names the scan with the clearest strip, and offers
 its samples for `--base`. Blank frames have no say in this.
 
+## Cropping
+`--crop` cuts the film's edge and the holder from each picture and its thumbnail, and takes no extra
+time. The sheet then gives the four margins in pixels, by the sides of the picture as it's shown,
+after its orientation tag.
+
+Margins are found in the cells that a scan is measured in, which are a 360th of its longer side and
+at least 4 pixels. A cell is outside the picture if every layer passes at least four fifths of the
+base's light, or if its red passes at most a hundredth. A line of cells is border if nine tenths of
+its middle two thirds are outside. On each side, the margin ends two lines inside the first border
+beyond the scan's middle, but takes at most a quarter of the scan. With no border, it's 0.
+
+A black sky looks like clear film, so the roll has a say. Among the pictures whose scans have the
+same size, the usual left and right margins are those a quarter of the way up from the smallest
+total. A frame whose total is more than two cells over theirs gets them instead, shifted so that
+neither exceeds its own. A blank frame gets them too. Top and bottom go likewise, and all this is
+worked out as the scans are stored. The sheet marks such margins "guessed", so look at those frames.
+
+It has two limits, and a locked margin mends either:
+- A roll of nearly all dark scenes can lose their edges, since its usual margins are then too large.
+- A guess, or crooked film, can leave a sliver of the border.
+
 ## Locking a correction
 Put a locks.csv beside the scans. Every run reads it.
 
@@ -53,6 +74,11 @@ Values are in stops, from -16 to 16 with up to two decimals. More exposure is li
 is redder. A value replaces the one that the sheet shows, and an empty cell stays automatic. A row
 that can't be honored, such as one that names a missing scan, stops the run. So does anything in
 another column, such as cyan, unless that column's heading starts with "note".
+
+The file may also have any of the columns left, top, right and bottom. A value is a whole number of
+pixels from 0 up, and replaces that margin alone. It applies without `--crop` too, and the margins
+that aren't locked are then 0. A bad value, or margins that leave no pixel, stop the run before it
+changes anything.
 
 If the roll has no locks.csv, a file whose name begins with "lock" or "locks", in any case, and then
 no letter stops the run. So lock.csv, locks.csv.txt and locks.xlsx do, and Lockwood.txt doesn't. Nor
@@ -73,9 +99,18 @@ third of a stop or more never is. How the other frames add up to a balance is on
 over 0.1 clearer than its base. A run with `--base` never stops for this. Working out the densities,
 which scan is named, and that no other roll is stopped for it are only tested.
 
-**Locks.** Every locks.csv in the folder is read. Each value in its rows is in the settings of the
-frame that the row names, or else the run stops. Recognizing the file's name or a near miss of it,
-turning its text into rows, and that a stop of correction doubles the light are only tested.
+**Locks.** Every locks.csv in the folder is read. Each value in its rows is in the settings or the
+margins of the frame that the row names, or else the run stops. Recognizing the file's name or a
+near miss of it, turning its text into rows, and that a stop of correction doubles the light are
+only tested.
+
+**Margins.** Adding or removing a frame that's marked blank, or reordering the frames, changes no
+other frame's margins. A locked margin changes no other margin, and cropping changes no verdict,
+color or exposure. The sides that are cut are those that a viewer shows under the margins' names, in
+all eight orientations. An automatic margin is at most a quarter of the scan, and a picture's is
+never more than its own edges give. Margins are refused just if they leave no pixel, which takes a
+lock. Finding the edges, choosing and shifting the usual pair, that unlocked margins are 0 without
+`--crop`, and writing the margins on the sheet are only tested.
 
 **Fast and plain.** Every level that's printed is within one of the plain version's. The proof can't
 follow the powers and logarithms, so it rests on a check at run time. Before a frame is printed, the
@@ -85,9 +120,10 @@ covers every sample, wherever it is in a row, and that `--plain` prints with the
 the check always passes is only tested.
 
 **From settings to pixels.** Every scan in the folder is one frame, and its picture is printed from
-the scan of that name with that frame's settings. As many rows are printed as the scan has, and each
-level comes from the sample in the same place. This stops where the levels are handed to the PNG
-writer. Which file names count as scans is only tested.
+the scan of that name with that frame's settings and margins. Just the rows and columns inside the
+margins are printed. Each level comes from the sample in the same place, and is the same wherever
+that falls in a row, so cropping changes no pixel that it leaves. This stops where the levels are
+handed to the PNG writer. Which file names count as scans is only tested.
 
 **Reading a scan.** A scan that's read without failing gives exactly its height in rows, each of its
 width. They have the pixels that the file's strips hold, in either byte order, with or without
