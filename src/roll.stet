@@ -212,13 +212,31 @@ fn find_edges(preview: Preview, reading: Reading, scan: Dimensions, base: Color?
   if reading.is_blank() { none } else { Edges.of(preview, scan, try base) }
 }
 
-fn Survey.edges(self, base: Color?) -> Edges? { find_edges(@preview, @reading, @dimensions, base) }
+fn Survey.edges(self, base: Color?) -> Edges? {
+  claim result is none or result?.scan == @dimensions
+
+  find_edges(@preview, @reading, @dimensions, base)
+}
 
 // Returns none if the margins leave no pixel.
 fn Survey.crop(self, own: Edges?, roll_usual: Usual, lock: Lock) -> Crop? {
   // Only a lock can do that.
   claim if (own is none or own?.scan == @dimensions) and lock.margins == [none; 4] {
     result is not none
+  }
+
+  // Nor does anything else take over a quarter of the scan, or more than a picture's own edges do.
+  claim if result is some(made) and (own is none or own?.scan == @dimensions) {
+    every at, margin in made.margins {
+      length = if at % 2 == 0 { @dimensions.width } else { @dimensions.height }
+      margin.source is :locked or margin.pixels <= length / 4
+    }
+  }
+
+  claim if result is some(made) and own is some(found) {
+    every at, limit in [found.across.first, found.down.first, found.across.last, found.down.last] {
+      made.margins[at].source is :locked or made.margins[at].pixels <= limit
+    }
   }
 
   Crop.of(@dimensions, @orientation, roll_usual.margins(@dimensions, own), lock.margins)
