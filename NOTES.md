@@ -1,5 +1,10 @@
 # Notes
 
+## Open question
+Should a row in locks.csv keep a blank frame from being skipped? The ticket skips every frame whose
+verdict is blank, so for now it doesn't. The lock is still honored in the frame's values and its
+thumbnail, and the picture takes a run without `--skip-blank`.
+
 ## Rules that must always hold
 1. A frame judged blank never influences the roll's color balance.
 2. Reordering the frames changes no output pixel.
@@ -13,6 +18,9 @@
    Cropping changes no verdict, color or exposure.
 9. Neither a blank frame nor the order of the frames changes another frame's margins.
 10. A locked margin is always the one that's cut.
+11. Every picture that's saved is, byte for byte, what it is without `--skip-blank`.
+12. After a run succeeds, the sheet marks as skipped just those frames that have no picture in the
+    output folder, and its count of pictures is true.
 
 ## Other rules
 - A frame is blank if, in the middle of its scan, no layer's density ranges over more than 0.08,
@@ -23,8 +31,8 @@
   overexposed if its middle tones are over 1.1 above the base and its shadows over 0.5.
 - A strip isn't used if it has a sample of 65,520 or more, which may be clipped. Nor is a faintly
   orange one beside film that's far more orange, since that's taken for a warm lamp's bare light.
-- Blank frames are printed too, at an exposure of 0. If the whole roll is blank, it has a
-  contrast of 0.6 and no filters, and without `--base` each frame is its own base.
+- Blank frames that aren't skipped are printed at an exposure of 0. If the whole roll is blank, it
+  has a contrast of 0.6 and no filters, and without `--base` each frame is its own base.
 - Automatic exposure lightens by at most 3 stops, and automatic filters stay within 3 stops.
 - Thin frames count toward contrast and filters only if every picture on the roll is thin.
 - A locked frame still counts toward the balance as it was scanned, so a lock changes no other
@@ -53,10 +61,12 @@
 - A run replaces the pictures of the same names, and leaves other files. It removes the old sheet
   first and saves the new one last, so a folder with no sheet holds an unfinished run. It stops if
   one of those files is also a scan, through a link. A run that's killed can leave hidden drafts,
-  which the next run's saves of the same pictures remove.
-- A scan that changes after it was measured stops the run, and its picture isn't saved. A change is
-  told by the file's size, time and identity. If printing has begun, the run is left unfinished,
-  even if the new file is refused for holding several frames.
+  which the next run removes as it saves or skips the same pictures.
+- A skipped frame's old picture is removed after the old sheet, and only if a run could have
+  replaced it. So a scan, a link, a subfolder or a write-protected file of that name stops the run.
+- A scan that changes after it was measured stops the run, and its picture isn't saved or removed. A
+  change is told by the file's size, time and identity. If printing has begun, the run is left
+  unfinished, even if the new file is refused for holding several frames.
 - Two runs into one folder take turns. If a run's scans or locks have changed by the time that its
   turn comes, it stops and leaves the folder as it is.
 - A run looks for other PNGs once, when its turn comes, so it misses one that another program adds
