@@ -4,6 +4,8 @@ import file_changes
 import io
 import tasks
 
+const options = file_changes.SaveOptions { mode: 0o666 }
+
 fn sync(draft: file_changes.PendingFile, folder: io.Folder, name: Str) {
   // A sync that was abandoned might take the disk's only report of an error with it.
   match tasks.uncanceled(forever, () => Disk.sync_yielding(draft.file, whole: false)) {
@@ -21,7 +23,6 @@ pub fn save<E: Copy>(
   bytes_between_syncs: Size = 4 << 20,
   fill: fn(fn([u8]) fails io.Error) fails E | io.Error,
 ) {
-  options = file_changes.SaveOptions { mode: 0o666 }
   file_changes.with_uncommitted_file_in(folder, name, options, draft => {
     has_grown = tasks.Notify.new()
     _ = tasks.all(
@@ -50,4 +51,12 @@ pub fn save<E: Copy>(
 
     draft.commit()
   })
+}
+
+// Removes the file that `save` would replace, if there is one, and fails where that would refuse
+// to. The removal is durable when this returns.
+pub fn remove(folder: io.Folder, name: Str) {
+  // Beginning a save refuses a link or a folder, and clears away the draft of one that was killed.
+  file_changes.with_uncommitted_file_in(folder, name, options, _ => {})
+  folder.remove(name)
 }

@@ -1,3 +1,4 @@
+import file_details
 import sim
 import system { FakeDisk }
 
@@ -47,4 +48,41 @@ test "a save that succeeds outlasts a power cut, and no other leaves a part" {
   Disk.restart(Sim.below(9))
   contents = io.read_text("out/file")
   expect contents == "new" or (contents == "old" and not is_saved)
+}
+
+fn remove_file() { remove(io.Folder.open_to_edit("out"), "file") }
+
+test "a removal takes just its own file, which needn't be there" {
+  start_with_old_file()
+  io.save("out/other", "other")
+  for _ in 0..2 {
+    remove_file()
+    expect io.list_names("out") == ["other"]
+  }
+}
+
+test "a removal leaves a link or a folder, as a save does" {
+  io.make_folders("out")
+  io.save("out/other", "other")
+  if each(true, false) {
+    file_details.make_symlink_below(io.Folder.open_to_edit("out"), "file", "other")
+  } else {
+    io.make_folders("out/file")
+  }
+
+  expect save_pieces(["new"]) fails io.Error { .. }
+  expect remove_file() fails io.Error { .. }
+  expect io.list_names("out") == ["file", "other"]
+}
+
+test "a removal that succeeds outlasts a power cut" {
+  start_with_old_file()
+  var is_removed = false
+  simulate(() => {
+    remove_file() catch _ { return }
+    is_removed = true
+  })
+
+  Disk.restart(Sim.below(9))
+  if io.exists("out/file") { expect io.read_text("out/file") == "old" and not is_removed }
 }
