@@ -15,6 +15,7 @@ data Options {
   base: (Light, Light, Light)?,  // the raw samples of clear film, in place of finding a strip
   plain: Bool,                   // print with the plain version, and not the SIMD one
   crop: Bool,                    // cut the film's edge and the holder from each picture
+  skip_blank: Bool,              // save no picture of a blank frame, and remove any old one
 }
 
 Options is cli.Cli { roll as "ROLL", out as "OUT", base as "--base R G B" }
@@ -23,13 +24,14 @@ Options is cli.Cli { roll as "ROLL", out as "OUT", base as "--base R G B" }
 claim never uses files except [files.read, output.save]
 
 claim before output.save(saved, scans, _, _) {
-  any Roll.read(folder, _, _) returned graded { folder == scans and identical(graded, saved) }
+  any Roll.read(folder, _, _, _) returned graded { folder == scans and identical(graded, saved) }
 }
 
 fn run(options: Options) {
   claim before output.save(_, _, _, version) { (version == :plain) == options.plain }
-  claim before Roll.read(_, _, finds_margins) { finds_margins == options.crop }
-  claim before Roll.read(_, given, _) {
+  claim before Roll.read(_, _, finds_margins, _) { finds_margins == options.crop }
+  claim before Roll.read(_, _, _, skips_blank) { skips_blank == options.skip_blank }
+  claim before Roll.read(_, given, _, _) {
     if options.base is some((red, green, blue)) {
       given == [red, green, blue]
     } else {
@@ -38,7 +40,7 @@ fn run(options: Options) {
   }
 
   base: Color? = if options.base is some((red, green, blue)) { [red, green, blue] } else { none }
-  graded = Roll.read(options.roll.path(), base, options.crop)
+  graded = Roll.read(options.roll.path(), base, options.crop, options.skip_blank)
   version: output.Version = if options.plain { :plain } else { :fast }
   output.save(graded, options.roll.path(), options.out.path(), version)
   Console.print(sheet.text(graded))

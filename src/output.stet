@@ -129,6 +129,13 @@ fn save_frame(frame: Frame, scans: Path, version: Version, folder: io.Folder) {
   with_scan(scans, frame.survey.file_name, scan => save_picture(scan, frame, version, folder))
 }
 
+// Leaves a frame with no picture, even if an earlier run saved one.
+fn skip_frame(frame: Frame, scans: Path, folder: io.Folder) {
+  // A scan that has been replaced may no longer be blank.
+  with_scan(scans, frame.survey.file_name, scan => scan.check_unchanged(frame.survey.stat))
+  large_file.remove(folder, frame.picture_name())
+}
+
 const sheet_name = "sheet.html"
 
 fn sheet_path(out: Path) -> Path { "{out}/{sheet_name}" }
@@ -165,14 +172,21 @@ fn check_no_other_pictures(roll: Roll, names: [Text]) {
   }
 }
 
-pub fn save(roll: Roll, scans: Path, out: Path, version: Version) {
-  claim if succeeds {
-    every frame in roll.frames { save_frame(frame: frame) returned _ }
+spec fn has_done_every_frame(roll: Roll) -> Bool {
+  every frame in roll.frames {
+    if roll.skips(frame) {
+      skip_frame(frame: frame) returned _
+    } else {
+      save_frame(frame: frame) returned _
+    }
   }
+}
 
+pub fn save(roll: Roll, scans: Path, out: Path, version: Version) {
+  claim if succeeds { has_done_every_frame(roll) }
   claim before save_frame(_, from, used, _) { from == scans and used == version }
 
-  // Rule 5: only the sheet is removed, and only it and PNG files are saved.
+  // Rule 5: only the sheet and PNG files are removed or saved.
   claim never uses files except [
     files.read,
     io.make_folders,
@@ -181,16 +195,17 @@ pub fn save(roll: Roll, scans: Path, out: Path, version: Version) {
     io.remove,
     io.save_with,
     large_file.save,
+    large_file.remove,
   ]
   claim before io.remove(path, _) { path == sheet_path(out) }
   claim before io.save_with(path, _, _) { path == sheet_path(out) }
   claim before large_file.save(_, name, _, _) { name.ends_with(".png") }
+  claim before large_file.remove(_, name) { name.ends_with(".png") }
 
-  // A folder that has a sheet has all of that sheet's pictures.
+  // A folder that has a sheet has all of that sheet's pictures, and none that it marks as skipped.
   claim before save_frame(_, _, _, _) { io.remove returned _ and not io.save_with called }
-  claim before io.save_with(_, _, _) {
-    every frame in roll.frames { save_frame(frame: frame) returned _ }
-  }
+  claim before skip_frame(_, _, _) { io.remove returned _ and not io.save_with called }
+  claim before io.save_with(_, _, _) { has_done_every_frame(roll) }
 
   // Rules 6 and 7: nothing is changed until this run has its turn, and has then found no PNG in the
   // folder but its own.
@@ -210,6 +225,13 @@ pub fn save(roll: Roll, scans: Path, out: Path, version: Version) {
 
   // The old sheet goes first and the new one comes last, so a sheet is always true of its pictures.
   io.remove(sheet_path(out))
-  _ = cores.map(roll.frames, frame => save_frame(frame, scans, version, folder))
+  _ = cores.map(roll.frames, frame => {
+    if roll.skips(frame) {
+      skip_frame(frame, scans, folder)
+    } else {
+      save_frame(frame, scans, version, folder)
+    }
+  })
+
   io.save_with(sheet_path(out), write => sheet.write_page(roll, write))
 }

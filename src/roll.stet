@@ -39,6 +39,7 @@ pub type Roll {
   pub readonly balance: Balance?,
   pub readonly given_base: Color?,
   pub readonly finds_margins: Bool,
+  pub readonly skips_blank: Bool,
   usual: Usual,
 }
   // The balance is the one that the frames' own readings give.
@@ -80,6 +81,9 @@ pub type Roll {
       }
     }
   }
+
+// A skipped frame is on the sheet, but has no picture.
+pub fn Roll.skips(self, frame: Frame) -> Bool { @skips_blank and frame.grade.verdict is :blank }
 
 // Returns none for a file that isn't a scan. A Mac leaves hidden files such as ._01.tif beside
 // them.
@@ -246,6 +250,7 @@ fn Roll.of(
   take surveys: List<Survey>,
   given_base: Color?,
   finds_margins: Bool,
+  skips_blank: Bool,
   roll_locks: Locks,
 ) -> Roll {
   claim if given_base is not none { succeeds or Survey.crop returned none }
@@ -253,6 +258,7 @@ fn Roll.of(
   claim if succeeds {
     result.given_base == given_base
       and result.finds_margins == finds_margins
+      and result.skips_blank == skips_blank
       and result.frames.size == (old surveys).size
   }
 
@@ -294,7 +300,7 @@ fn Roll.of(
     every frame in frames { frame.survey.reading.strip_that_disputes(found.base) is none }
   }
 
-  Roll { frames, balance: roll_balance, given_base, finds_margins, usual: roll_usual }
+  Roll { frames, balance: roll_balance, given_base, finds_margins, skips_blank, usual: roll_usual }
 }
 
 fn read_lock_rows(folder: Path, file_name: Str) -> List<Row> {
@@ -326,10 +332,17 @@ spec fn Roll.honors(self, rows: [Row]) -> Bool {
   }
 }
 
-pub fn Roll.read(folder: Path, given_base: Color?, finds_margins: Bool = false) -> Roll {
+pub fn Roll.read(
+  folder: Path,
+  given_base: Color?,
+  finds_margins: Bool = false,
+  skips_blank: Bool = false,
+) -> Roll {
   claim never uses files except [files.read]
   claim if succeeds {
-    result.given_base == given_base and result.finds_margins == finds_margins
+    result.given_base == given_base
+      and result.finds_margins == finds_margins
+      and result.skips_blank == skips_blank
   }
 
   // A base that the user gives is the one that every frame is printed with.
@@ -387,7 +400,7 @@ pub fn Roll.read(folder: Path, given_base: Color?, finds_margins: Bool = false) 
   scan_files = scans.map(((_, file)) => file)
   roll_locks = Locks.of(lock_rows, scan_files)
   surveys = survey_all(folder, scans)
-  roll = Roll.of(surveys, given_base, finds_margins, roll_locks)
+  roll = Roll.of(surveys, given_base, finds_margins, skips_blank, roll_locks)
   prove every at, frame in roll.frames { frame.survey.file_name == scan_files[at] }
   prove roll.honors(lock_rows)
   roll

@@ -44,12 +44,19 @@ fn gives_margins(roll: Roll) -> Bool {
     or roll.frames.any(frame => frame.grade.lock.margins.any(margin => margin is not none))
 }
 
+fn verdict_text(roll: Roll, frame: Frame) -> Text {
+  verdict = frame.grade.verdict.name
+  if roll.skips(frame) { "{verdict} skipped" } else { verdict }
+}
+
 fn counts_text(roll: Roll) -> Text {
   counts = Verdict.all.map(verdict => {
     "{roll.frames.count(frame => frame.grade.verdict == verdict)} {verdict.name}"
   })
 
-  "{roll.frames.size.with_noun("frame", "frames")}: {counts.join(", ")}."
+  frames = "{roll.frames.size.with_noun("frame", "frames")}: {counts.join(", ")}."
+  if not roll.skips_blank { return frames }
+  "{frames} Pictures saved: {roll.frames.count(frame => not roll.skips(frame))}."
 }
 
 fn balance_text(roll_balance: Balance?) -> Text {
@@ -62,7 +69,7 @@ fn balance_text(roll_balance: Balance?) -> Text {
 pub fn text(roll: Roll) -> Text {
   var rows: List<List<Text>> = [["scan", "verdict"] + correction_names]
   for frame in roll.frames {
-    rows.push([frame.survey.file_name, frame.grade.verdict.name] + correction_texts(frame.grade))
+    rows.push([frame.survey.file_name, verdict_text(roll, frame)] + correction_texts(frame.grade))
   }
 
   if gives_margins(roll) {
@@ -111,6 +118,12 @@ fn link_to_picture(frame: Frame) -> Href {
   safe_href("./{encoded}") else panic("an encoded name is a relative address")
 }
 
+// A skipped frame has no picture to link to.
+fn linked_thumbnail(roll: Roll, frame: Frame) -> Html {
+  image: Html = "<img alt=\"Frame {frame.survey.name}\" src=\"{thumbnail(frame)}\">"
+  if roll.skips(frame) { image } else { "<a href=\"{link_to_picture(frame)}\">{image}</a>" }
+}
+
 fn value_list(names: [Text], texts: [Text]) -> Html {
   var values = List<Html>()
   for at, value in texts {
@@ -120,15 +133,13 @@ fn value_list(names: [Text], texts: [Text]) -> Html {
   "<dl>{values}</dl>"
 }
 
-fn figure(frame: Frame, with_margins: Bool) -> Html {
+fn figure(roll: Roll, frame: Frame, with_margins: Bool) -> Html {
   var lists: List<Html> = [value_list(correction_names, correction_texts(frame.grade))]
   if with_margins { lists.push(value_list(side_names, margin_texts(frame.crop))) }
-  name = frame.survey.name
-  verdict = frame.grade.verdict.name
   """
-    <figure class="{verdict}">
-    <a href="{link_to_picture(frame)}"><img alt="Frame {name}" src="{thumbnail(frame)}"></a>
-    <figcaption>{frame.survey.file_name} <mark>{verdict}</mark>{lists}</figcaption>
+    <figure class="{frame.grade.verdict.name}">
+    {linked_thumbnail(roll, frame)}
+    <figcaption>{frame.survey.file_name} <mark>{verdict_text(roll, frame)}</mark>{lists}</figcaption>
     </figure>
     """
 }
@@ -151,7 +162,9 @@ pub fn write_page<E>(roll: Roll, write: fn([u8]) fails E) {
   write(page_start(roll).text())
   with_margins = gives_margins(roll)
   for frames in roll.frames.chunks(figures_at_once) {
-    for made in parallel.map(frames, frame => figure(frame, with_margins)) { write(made.text()) }
+    for made in parallel.map(frames, frame => figure(roll, frame, with_margins)) {
+      write(made.text())
+    }
   }
 
   write("</main>\n</body>\n</html>")

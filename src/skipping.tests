@@ -1,0 +1,174 @@
+// These tests run the real main with --skip-blank.
+import server/scenarios { CommandResult, main_host, read_file, run_command, write_file }
+import ./color { Color }
+import ./main
+import ./preview { cell_of }
+import ./tiff_writer { Format }
+
+const clear: Color = [30_840, 24_672, 18_504]
+const shadow: Color = [15_420, 12_336, 9_252]
+const midtone: Color = [7_710, 6_168, 4_626]
+const dense: Color = [3_855, 3_084, 2_313]
+const base = "--base 30840 24672 18504"
+
+fn one_row(pixels: [Color]) -> List<u8> {
+  Format {}.file(pixels.size, pixels.flat_map(pixel => cell_of(pixel).list()))
+}
+
+fn picture_scan(subject: Color) -> List<u8> {
+  side = List.filled(16, clear) + List.filled(96, shadow)
+  one_row(side + List.filled(32, subject) + side.reversed())
+}
+
+fn blank_scan(color: Color) -> List<u8> { one_row(List.filled(256, color)) }
+
+fn with_machine(scene: fn()) { scenarios.run(main.main, autostart: false, () => scene()) }
+
+// The folder `roll` has a good frame, a clear one, a thin one and a fogged one. The folder `rest`
+// has just the two pictures.
+fn with_roll(scene: fn()) {
+  with_machine(() => {
+    for folder in ["roll", "rest"] {
+      write_file("{folder}/a.tif", picture_scan(dense))
+      write_file("{folder}/c.tif", picture_scan(midtone))
+    }
+
+    write_file("roll/b.tif", blank_scan(clear))
+    write_file("roll/d.tif", blank_scan(dense))
+    scene()
+  })
+}
+
+// Returns the sheet's text.
+fn run_well(arguments: Str) -> Text {
+  result = run_command(arguments)
+  if result.exit_code != 0 { panic("the command failed: {result.stderr}") }
+  result.stdout
+}
+
+fn files_in(folder: Str) -> Map<Text, List<u8>> {
+  main_host().edit_disk(disk => {
+    Map.of_pairs(disk.files.filter_map((path, bytes) => {
+      (Text(try path.strip_prefix("{folder}/")), bytes)
+    }))
+  })
+}
+
+fn names_in(folder: Str) -> List<Text> { files_in(folder).keys().sorted() }
+
+fn page(out: Str) -> Text { read_file("{out}/sheet.html") else panic("there's no sheet") }
+
+const balance_line = "Base 30840 24672 18504, contrast 0.50 0.50 0.50 (red, green, blue).\n"
+
+test "blank frames get no picture, and lose the one from an earlier run" with scenarios {
+  rest_sheet = """
+    scan   verdict  exposure  red    green  blue
+    a.tif  ok       +0.81     +0.00  +0.00  +0.00
+    c.tif  thin     +2.24     +0.00  +0.00  +0.00
+
+    2 frames: 1 ok, 0 blank, 1 thin, 0 overexposed.
+    """
+
+  with_roll(() => {
+    expect run_well("roll out {base} --skip-blank") == """
+      scan   verdict        exposure  red    green  blue
+      a.tif  ok             +0.81     +0.00  +0.00  +0.00
+      b.tif  blank skipped  +0.00     +0.00  +0.00  +0.00
+      c.tif  thin           +2.24     +0.00  +0.00  +0.00
+      d.tif  blank skipped  +0.00     +0.00  +0.00  +0.00
+
+      4 frames: 1 ok, 2 blank, 1 thin, 0 overexposed. Pictures saved: 2.
+      {balance_line}
+      """
+    expect names_in("out") == ["a.png", "c.png", "sheet.html"]
+    expect run_well("rest out {base}") == "{rest_sheet}\n{balance_line}"
+
+    expect run_well("roll out {base}") == """
+      scan   verdict  exposure  red    green  blue
+      a.tif  ok       +0.81     +0.00  +0.00  +0.00
+      b.tif  blank    +0.00     +0.00  +0.00  +0.00
+      c.tif  thin     +2.24     +0.00  +0.00  +0.00
+      d.tif  blank    +0.00     +0.00  +0.00  +0.00
+
+      4 frames: 1 ok, 2 blank, 1 thin, 0 overexposed.
+      {balance_line}
+      """
+    expect names_in("out") == ["a.png", "b.png", "c.png", "d.png", "sheet.html"]
+
+    expect run_well("roll out {base} --skip-blank --crop") == """
+      scan   verdict        exposure  red    green  blue   left        top        right       bottom
+      a.tif  ok             +0.81     +0.00  +0.00  +0.00  24          0          24          0
+      b.tif  blank skipped  +0.00     +0.00  +0.00  +0.00  24 guessed  0 guessed  24 guessed  0 guessed
+      c.tif  thin           +2.24     +0.00  +0.00  +0.00  24          0          24          0
+      d.tif  blank skipped  +0.00     +0.00  +0.00  +0.00  24 guessed  0 guessed  24 guessed  0 guessed
+
+      4 frames: 1 ok, 2 blank, 1 thin, 0 overexposed. Pictures saved: 2.
+      {balance_line}
+      """
+    expect names_in("out") == ["a.png", "c.png", "sheet.html"]
+    expect run_well("rest out {base} --skip-blank")
+      == "{rest_sheet} Pictures saved: 2.\n{balance_line}"
+  })
+}
+
+test "a roll that's all blank saves only its sheet" with scenarios {
+  with_machine(() => {
+    write_file("roll/a.tif", blank_scan(clear))
+    write_file("roll/b.tif", blank_scan(dense))
+    expect run_well("roll out --skip-blank") == """
+      scan   verdict        exposure  red    green  blue
+      a.tif  blank skipped  +0.00     +0.00  +0.00  +0.00
+      b.tif  blank skipped  +0.00     +0.00  +0.00  +0.00
+
+      2 frames: 0 ok, 2 blank, 0 thin, 0 overexposed. Pictures saved: 0.
+      There are no pictures to balance.
+
+      """
+    expect names_in("out") == ["sheet.html"]
+  })
+}
+
+test "another roll's picture or a damaged blank scan stops the run, and nothing is removed"
+    with scenarios {
+  (path, contents, message) = each<(Text, List<u8>, Text)>(
+    (
+      "out/z.png",
+      copy "another roll\n".bytes,
+      "the output folder holds z.png, which isn't one of this roll's pictures: move it, or use another folder",
+    ),
+    ("roll/b.tif", copy blank_scan(clear)[..1000], "b.tif: the file is cut short"),
+  )
+
+  with_roll(() => {
+    _ = run_well("roll out {base}")
+    write_file(path, contents)
+    before = files_in("out")
+    expect run_command("roll out {base} --skip-blank")
+      == CommandResult { exit_code: 1, stderr: "unmask: {message}\n" }
+    expect files_in("out") == before
+  })
+}
+
+test "the page keeps a skipped frame's thumbnail and locked values, but not its link"
+    with scenarios {
+  with_roll(() => {
+    write_file("roll/locks.csv", "scan,exposure,red,green,blue,left\nb.tif,2,,,,8\n")
+    _ = run_well("roll all {base}")
+    _ = run_well("roll out {base} --skip-blank")
+    expect names_in("out") == ["a.png", "c.png", "sheet.html"]
+    expect page("out").contains("<dd>+2.00 locked</dd>") and page("out").count("<a href") == 2
+
+    var expected = ""
+    for line in page("all").lines() {
+      is_blank_image = line.contains("./b.png") or line.contains("./d.png")
+      expected.add(
+        if is_blank_image { (line.cut('>').1 else "").trim_suffix("</a>") } else { line }
+      )
+      expected.add("\n")
+    }
+
+    expect page("out") + "\n" == expected
+      .replace("<mark>blank<", "<mark>blank skipped<")
+      .replace("0 overexposed.", "0 overexposed. Pictures saved: 2.")
+  })
+}
