@@ -45,6 +45,18 @@ test "misnamed locks that are saved before a run gets its turn stop it" {
   expect io.list_names("out").is_empty()
 }
 
+test "a scan that's a link to a skipped frame's picture, or through it, is never removed" {
+  is_through_link = each(false, true)
+  save_scan(if is_through_link { "roll/raw" } else { "roll/2.png" }, 0.0)
+  io.save("roll/2.tif", scan_file(Film {}.blank_frame()))
+  folder = io.Folder.open_to_edit("roll")
+  if is_through_link { file_details.make_symlink_below(folder, "2.png", "raw") }
+  file_details.make_symlink_below(folder, "1.tif", "2.png")
+  roll = Roll.read("roll", none, skips_blank: true)
+  expect save(roll, "roll", "roll", :plain) fails _
+  expect io.read("roll/1.tif") == scan_file(Film {}.frame(0.0))
+}
+
 test "a scan that's a link to a file that the run would write is never replaced" {
   name = each("1.png", "2.png", "sheet.html")
   save_scan("roll/2.tif", 0.0)

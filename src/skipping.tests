@@ -1,5 +1,8 @@
 // These tests run the real main with --skip-blank.
-import server/scenarios { CommandResult, main_host, read_file, run_command, write_file }
+import sim
+import server/scenarios {
+  CommandResult, check_concurrent, main_host, read_file, run_command, write_file,
+}
 import ./color { Color }
 import ./main
 import ./preview { cell_of }
@@ -171,4 +174,116 @@ test "the page keeps a skipped frame's thumbnail and locked values, but not its 
       .replace("<mark>blank<", "<mark>blank skipped<")
       .replace("0 overexposed.", "0 overexposed. Pictures saved: 2.")
   })
+}
+
+type Kind = good | thin | overexposed | clear_film | fogged
+
+fn Kind.scan(self) -> List<u8> {
+  match self {
+    :good => picture_scan(dense)
+    :thin => picture_scan(midtone)
+    :overexposed =>
+      one_row(List.filled<Color>(128, [900, 700, 500]) + List.filled<Color>(128, [90, 70, 50]))
+    :clear_film => blank_scan(clear)
+    :fogged => blank_scan(dense)
+  }
+}
+
+data Shot { kind: Kind, has_old_picture: Bool }
+type Shots = List<Shot> where 1 <= it.size <= 6
+
+test "just the blank frames are left out, and the other pictures are the same" (
+  shots: Shots,
+  crops: Bool,
+  is_plain: Bool,
+) with scenarios {
+  options =
+    [base, if crops { "--crop" } else { "" }, if is_plain { "--plain" } else { "" }].join(" ")
+  with_machine(() => {
+    for at, shot in shots {
+      write_file("roll/{at}.tif", shot.kind.scan())
+      if shot.has_old_picture { write_file("out/{at}.png", "old") }
+    }
+
+    _ = run_well("roll all {options}")
+    sheet = run_well("roll out {options} --skip-blank")
+    (all, saved) = (files_in("all"), files_in("out"))
+    for at, shot in shots {
+      is_blank = shot.kind is :clear_film | :fogged
+      expect saved.get("{at}.png") == if is_blank { none } else { all.get("{at}.png") }
+      expect sheet.lines()[at + 1].contains("blank skipped") == is_blank
+      expect page("out").contains("{at}.tif <mark>blank skipped<") == is_blank
+      expect page("out").contains("./{at}.png") == not is_blank
+    }
+
+    count = "{shots.count(shot => shot.kind is :overexposed)} overexposed. Pictures saved: {saved.size - 1}."
+    expect sheet.contains(count) and page("out").contains(count)
+  })
+}
+
+// The folder `roll` has a good frame and a blank one, and `out` has both of their pictures.
+fn with_printed_pair(scene: fn()) {
+  with_machine(() => {
+    write_file("roll/a.tif", picture_scan(dense))
+    write_file("roll/b.tif", blank_scan(clear))
+    _ = run_well("roll out {base}")
+    scene()
+  })
+}
+
+// A run on two scans takes fewer file operations than this.
+const max_operations = 140
+
+test "a run that's killed leaves no false sheet, and no draft once the next has skipped"
+    with scenarios {
+  operation = each(1..=max_operations)
+  option = each("", "--skip-blank")
+  with_printed_pair(() => {
+    (_, killed) = sim.pause_at_file_operation(
+      operation,
+      1s,
+      () => run_command("roll out {base} {option}"),
+      _ => main_host().kill(),
+    )
+
+    if operation == max_operations { expect killed is none }
+    if read_file("out/sheet.html") is some(left) {
+      expect left.contains("blank skipped") == not files_in("out").has("b.png")
+    }
+
+    _ = run_well("roll out {base} --skip-blank")
+    expect names_in("out") == ["a.png", "sheet.html"]
+  })
+}
+
+test "a blank scan that's replaced by a picture stops the run, unless it's been skipped"
+    with scenarios {
+  operation = each(1..=max_operations)
+  with_printed_pair(() => {
+    old_page = page("out")
+    (run, was_untouched) = sim.pause_at_file_operation(
+      operation,
+      1s,
+      () => run_command("roll out {base} --skip-blank"),
+      _ => {
+        write_file("roll/b.tif", picture_scan(dense))
+        read_file("out/sheet.html") == old_page
+      },
+    )
+
+    if run.exit_code == 0 {
+      is_skipped = run.stdout.contains("blank skipped")
+      expect files_in("out").has("b.png") == not is_skipped
+      expect not (is_skipped and was_untouched == true)
+    } else {
+      expect run.exit_code == 1 and run.stderr.contains("b.tif") and run.stderr.contains("changed")
+      expect files_in("out").has("b.png")
+    }
+  })
+}
+
+test "runs with and without the option act as if one ran after the other" with scenarios {
+  set_time_limit(120s)
+  (first, second) = each(("--skip-blank", ""), ("", "--skip-blank"))
+  with_printed_pair(() => check_concurrent("roll out {base} {first}", "roll out {base} {second}"))
 }
