@@ -7,6 +7,7 @@ import ./failure { Failure }
 import ./output
 import ./roll { Roll }
 import ./sheet
+import ./large_file
 
 // Turns the raw scans of color negatives in the folder ROLL into positive pictures in OUT.
 data Options {
@@ -25,6 +26,15 @@ claim never uses files except [files.read, output.save]
 
 claim before output.save(saved, scans, _, _) {
   any Roll.read(folder, _, _, _) returned graded { folder == scans and identical(graded, saved) }
+}
+
+// A picture that the customer is owed is never removed, even under another frame's name.
+claim before large_file.remove(_, name) {
+  any Roll.read(_, _, _, _) returned graded {
+    graded.skips_blank and every frame in graded.frames {
+      frame.picture_name() != name or frame.grade.verdict is :blank
+    }
+  }
 }
 
 fn run(options: Options) {

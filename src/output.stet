@@ -131,6 +131,9 @@ fn save_frame(frame: Frame, scans: Path, version: Version, folder: io.Folder) {
 
 // Leaves a frame with no picture, even if an earlier run saved one.
 fn skip_frame(frame: Frame, scans: Path, folder: io.Folder) {
+  claim before large_file.remove(_, name) { name == "{frame.survey.name}.png" }
+  claim if succeeds { large_file.remove returned _ }
+
   // A scan that has been replaced may no longer be blank.
   with_scan(scans, frame.survey.file_name, scan => scan.check_unchanged(frame.survey.stat))
   large_file.remove(folder, frame.picture_name())
@@ -185,6 +188,20 @@ spec fn has_done_every_frame(roll: Roll) -> Bool {
 pub fn save(roll: Roll, scans: Path, out: Path, version: Version) {
   claim if succeeds { has_done_every_frame(roll) }
   claim before save_frame(_, from, used, _) { from == scans and used == version }
+
+  // Rule 12: a picture is removed just if --skip-blank was given and its frame is blank. Any other
+  // frame is saved.
+  claim before large_file.remove(_, name) {
+    roll.skips_blank and any frame in roll.frames {
+      frame.grade.verdict is :blank and name == "{frame.survey.name}.png"
+    }
+  }
+
+  claim before save_frame(frame, _, _, _) {
+    not roll.skips_blank or frame.grade.verdict is not :blank
+  }
+
+  claim never uses large_file.save except [save_frame]
 
   // Rule 5: only the sheet and PNG files are removed or saved.
   claim never uses files except [

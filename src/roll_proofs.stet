@@ -1,4 +1,4 @@
-// Why blank frames and the frames' order have no say in any margin.
+// Why blank frames, the frames' order and --skip-blank have no say in any margin.
 part of roll
 
 // What a frame's scan shows, whatever its name is.
@@ -55,6 +55,19 @@ pub proof fn order_changes_no_margin(roll: Roll, reordered: Roll) {
   views_decide(reordered, base_for_edges(reordered.balance, reordered.finds_margins))
   order_changes_no_grade(roll, reordered)
   usual.ignores_order(edges_of(roll.frames), edges_of(reordered.frames))
+}
+
+// Rule 11: the same scans get the same settings and margins, whether or not either roll skips.
+pub proof fn skipping_changes_no_picture(roll: Roll, other: Roll) {
+  require other.given_base == roll.given_base and other.finds_margins == roll.finds_margins
+  require other.views() == roll.views()
+
+  claim are_graded_alike(roll, other) and are_cropped_alike(roll, other)
+
+  views_decide(roll, base_for_edges(roll.balance, roll.finds_margins))
+  views_decide(other, base_for_edges(other.balance, other.finds_margins))
+  order_changes_no_grade(roll, other)
+  order_changes_no_margin(roll, other)
 }
 
 proof fn views_decide(roll: Roll, base: Color?) {

@@ -45,6 +45,8 @@ fn gives_margins(roll: Roll) -> Bool {
 }
 
 fn verdict_text(roll: Roll, frame: Frame) -> Text {
+  claim (result == "blank skipped") == (roll.skips_blank and frame.grade.verdict is :blank)
+
   verdict = frame.grade.verdict.name
   if roll.skips(frame) { "{verdict} skipped" } else { verdict }
 }
