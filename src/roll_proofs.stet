@@ -66,8 +66,6 @@ pub proof fn skipping_changes_no_picture(roll: Roll, other: Roll) {
 
   views_decide(roll, base_for_edges(roll.balance, roll.finds_margins))
   views_decide(other, base_for_edges(other.balance, other.finds_margins))
-  order_changes_no_grade(roll, other)
-  order_changes_no_margin(roll, other)
 }
 
 proof fn views_decide(roll: Roll, base: Color?) {
