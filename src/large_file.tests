@@ -86,3 +86,11 @@ test "a removal that succeeds outlasts a power cut" {
   Disk.restart(Sim.below(9))
   if io.exists("out/file") { expect io.read_text("out/file") == "old" and not is_removed }
 }
+
+test "a removal leaves a write-protected file, as a save does" {
+  start_with_old_file()
+  file_details.chmod("out/file", 0o444)
+  expect save_pieces(["new"]) fails io.Error { reason: :denied, .. }
+  expect remove_file() fails io.Error { reason: :denied, .. }
+  expect io.read_text("out/file") == "old"
+}

@@ -1,5 +1,6 @@
 #!/usr/bin/env python3
 """Runs the built program on the demo roll, and reads its pictures with Python's zlib."""
+import filecmp
 import os
 import sys
 
@@ -41,6 +42,20 @@ def check_full_size_frame():
         assert large[y * scale:(y + 1) * scale] == [widened] * scale, y
 
 
+def check_skipping():
+    """Blank frames of any size lose their old pictures, and no other picture changes."""
+    scale = 14
+    width, height = make_roll.WIDTH * scale, make_roll.HEIGHT * scale
+    make_roll.write_tiff("roll/leader.tif", width, height, make_roll.scan_rows(2, scale))
+    for out in ("fast", "skipped"):
+        unmask("roll", out)
+    assert "Pictures saved: 8." in unmask("roll", "skipped", "--skip-blank")
+    pictures = [f"{name}.png" for name in "01 02 04 05 06 07 08 large".split()]
+    assert sorted(os.listdir("skipped")) == pictures + ["sheet.html"]
+    for name in pictures:
+        assert filecmp.cmp(f"fast/{name}", f"skipped/{name}", shallow=False), name
+
+
 make_roll.main("roll")
 check_verdicts(unmask("roll", "fast"))
 unmask("roll", "plain", "--plain")
@@ -49,3 +64,4 @@ for frame in (0, 1, 3, 5, 6, 7):  # These are all but the blank frame and the su
 for frame in range(8):
     check_plain_agrees(frame)
 check_full_size_frame()
+check_skipping()
