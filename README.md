@@ -63,6 +63,18 @@ It has two limits, and a locked margin mends either:
 - A roll of nearly all dark scenes can lose their edges, since its usual margins are then too large.
 - A guess, or crooked film, can leave a sliver of the border.
 
+## Skipping blank frames
+With `--skip-blank`, a frame whose verdict is blank gets no picture, and any picture of its name in
+the output folder is removed. Thin and overexposed frames are printed as usual. A skipped frame
+stays on the sheet with its values and its thumbnail, marked "blank skipped" and with no link. The
+count of frames is followed by the number of pictures, even if none was skipped:
+
+    4 frames: 1 ok, 2 blank, 1 thin, 0 overexposed. Pictures saved: 2.
+
+A small subject on clear film, such as the moon, can be judged blank, so look at the skipped
+thumbnails. A lock doesn't keep a blank frame from being skipped. To get its picture, run again
+without the option.
+
 ## Locking a correction
 Put a locks.csv beside the scans. Every run reads it.
 
@@ -112,6 +124,12 @@ never more than its own edges give. Margins are refused just if they leave no pi
 lock. Finding the edges, choosing and shifting the usual pair, that unlocked margins are 0 without
 `--crop`, and writing the margins on the sheet are only tested.
 
+**Skipping.** After a run succeeds, each frame's picture has been removed if `--skip-blank` was
+given and the frame is blank, and has been saved otherwise. No other picture is removed, and no
+skipped frame is printed. The option changes no frame's verdict, settings or margins. The sheet's
+wording of a verdict is "blank skipped" for just those frames. That whole pictures are the same,
+byte for byte, is only tested. So are laying out the sheet, its links and its count of pictures.
+
 **Fast and plain.** Every level that's printed is within one of the plain version's. The proof can't
 follow the powers and logarithms, so it rests on a check at run time. Before a frame is printed, the
 two versions are compared on all 65,536 samples of each channel, which takes 1 or 2 ms. If they
@@ -119,11 +137,11 @@ differed by more than one, the plain version would print that frame. It's proved
 covers every sample, wherever it is in a row, and that `--plain` prints with the plain version. That
 the check always passes is only tested.
 
-**From settings to pixels.** Every scan in the folder is one frame, and its picture is printed from
-the scan of that name with that frame's settings and margins. Just the rows and columns inside the
-margins are printed. Each level comes from the sample in the same place, and is the same wherever
-that falls in a row, so cropping changes no pixel that it leaves. This stops where the levels are
-handed to the PNG writer. Which file names count as scans is only tested.
+**From settings to pixels.** Every scan in the folder is one frame, and unless it's skipped, its
+picture is printed from the scan of that name with that frame's settings and margins. Just the rows
+and columns inside the margins are printed. Each level comes from the sample in the same place, and
+is the same wherever that falls in a row, so cropping changes no pixel that it leaves. This stops
+where the levels are handed to the PNG writer. Which file names count as scans is only tested.
 
 **Reading a scan.** A scan that's read without failing gives exactly its height in rows, each of its
 width. They have the pixels that the file's strips hold, in either byte order, with or without
@@ -139,9 +157,10 @@ is accepted.
 are taken from its own preview. Choosing the cells to measure is only tested.
 
 **Your files.** Nothing is written until the whole roll has been read without failing. Then a run
-saves only .png files and the sheet, and removes only the old sheet. That goes before the first
-picture, and the new one comes after the last. Saving a file, and that no scan is a link to one of
-those files, are only tested.
+saves only .png files and the sheet, and removes only the old sheet and skipped frames' pictures.
+The old sheet goes before any picture is saved or removed, and the new one comes after the last.
+Saving or removing a file, which also clears away its old drafts, and that no scan is a link to one
+of those files, are only tested.
 
 **Other rolls' pictures.** A run saves or removes nothing until it has its turn at the output
 folder, has then listed it, and has found no visible PNG but this roll's pictures. That check
