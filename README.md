@@ -97,19 +97,28 @@ no letter stops the run. So lock.csv, locks.csv.txt and locks.xlsx do, and Lockw
 does a .tif, .tiff or .png file.
 
 ## What's proved
-These hold for every run that doesn't panic. Each says where its proof stops.
+These hold for every run that doesn't panic, and each says where its proof stops. They're about the
+scans and locks that the run read, so a lock that's saved once printing has begun takes another run.
+A frame's settings are the base, contrast, filters and exposure that it's printed with.
 
-**Blank frames and order.** A frame's settings depend only on its own measurements, its lock and the
-roll's balance. They have its base and contrast, and its filters where those aren't locked. Only a
-roll that's all blank can be without a balance, and `--base` is always every frame's base. Adding or
-removing a frame that's marked blank, or reordering the frames, leaves the balance and the other
-frames' settings exactly the same. That whole pictures are then the same, byte for byte, is only
-tested. A frame that measures as perfectly even is always blank, and one whose measured range is a
-third of a stop or more never is. How the other frames add up to a balance is only tested.
+**Blank frames and order.** Adding or removing a frame that's marked blank, or reordering the
+frames, leaves the roll's balance and the other frames' settings exactly the same. That whole
+pictures are then the same, byte for byte, is only tested.
+
+**One balance.** A frame's settings depend only on its own measurements, its lock and the roll's
+balance. Every frame has the roll's base and contrast, and the roll's filters unless they're locked.
+Only a roll that's all blank can be without a balance, and `--base` is always every frame's base.
+Working out the balance is only tested.
+
+**What's blank.** A frame is always blank if its measured shadows and highlights are the same. It
+never is if, in any layer, its shadows pass at least a quarter more light than its highlights. This
+doesn't prove that a blank frame has no picture on it. Only the middle two thirds of a scan are
+measured, less the lightest and darkest 1%, so an even sky over a low horizon is blank too.
 
 **The base.** Without `--base`, no roll is printed if a strip that was found beside a picture is
-over 0.1 clearer than its base. A run with `--base` never stops for this. Working out the densities,
-which scan is named, and that no other roll is stopped for it are only tested.
+over 0.1 clearer than the roll's base. A run with `--base` never stops for this. Working out the
+densities, which scan is named, and that no other roll is stopped for it are only tested. Nothing
+checks for a base that's too clear, which a few scans made at a higher exposure can give.
 
 **Locks.** Every locks.csv in the folder is read. Each value in its rows is in the settings or the
 margins of the frame that the row names, or else the run stops. Recognizing the file's name or a
@@ -120,15 +129,15 @@ only tested.
 other frame's margins. A locked margin changes no other margin, and cropping changes no verdict,
 color or exposure. The sides that are cut are those that a viewer shows under the margins' names, in
 all eight orientations. An automatic margin is at most a quarter of the scan, and a picture's is
-never more than its own edges give. Margins are refused just if they leave no pixel, which takes a
-lock. Finding the edges, choosing and shifting the usual pair, that unlocked margins are 0 without
-`--crop`, and writing the margins on the sheet are only tested.
+never more than its own edges give. Margins are refused only if they leave no pixel, and only a lock
+can cause that. Finding the edges, choosing and shifting the usual pair, that unlocked margins are 0
+without `--crop`, and writing the margins on the sheet are only tested.
 
-**Skipping.** After a run succeeds, each frame's picture has been removed if `--skip-blank` was
-given and the frame is blank, and has been saved otherwise. No other picture is removed, and no
-skipped frame is printed. The option changes no frame's verdict, settings or margins. The sheet's
-wording of a verdict is "blank skipped" for just those frames. That whole pictures are the same,
-byte for byte, is only tested. So are laying out the sheet, its links and its count of pictures.
+**Skipping.** After a run succeeds, every frame's picture has been saved, except that with
+`--skip-blank` a blank frame's has been removed. No picture of any other name is removed. The option
+changes no frame's verdict, settings or margins, and only skipped frames' verdicts read "blank
+skipped". That the saved pictures are the same as without it, byte for byte, is only tested. So are
+laying out the sheet, its links and its count of pictures.
 
 **Fast and plain.** Every level that's printed is within one of the plain version's. The proof can't
 follow the powers and logarithms, so it rests on a check at run time. Before a frame is printed, the
@@ -140,8 +149,8 @@ the check always passes is only tested.
 **From settings to pixels.** Every scan in the folder is one frame, and unless it's skipped, its
 picture is printed from the scan of that name with that frame's settings and margins. Just the rows
 and columns inside the margins are printed. Each level comes from the sample in the same place, and
-is the same wherever that falls in a row, so cropping changes no pixel that it leaves. This stops
-where the levels are handed to the PNG writer. Which file names count as scans is only tested.
+is the same wherever that falls in a row, so cropping changes no pixel that it leaves. Writing the
+levels as a PNG, and which file names count as scans, are only tested.
 
 **Reading a scan.** A scan that's read without failing gives exactly its height in rows, each of its
 width. They have the pixels that the file's strips hold, in either byte order, with or without
@@ -152,20 +161,22 @@ src/scan_rules.stet state them. Reading the TIFF's directory, which gives the si
 is only tested. So are noticing a second frame or a strip that holds too much, and that a sound file
 is accepted.
 
-**Measuring it.** Each cell of a preview is the rounded mean of its square of pixels, and at least
-1. The percentiles of a list of cells are those that sorting it would give. A frame's measurements
-are taken from its own preview. Choosing the cells to measure is only tested.
+**Measuring it.** A frame is measured on its own preview, which is a small copy of its scan. Each
+cell of that is the rounded mean of a square of pixels, but never 0. The percentiles of a list of
+cells are those that sorting it would give. Choosing the cells to measure is only tested.
 
 **Your files.** Nothing is written until the whole roll has been read without failing. Then a run
 saves only .png files and the sheet, and removes only the old sheet and skipped frames' pictures.
 The old sheet goes before any picture is saved or removed, and the new one comes after the last.
 Saving or removing a file, which also clears away its old drafts, and that no scan is a link to one
-of those files, are only tested.
+of those files, are only tested. It isn't proved that the sheet and its pictures end up in the same
+folder. If the output folder is moved or replaced during a run, they may not (see REVIEWS.md).
 
 **Other rolls' pictures.** A run saves or removes nothing until it has its turn at the output
-folder, has then listed it, and has found no visible PNG but this roll's pictures. That check
-refuses no other folder. That two runs really take turns is only tested, and a PNG that another
-program adds after the listing isn't noticed.
+folder, and has then found that every visible PNG there has the name of one of this roll's pictures.
+A folder where that's so always passes this check. It goes by names alone, so another roll's 01.png
+is replaced or removed if this roll has a 01.tif. That two runs really take turns is only tested,
+and a PNG that another program adds after the check isn't noticed.
 
 ## What's only tested
 Beside what's named above:
