@@ -1,0 +1,69 @@
+// These tests run the real main on subjects that could mislead its measurements.
+import server/scenarios { CommandResult, run_command, write_file }
+import ./color { Color }
+import ./main
+import ./preview { cell_of }
+import ./tiff_writer { Format }
+
+const film_base: Color = [24_576, 12_288, 6_144]
+const shadow: Color = [12_288, 6_144, 3_072]
+const midtone: Color = [6_144, 3_072, 1_536]
+const highlight: Color = [3_072, 1_536, 768]
+const sun: Color = [96, 48, 24]
+
+// A scan of one row, which has this many pixels of each color in turn.
+fn scan_of(runs: [(Int, Color)]) -> List<u8> {
+  pixels = runs.flat_map(((count, color)) => List.filled(count, color))
+  Format {}.file(pixels.size, pixels.flat_map(pixel => cell_of(pixel).list()))
+}
+
+// A subject of this width on an even ground, between two clear strips.
+fn picture(ground: Color, subject: Color, width: Int = 32) -> List<u8> {
+  side = 112 - width / 2
+  scan_of([(16, film_base), (side, ground), (width, subject), (side, ground), (16, film_base)])
+}
+
+fn ordinary() -> List<u8> { picture(shadow, highlight) }
+
+fn with_scans(scans: [List<u8>], scene: fn()) {
+  scenarios.run(main.main, autostart: false, () => {
+    for at, scan in scans { write_file("roll/0{at + 1}.tif", scan) }
+    scene()
+  })
+}
+
+const neutral_balance = "Base 24576 12288 6144, contrast 0.50 0.50 0.50 (red, green, blue).\n"
+
+test "the sun darkens a frame only a little, unless a lock says more" with scenarios {
+  (lit, dim) = (picture(midtone, sun, width: 8), picture(shadow, sun, width: 24))
+  with_scans([ordinary(), lit, ordinary(), dim, ordinary()], () => {
+    expect run_command("roll out") == CommandResult {
+      stdout: """
+        scan    verdict  exposure  red    green  blue
+        01.tif  ok       +0.81     +0.00  +0.00  +0.00
+        02.tif  ok       -0.82     +0.00  +0.00  +0.00
+        03.tif  ok       +0.81     +0.00  +0.00  +0.00
+        04.tif  ok       +0.00     +0.00  +0.00  +0.00
+        05.tif  ok       +0.81     +0.00  +0.00  +0.00
+
+        5 frames: 5 ok, 0 blank, 0 thin, 0 overexposed.
+        {neutral_balance}
+        """,
+    }
+
+    write_file("roll/locks.csv", "scan,exposure,red,green,blue\n02.tif,-6,,,\n")
+    expect run_command("roll out --plain") == CommandResult {
+      stdout: """
+        scan    verdict  exposure      red    green  blue
+        01.tif  ok       +0.81         +0.00  +0.00  +0.00
+        02.tif  ok       -6.00 locked  +0.00  +0.00  +0.00
+        03.tif  ok       +0.81         +0.00  +0.00  +0.00
+        04.tif  ok       +0.00         +0.00  +0.00  +0.00
+        05.tif  ok       +0.81         +0.00  +0.00  +0.00
+
+        5 frames: 5 ok, 0 blank, 0 thin, 0 overexposed.
+        {neutral_balance}
+        """,
+    }
+  })
+}

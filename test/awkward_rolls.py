@@ -1,0 +1,39 @@
+#!/usr/bin/env python3
+"""Runs the built program on the demo roll, with things in it that could mislead its measurements."""
+import math
+import os
+import shutil
+import sys
+from unittest.mock import patch
+
+sys.dont_write_bytecode = True
+sys.path.insert(0, os.path.join(os.path.dirname(os.path.abspath(__file__)), "..", "demo"))
+import make_roll
+from helpers import read_rows, unmask
+from make_roll import landscape
+
+
+def rescan(folder, number):
+    rows = make_roll.scan_rows(number, 1)
+    make_roll.write_tiff(f"{folder}/{number + 1:02}.tif", make_roll.WIDTH, make_roll.HEIGHT, rows)
+
+
+def balloon_white(folder):
+    """The levels of a white stripe on the first frame's big balloon."""
+    unmask(folder, f"{folder}-out")
+    return list(read_rows(f"{folder}-out/01.png")[140][3 * 67:3 * 68])
+
+
+def check_sun():
+    def sunlit(x, y, view, seed):
+        return [184] * 3 if math.hypot(x - 1.05, y - 0.25) < 0.07 else landscape(x, y, view, seed)
+
+    shutil.copytree("demo", "sun")
+    with patch.object(make_roll, "landscape", sunlit):
+        rescan("sun", 0)
+    white = balloon_white("sun")
+    assert min(white) > 170, white
+
+
+make_roll.main("demo")
+check_sun()
