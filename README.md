@@ -42,6 +42,12 @@ Without `--base`, the run stops if any picture's strip is clearer than the roll'
 may have had a much higher exposure. The message names the scan with the clearest strip, and offers
 its samples for `--base`. Blank frames have no say in this.
 
+## Exposure and color
+A scan can't tell a light from a subject. So automatic exposure darkens a frame no further than puts
+its middle tones half a stop under middle gray, on average over the layers. If they're already
+darker at an exposure of 0, it doesn't darken. The sun or a window then leaves the picture visible,
+but a bright subject on a dark ground may print too light, and needs a lock.
+
 ## Cropping
 `--crop` cuts the film's edge and the holder from each picture and its thumbnail, and takes no extra
 time. The sheet then gives the four margins in pixels, by the sides of the picture as it's shown,

@@ -20,6 +20,9 @@ pub type Grade {
 const typical_highlights = 2.8
 const brightest_highlights = 3.2
 
+// The furthest that automatic exposure darkens a picture's middle tones.
+const darkest_midtones = -0.5
+
 // Any more would turn night into day.
 const max_automatic_exposure: Stops = 3
 
@@ -37,11 +40,15 @@ fn brightness(color: Color, balance: Balance) -> F64 {
   }))
 }
 
-// Meters half on the middle tones and half on the highlights, which it never burns out.
+// Meters half on the middle tones and half on the highlights. It keeps those from burning out, but
+// not at the cost of the middle tones, since the highlights may be a light such as the sun.
 fn automatic_exposure(tones: Tones, balance: Balance) -> Stops {
   highlights = brightness(tones.highlights, balance)
-  metered = (typical_highlights - highlights - brightness(tones.midtones, balance)) / 2.0
-  stops_within(min(metered, brightest_highlights - highlights), -16, max_automatic_exposure)
+  midtones = brightness(tones.midtones, balance)
+  metered = (typical_highlights - highlights - midtones) / 2.0
+  wanted = min(metered, brightest_highlights - highlights)
+  darkest = min(darkest_midtones - midtones, 0.0)
+  stops_within(max(wanted, darkest), -16, max_automatic_exposure)
 }
 
 // A roll that's all blank may have no balance, and each of its frames is then its own base.

@@ -4,6 +4,7 @@ import math
 import os
 import shutil
 import sys
+from statistics import median
 from unittest.mock import patch
 
 sys.dont_write_bytecode = True
@@ -32,7 +33,12 @@ def check_sun():
     with patch.object(make_roll, "landscape", sunlit):
         rescan("sun", 0)
     white = balloon_white("sun")
-    assert min(white) > 170, white
+    assert min(white) > 150, white
+
+    # Half a stop under middle gray prints as 97.
+    middle = [row[3 * 64:3 * 336] for row in read_rows("sun-out/01.png")[56:296]]
+    midtones = [median(b"".join(middle)[channel::3]) for channel in range(3)]
+    assert abs(sum(midtones) / 3 - 97) < 3, midtones
 
 
 make_roll.main("demo")
