@@ -41,5 +41,18 @@ def check_sun():
     assert abs(sum(midtones) / 3 - 97) < 3, midtones
 
 
+def check_foliage():
+    def grass(x, y, view, seed):
+        return [c * 3 ** (math.sin(9 * x + seed) * math.sin(11 * y)) for c in make_roll.MEADOW[3]]
+
+    shutil.copytree("demo", "woods")
+    with patch.multiple(make_roll, landscape=grass, FRAMES=[(make_roll.MEADOW, 0)] * 8):
+        for number in range(2, 6):
+            rescan("woods", number)
+    white = balloon_white("woods")
+    assert all(abs(level - wanted) <= 2 for level, wanted in zip(white, (220, 217, 217))), white
+
+
 make_roll.main("demo")
 check_sun()
+check_foliage()
