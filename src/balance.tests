@@ -1,4 +1,4 @@
-import ./color { green }
+import ./color { Light, green }
 import ./film { Film, preview_by, stripes }
 import ./preview { Preview }
 
@@ -113,4 +113,62 @@ test "any picture with a clear strip is enough to balance a roll" (
 ) {
   roll = readings.map(tones => Reading { tones, clear_strip: strip })
   expect (of_roll(roll, none) is :balanced(_)) == roll.any(reading => not reading.is_blank())
+}
+
+const gray_dyes = [0.9, 1.0, 1.15]
+const green_dyes = [0.8, 1.2, 0.8]
+
+// In hundredths of a density: a dye in the highlights, and how much more green there is than that.
+type Dye = Int where 70 <= it <= 150
+type Excess = Int where 11 <= it <= 60
+
+data Foliage { red: Dye, blue: Dye, excess: Excess }
+
+// A picture whose highlights have these densities above the base, and its darker tones a share.
+fn reading_with(dyes: [F64; 3], clear_strip: Color? = stock.base) -> Reading {
+  [shadows, midtones, highlights] = [0.2, 0.6, 1.0].map(share => per_channel<Light>(channel => {
+    light = F64(stock.base[channel]) / F64(10).pow(share * dyes[channel])
+    light.round().to_int_clamped(1, 65_535)
+  })) else panic("there are three tones")
+
+  Reading { tones: Tones { shadows, midtones, highlights }, clear_strip }
+}
+
+fn Foliage.reading(self) -> Reading {
+  green_dye = F64(@red + @blue) / 2.0 + F64(@excess)
+  reading_with([F64(@red) / 100.0, green_dye / 100.0, F64(@blue) / 100.0])
+}
+
+test "no number of green frames changes the balance of a roll that has another picture" (
+  greens: List<Foliage>,
+  dye: Dye,
+) {
+  others = [reading_with(per_channel(channel => gray_dyes[channel] * F64(dye) / 100.0))]
+  expect of_roll(greens.map(frame => frame.reading()) + others, none) == of_roll(others, none)
+}
+
+test "a frame is green from just over 0.1, and no other color is left out" {
+  (dyes, counts) = each(
+    ([0.8, 1.098, 1.2], true),
+    ([0.8, 1.102, 1.2], false),
+    ([1.4, 1.0, 0.7], true),
+    ([0.7, 1.0, 1.4], true),
+    ([1.2, 0.8, 1.2], true),
+  )
+
+  gray = reading_with(gray_dyes)
+  roll = List.filled(3, reading_with(dyes)) + [gray]
+  expect (of_roll(roll, none) != of_roll([gray], none)) == counts
+}
+
+test "green is left out only among the frames that count, whether or not those are thin" {
+  (foliage, thin_foliage) = (reading_with(green_dyes), reading_with([0.3, 0.5, 0.3]))
+  thin = reading_with([0.4, 0.4, 0.5])
+  expect of_roll([foliage, thin], none) == of_roll([foliage], none)
+  expect of_roll([thin_foliage, thin_foliage, thin], none) == of_roll([thin], none)
+}
+
+test "a green frame's strip can still be the base" {
+  roll = [reading_with(green_dyes), reading_with(gray_dyes, clear_strip: none)]
+  expect of_roll(roll, none) == of_roll([reading_with(gray_dyes)], none)
 }
