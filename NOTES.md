@@ -34,7 +34,9 @@ thumbnail, and the picture takes a run without `--skip-blank`.
 - Blank frames that aren't skipped are printed at an exposure of 0. If the whole roll is blank, it
   has a contrast of 0.6 and no filters, and without `--base` each frame is its own base.
 - Automatic exposure lightens by at most 3 stops, and automatic filters stay within 3 stops.
-- Thin frames count toward contrast and filters only if every picture on the roll is thin.
+- Thin frames count toward contrast and filters only if every picture on the roll is thin. Green
+  frames are left out after that, so a well exposed green frame counts before a thin gray one. A
+  green frame's strip and margins count like any other's.
 - A locked frame still counts toward the balance as it was scanned, so a lock changes no other
   frame.
 - The columns of locks.csv may come in any order. If a folder has several such files, whose names

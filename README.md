@@ -48,6 +48,11 @@ its middle tones half a stop under middle gray, on average over the layers. If t
 darker at an exposure of 0, it doesn't darken. The sun or a window then leaves the picture visible,
 but a bright subject on a dark ground may print too light, and needs a lock.
 
+A frame is green if its highlights' density above the base is over 0.1 more in green than the mean
+of red and blue. Green frames have no say in the roll's contrast and filters, unless all the frames
+that would count are green. So a roll that's all foliage, or mostly one other color, such as sea or
+sand, can still get a cast.
+
 ## Cropping
 `--crop` cuts the film's edge and the holder from each picture and its thumbnail, and takes no extra
 time. The sheet then gives the four margins in pixels, by the sides of the picture as it's shown,

@@ -90,7 +90,11 @@ pub fn estimate(pictures: [Tones], base: Color) -> [Layer; 3] {
 
   // Thin frames lie on the toe of the film's curve, so they only count if there's nothing better.
   dense_enough = pictures.filter(tones => not tones.is_thin(base))
-  frames = if dense_enough.is_empty() { pictures } else { dense_enough[..] }
+  usable = if dense_enough.is_empty() { pictures } else { dense_enough[..] }
+
+  // So do green frames, which would agree with each other and outvote the neutral tones.
+  not_green = usable.filter(tones => not tones.is_green(base))
+  frames = if not_green.is_empty() { usable } else { not_green[..] }
 
   samples = Samples.of(frames, base)
   reference = green_contrast(frames)

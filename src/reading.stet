@@ -61,6 +61,12 @@ pub fn Tones.is_overexposed(self, base: Color) -> Bool {
   mean(dye_densities(@midtones, base)) > 1.1 and mean(dye_densities(@shadows, base)) > 0.5
 }
 
+// The highlights have so much green dye that they're likelier to be foliage than anything white.
+pub fn Tones.is_green(self, base: Color) -> Bool {
+  dyes = dye_densities(@highlights, base)
+  dyes[green] - (dyes[red] + dyes[blue]) / 2.0 > 0.1
+}
+
 // The tones of some cells, leaving out `percent` of them at each end of each channel's range.
 fn Tones.of(cells: [Cell], percent: Int) -> Tones {
   claim every channel in 0..3 {
