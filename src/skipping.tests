@@ -176,6 +176,39 @@ test "the page keeps a skipped frame's thumbnail and locked values, but not its 
   })
 }
 
+test "a blank frame with a locked value or margin is printed, and is then a picture like any other"
+    with scenarios {
+  with_machine(() => {
+    film_base: Color = [24_576, 12_288, 6_144]
+    side = List.filled(16, film_base) + List.filled<Color>(96, [12_288, 6_144, 3_072])
+    picture = one_row(side + List.filled<Color>(32, [3_072, 1_536, 768]) + side.reversed())
+    for folder in ["roll", "rest"] { write_file("{folder}/01.tif", picture) }
+    for number in 2..=5 { write_file("roll/0{number}.tif", blank_scan(film_base)) }
+    write_file("rest/03.tif", blank_scan(film_base))
+    write_file(
+      "roll/locks.csv",
+      "scan,exposure,red,green,blue,left\n02.tif,1,,,,\n03.tif,,,,,0\n04.tif,,,,,\n",
+    )
+    expect run_well("roll out --skip-blank") == """
+      scan    verdict        exposure      red    green  blue   left      top  right  bottom
+      01.tif  ok             +0.81         +0.00  +0.00  +0.00  0         0    0      0
+      02.tif  blank          +1.00 locked  +0.00  +0.00  +0.00  0         0    0      0
+      03.tif  blank          +0.00         +0.00  +0.00  +0.00  0 locked  0    0      0
+      04.tif  blank skipped  +0.00         +0.00  +0.00  +0.00  0         0    0      0
+      05.tif  blank skipped  +0.00         +0.00  +0.00  +0.00  0         0    0      0
+
+      5 frames: 1 ok, 4 blank, 0 thin, 0 overexposed. Pictures saved: 3.
+      Base 24576 12288 6144, contrast 0.50 0.50 0.50 (red, green, blue).
+
+      """
+    expect names_in("out") == ["01.png", "02.png", "03.png", "sheet.html"]
+    expect run_command("rest out") == CommandResult {
+      exit_code: 1,
+      stderr: "unmask: the output folder holds 02.png, which isn't one of this roll's pictures: move it, or use another folder\n",
+    }
+  })
+}
+
 type Kind = good | thin | overexposed | clear_film | fogged
 
 fn Kind.scan(self) -> List<u8> {
