@@ -4,6 +4,7 @@ import io
 import system
 import ./color { Color, Light }
 import ./failure { Failure }
+import ./locks { Lock }
 import ./output
 import ./roll { Roll }
 import ./sheet
@@ -32,7 +33,8 @@ claim before output.save(saved, scans, _, _) {
 claim before large_file.remove(_, name) {
   any Roll.read(_, _, _, _) returned graded {
     graded.skips_blank and every frame in graded.frames {
-      frame.picture_name() != name or frame.grade.verdict is :blank
+      frame.picture_name() != name
+        or (frame.grade.verdict is :blank and frame.grade.lock == Lock {})
     }
   }
 }

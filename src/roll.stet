@@ -321,13 +321,15 @@ fn check_no_misnamed_locks(folder: Path, file_names: [Text]) {
   }
 }
 
-// The roll has the scan that each row names, and prints it with the row's values.
+// The roll has the scan that each row names, and prints it with the row's values. Only a row with
+// no value at all may have its frame skipped.
 spec fn Roll.honors(self, rows: [Row]) -> Bool {
   every row in rows {
     row.is_blank() or any frame in @frames {
       frame.survey.file_name == row.scan
         and row.is_honored_by(frame.grade.recipe.correction)
         and row.is_cut_by(frame.crop)
+        and (row.lock() == Lock {} or not @skips(frame))
     }
   }
 }

@@ -222,10 +222,25 @@ fn Kind.scan(self) -> List<u8> {
   }
 }
 
-data Shot { kind: Kind, has_old_picture: Bool }
+// The column of locks.csv in which a scan's row has a 0. A note locks nothing.
+type Column = exposure | red | green | blue | left | top | right | bottom | note
+
+data Shot { kind: Kind, has_old_picture: Bool, filled: Column? }
 type Shots = List<Shot> where 1 <= it.size <= 6
 
-test "just the blank frames are left out, and the other pictures are the same" (
+fn locks_for(shots: Shots) -> Text {
+  var text = "scan,{Column.all.map(column => column.name).join(",")}\n"
+  for at, shot in shots {
+    filled = shot.filled else continue
+    text.add(
+      "{at}.tif,{Column.all.map(column => if column == filled { "0" } else { "" }).join(",")}\n"
+    )
+  }
+
+  text
+}
+
+test "just the blank frames with no lock are left out, and the other pictures are the same" (
   shots: Shots,
   crops: Bool,
   is_plain: Bool,
@@ -238,15 +253,16 @@ test "just the blank frames are left out, and the other pictures are the same" (
       if shot.has_old_picture { write_file("out/{at}.png", "old") }
     }
 
+    write_file("roll/locks.csv", locks_for(shots))
     _ = run_well("roll all {options}")
     sheet = run_well("roll out {options} --skip-blank")
     (all, saved) = (files_in("all"), files_in("out"))
     for at, shot in shots {
-      is_blank = shot.kind is :clear_film | :fogged
-      expect saved.get("{at}.png") == if is_blank { none } else { all.get("{at}.png") }
-      expect sheet.lines()[at + 1].contains("blank skipped") == is_blank
-      expect page("out").contains("{at}.tif <mark>blank skipped<") == is_blank
-      expect page("out").contains("./{at}.png") == not is_blank
+      is_skipped = shot.kind is :clear_film | :fogged and shot.filled is none | some(:note)
+      expect saved.get("{at}.png") == if is_skipped { none } else { all.get("{at}.png") }
+      expect sheet.lines()[at + 1].contains("blank skipped") == is_skipped
+      expect page("out").contains("{at}.tif <mark>blank skipped<") == is_skipped
+      expect page("out").contains("./{at}.png") == not is_skipped
     }
 
     count = "{shots.count(shot => shot.kind is :overexposed)} overexposed. Pictures saved: {saved.size - 1}."
