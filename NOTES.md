@@ -1,15 +1,10 @@
 # Notes
 
-## Open question
-Should a row in locks.csv keep a blank frame from being skipped? The ticket skips every frame whose
-verdict is blank, so for now it doesn't. The lock is still honored in the frame's values and its
-thumbnail, and the picture takes a run without `--skip-blank`.
-
 ## Rules that must always hold
 1. A frame judged blank never influences the roll's color balance.
 2. Reordering the frames changes no output pixel.
 3. The fast and plain versions agree within one level per channel.
-4. A locked manual correction is always honored.
+4. A locked manual correction is always honored, with or without `--skip-blank`.
 5. My scans are never changed, and a damaged one is reported instead of printed.
 6. After a run succeeds, every visible PNG in the output folder is a picture of that roll.
 7. A run that's stopped by another roll's picture, a strip that's clearer than the base,

@@ -75,16 +75,19 @@ It has two limits, and a locked margin mends either:
 - A guess, or crooked film, can leave a sliver of the border.
 
 ## Skipping blank frames
-With `--skip-blank`, a frame whose verdict is blank gets no picture, and any picture of its name in
-the output folder is removed. Thin and overexposed frames are printed as usual. A skipped frame
-stays on the sheet with its values and its thumbnail, marked "blank skipped" and with no link. The
-count of frames is followed by the number of pictures, even if none was skipped:
+With `--skip-blank`, a frame whose verdict is blank gets no picture unless it's locked, and any
+picture of its name in the output folder is removed. Thin and overexposed frames are printed as
+usual. A skipped frame stays on the sheet with its values and its thumbnail, marked "blank skipped"
+and with no link. The count of frames is followed by the number of pictures, even if none was
+skipped:
 
     4 frames: 1 ok, 2 blank, 1 thin, 0 overexposed. Pictures saved: 2.
 
-A small subject on clear film, such as the moon, can be judged blank, so look at the skipped
-thumbnails. A lock doesn't keep a blank frame from being skipped. To get its picture, run again
-without the option.
+A small subject on clear film, such as the moon, can be judged blank. So can an even sky over a low
+horizon, or a night skyline, so look at the skipped thumbnails. To keep one, lock it. A blank frame
+with any locked value or margin, even 0, is printed and counted among the pictures saved. It reads
+"blank", has its link, and still has no say in the balance or the usual margins. A row that locks
+nothing doesn't keep it.
 
 ## Locking a correction
 Put a locks.csv beside the scans. Every run reads it.
@@ -132,9 +135,9 @@ densities, which scan is named, and that no other roll is stopped for it are onl
 checks for a base that's too clear, which a few scans made at a higher exposure can give.
 
 **Locks.** Every locks.csv in the folder is read. Each value in its rows is in the settings or the
-margins of the frame that the row names, or else the run stops. Recognizing the file's name or a
-near miss of it, turning its text into rows, and that a stop of correction doubles the light are
-only tested.
+margins of the frame that the row names, and that frame isn't skipped, or else the run stops.
+Recognizing the file's name or a near miss of it, turning its text into rows, and that a stop of
+correction doubles the light are only tested.
 
 **Margins.** Adding or removing a frame that's marked blank, or reordering the frames, changes no
 other frame's margins. A locked margin changes no other margin, and cropping changes no verdict,
@@ -145,10 +148,10 @@ can cause that. Finding the edges, choosing and shifting the usual pair, that un
 without `--crop`, and writing the margins on the sheet are only tested.
 
 **Skipping.** After a run succeeds, every frame's picture has been saved, except that with
-`--skip-blank` a blank frame's has been removed. No picture of any other name is removed. The option
-changes no frame's verdict, settings or margins, and only skipped frames' verdicts read "blank
-skipped". That the saved pictures are the same as without it, byte for byte, is only tested. So are
-laying out the sheet, its links and its count of pictures.
+`--skip-blank` that of a blank frame with nothing locked has been removed. No picture of any other
+name is removed. The option changes no frame's verdict, settings or margins, and only skipped
+frames' verdicts read "blank skipped". That the saved pictures are the same as without it, byte for
+byte, is only tested. So are laying out the sheet, its links and its count of pictures.
 
 **Fast and plain.** Every level that's printed is within one of the plain version's. The proof can't
 follow the powers and logarithms, so it rests on a check at run time. Before a frame is printed, the

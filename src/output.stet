@@ -5,6 +5,7 @@ import ./crop { Crop, Dimensions }
 import ./failure { Failure }
 import ./fast_print { Printer }
 import ./large_file
+import ./locks { Lock }
 import ./png
 import ./roll { Frame, Roll, with_scan }
 import ./scan { Scan }
@@ -189,16 +190,18 @@ pub fn save(roll: Roll, scans: Path, out: Path, version: Version) {
   claim if succeeds { has_done_every_frame(roll) }
   claim before save_frame(_, from, used, _) { from == scans and used == version }
 
-  // Rule 12: a picture is removed just if --skip-blank was given and its frame is blank. Any other
-  // frame is saved.
+  // Rule 12: a picture is removed just if --skip-blank was given and its frame is blank, with
+  // nothing locked. Any other frame is saved.
   claim before large_file.remove(_, name) {
     roll.skips_blank and any frame in roll.frames {
-      frame.grade.verdict is :blank and name == "{frame.survey.name}.png"
+      frame.grade.verdict is :blank
+        and frame.grade.lock == Lock {}
+        and name == "{frame.survey.name}.png"
     }
   }
 
   claim before save_frame(frame, _, _, _) {
-    not roll.skips_blank or frame.grade.verdict is not :blank
+    not roll.skips_blank or frame.grade.verdict is not :blank or frame.grade.lock != Lock {}
   }
 
   claim never uses large_file.save except [save_frame]

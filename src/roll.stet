@@ -82,8 +82,10 @@ pub type Roll {
     }
   }
 
-// A skipped frame is on the sheet, but has no picture.
-pub fn Roll.skips(self, frame: Frame) -> Bool { @skips_blank and frame.grade.verdict is :blank }
+// A skipped frame is on the sheet, but has no picture. Whoever locked a frame saw something in it.
+pub fn Roll.skips(self, frame: Frame) -> Bool {
+  @skips_blank and frame.grade.verdict is :blank and frame.grade.lock == Lock {}
+}
 
 // Returns none for a file that isn't a scan. A Mac leaves hidden files such as ._01.tif beside
 // them.

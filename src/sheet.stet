@@ -7,6 +7,7 @@ import unicode
 import ./balance { Balance }
 import ./crop { Crop, Side }
 import ./grade { Grade, Verdict }
+import ./locks { Lock }
 import ./png
 import ./preview { Cell, Preview, cell_side }
 import ./recipe { Recipe, Stops }
@@ -45,7 +46,8 @@ fn gives_margins(roll: Roll) -> Bool {
 }
 
 fn verdict_text(roll: Roll, frame: Frame) -> Text {
-  claim (result == "blank skipped") == (roll.skips_blank and frame.grade.verdict is :blank)
+  claim (result == "blank skipped")
+    == (roll.skips_blank and frame.grade.verdict is :blank and frame.grade.lock == Lock {})
 
   verdict = frame.grade.verdict.name
   if roll.skips(frame) { "{verdict} skipped" } else { verdict }

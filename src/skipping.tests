@@ -152,27 +152,26 @@ test "another roll's picture or a damaged blank scan stops the run, and nothing 
   })
 }
 
-test "the page keeps a skipped frame's thumbnail and locked values, but not its link"
+test "the page keeps a skipped frame's thumbnail but not its link, and all of a locked one"
     with scenarios {
   with_roll(() => {
     write_file("roll/locks.csv", "scan,exposure,red,green,blue,left\nb.tif,2,,,,8\n")
     _ = run_well("roll all {base}")
     _ = run_well("roll out {base} --skip-blank")
-    expect names_in("out") == ["a.png", "c.png", "sheet.html"]
-    expect page("out").contains("<dd>+2.00 locked</dd>") and page("out").count("<a href") == 2
+    expect names_in("out") == ["a.png", "b.png", "c.png", "sheet.html"]
+    expect page("out").contains("<dd>+2.00 locked</dd>") and page("out").count("<a href") == 3
 
     var expected = ""
     for line in page("all").lines() {
-      is_blank_image = line.contains("./b.png") or line.contains("./d.png")
-      expected.add(
-        if is_blank_image { (line.cut('>').1 else "").trim_suffix("</a>") } else { line }
-      )
+      is_skipped = line.contains("./d.png")
+      expected.add(if is_skipped { (line.cut('>').1 else "").trim_suffix("</a>") } else { line })
       expected.add("\n")
     }
 
-    expect page("out") + "\n" == expected
-      .replace("<mark>blank<", "<mark>blank skipped<")
-      .replace("0 overexposed.", "0 overexposed. Pictures saved: 2.")
+    expect page("out") + "\n"
+      == expected
+        .replace("d.tif <mark>blank<", "d.tif <mark>blank skipped<")
+        .replace("0 overexposed.", "0 overexposed. Pictures saved: 3.")
   })
 }
 
