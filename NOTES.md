@@ -16,6 +16,7 @@
 11. Every picture that's saved is, byte for byte, what it is without `--skip-blank`.
 12. After a run succeeds, the sheet marks as skipped just those frames that have no picture in the
     output folder, and its count of pictures is true.
+13. A sheet only ever lands beside its own roll's pictures.
 
 ## Other rules
 - A frame is blank if, in the middle of its scan, no layer's density ranges over more than 0.08,
@@ -66,5 +67,7 @@
   unfinished, even if the new file is refused for holding several frames.
 - Two runs into one folder take turns. If a run's scans or locks have changed by the time that its
   turn comes, it stops and leaves the folder as it is.
+- A run's output folder is the one that has the name when it starts. If none has, it's the one that
+  the run makes or finds once the roll has been read.
 - A run looks for other PNGs once, when its turn comes, so it misses one that another program adds
   while it prints. A link or a subfolder whose own name ends in .png counts as one.

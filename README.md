@@ -17,6 +17,10 @@ Give each roll a folder of its own. The run stops and changes nothing if the out
 name ending in .png, in any case, that isn't exactly one of this roll's pictures. Hidden files and
 the contents of subfolders don't count.
 
+If the output folder is moved, replaced or relinked before the run has begun to print, the run stops
+and changes nothing. After that, it finishes in the folder that it began in, sheet and all, or stops
+if that was removed. Either way it leaves alone the folder that took the name.
+
 On four cores, a roll of 36 grainy scans of 6000 by 4000 pixels (5 GB, in the disk cache) takes
 about 1.4 seconds, most of it to get 2.6 GB of pictures onto the disk. Saved with LZW, it takes 2.5
 to 4 seconds, since each scan is decoded once to measure it and again to print it. Either way it
@@ -183,8 +187,9 @@ cells are those that sorting it would give. Choosing the cells to measure is onl
 saves only .png files and the sheet, and removes only the old sheet and skipped frames' pictures.
 The old sheet goes before any picture is saved or removed, and the new one comes after the last.
 Saving or removing a file, which also clears away its old drafts, and that no scan is a link to one
-of those files, are only tested. It isn't proved that the sheet and its pictures end up in the same
-folder. If the output folder is moved or replaced during a run, they may not (see REVIEWS.md).
+of those files, are only tested. All of this is done in one open folder, so a sheet is saved where
+its pictures were. That it's the folder which had the name when the run started, and that it stays
+the same folder when it's moved, are only tested.
 
 **Other rolls' pictures.** A run saves or removes nothing until it has its turn at the output
 folder, and has then found that every visible PNG there has the name of one of this roll's pictures.

@@ -23,9 +23,9 @@ data Options {
 Options is cli.Cli { roll as "ROLL", out as "OUT", base as "--base R G B" }
 
 // Rule 5: nothing is written until the whole roll has been read, and then only for that roll.
-claim never uses files except [files.read, output.save]
+claim never uses files except [files.read, io.Folder.open_to_edit, output.save]
 
-claim before output.save(saved, scans, _, _) {
+claim before output.save(saved, scans, _, _, _) {
   any Roll.read(folder, _, _, _) returned graded { folder == scans and identical(graded, saved) }
 }
 
@@ -40,7 +40,7 @@ claim before large_file.remove(_, name) {
 }
 
 fn run(options: Options) {
-  claim before output.save(_, _, _, version) { (version == :plain) == options.plain }
+  claim before output.save(_, _, _, version, _) { (version == :plain) == options.plain }
   claim before Roll.read(_, _, finds_margins, _) { finds_margins == options.crop }
   claim before Roll.read(_, _, _, skips_blank) { skips_blank == options.skip_blank }
   claim before Roll.read(_, given, _, _) {
@@ -52,9 +52,10 @@ fn run(options: Options) {
   }
 
   base: Color? = if options.base is some((red, green, blue)) { [red, green, blue] } else { none }
+  existing = output.open_existing(options.out.path())
   graded = Roll.read(options.roll.path(), base, options.crop, options.skip_blank)
   version: output.Version = if options.plain { :plain } else { :fast }
-  output.save(graded, options.roll.path(), options.out.path(), version)
+  output.save(graded, options.roll.path(), options.out.path(), version, existing)
   Console.print(sheet.text(graded))
 }
 

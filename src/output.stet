@@ -142,7 +142,26 @@ fn skip_frame(frame: Frame, scans: Path, folder: io.Folder) {
 
 const sheet_name = "sheet.html"
 
-fn sheet_path(out: Path) -> Path { "{out}/{sheet_name}" }
+fn remove_sheet(folder: io.Folder) {
+  claim never uses files except [io.Folder.remove]
+  claim before io.Folder.remove(from, name, _) { identical(from, folder) and name == sheet_name }
+  claim if succeeds { io.Folder.remove returned _ }
+
+  folder.remove(sheet_name)
+}
+
+// The output folder, if it's there yet. A run opens it before all else, since its name may have
+// passed to another roll's folder by the time that the scans are measured.
+pub fn open_existing(out: Path) -> io.Folder? {
+  io.Folder.open_to_edit(out) catch io.Error { reason: :missing | :not_folder, .. } { none }
+}
+
+// A folder that has been put aside may hold a finished roll.
+fn check_has_name(folder: io.Folder, out: Path) {
+  if not ((folder.stat(), io.stat(out)) is (some(own), some(named)) and own.is_same_file(named)) {
+    fail Failure { message: "the output folder was moved or replaced during the run" }
+  }
+}
 
 // A scan may be a link to a file of any name.
 fn check_spares_scans(roll: Roll, folder: io.Folder) {
@@ -186,7 +205,18 @@ spec fn has_done_every_frame(roll: Roll) -> Bool {
   }
 }
 
-pub fn save(roll: Roll, scans: Path, out: Path, version: Version) {
+spec fn is_locked(folder: io.Folder) -> Bool {
+  any io.Folder.lock(locked, _, _) returned _ { identical(locked, folder) }
+}
+
+// `existing` is what `open_existing` found before the roll was read.
+pub fn save(
+  roll: Roll,
+  scans: Path,
+  out: Path,
+  version: Version,
+  take existing: io.Folder? = none,
+) {
   claim if succeeds { has_done_every_frame(roll) }
   claim before save_frame(_, from, used, _) { from == scans and used == version }
 
@@ -209,42 +239,51 @@ pub fn save(roll: Roll, scans: Path, out: Path, version: Version) {
   // Rule 5: only the sheet and PNG files are removed or saved.
   claim never uses files except [
     files.read,
-    io.make_folders,
-    io.lock,
-    io.Folder.open_to_edit,
-    io.remove,
-    io.save_with,
+    io.Folder.open_or_create,
+    io.Folder.lock,
+    io.Folder.save_with,
+    remove_sheet,
     large_file.save,
     large_file.remove,
   ]
-  claim before io.remove(path, _) { path == sheet_path(out) }
-  claim before io.save_with(path, _, _) { path == sheet_path(out) }
+  claim before io.Folder.save_with(_, name, _, _, _) { name == sheet_name }
   claim before large_file.save(_, name, _, _) { name.ends_with(".png") }
   claim before large_file.remove(_, name) { name.ends_with(".png") }
 
   // A folder that has a sheet has all of that sheet's pictures, and none that it marks as skipped.
-  claim before save_frame(_, _, _, _) { io.remove returned _ and not io.save_with called }
-  claim before skip_frame(_, _, _) { io.remove returned _ and not io.save_with called }
-  claim before io.save_with(_, _, _) { has_done_every_frame(roll) }
+  claim before save_frame(_, _, _, _) { remove_sheet returned _ and not io.Folder.save_with called }
+  claim before skip_frame(_, _, _) { remove_sheet returned _ and not io.Folder.save_with called }
+  claim before io.Folder.save_with(_, _, _, _, _) { has_done_every_frame(roll) }
 
   // Rules 6 and 7: nothing is changed until this run has its turn, and has then found no PNG in the
   // folder but its own.
-  claim before io.list_names(_) { io.lock returned _ }
-  claim before io.remove(_, _) {
-    any io.list_names(path) returned names { path == out and has_only_pictures_of(names, roll) }
+  claim before io.Folder.list_names(listed, _) { is_locked(listed) }
+  claim before remove_sheet(_) {
+    any io.Folder.list_names(_, below) returned names {
+      below == "" and has_only_pictures_of(names, roll)
+    }
   }
 
-  claim before io.save_with(_, _, _) { io.remove returned _ }
+  claim before io.Folder.save_with(_, _, _, _, _) { remove_sheet returned _ }
 
-  io.make_folders(out)
-  _lock = io.lock("{out}/")    // Two runs at once would leave some pictures from each.
+  // Rule 13: the sheet and the pictures are saved and removed in one and the same open folder.
+  claim io.Folder.lock.calls.size <= 1
+  claim before remove_sheet(from) { is_locked(from) }
+  claim before large_file.save(into, _, _, _) { is_locked(into) }
+  claim before large_file.remove(from, _) { is_locked(from) }
+  claim before io.Folder.save_with(into, _, _, _, _) { is_locked(into) }
+
+  // The folder's name can change at any time, so all that's done in it goes through this one
+  // handle.
+  folder = existing else io.Folder.open_or_create(out)
+  _lock = folder.lock()        // Two runs at once would leave some pictures from each.
   roll.check_unchanged(scans)  // A run that read the roll later may have had its turn already.
-  folder = io.Folder.open_to_edit(out)
+  check_has_name(folder, out)
   check_spares_scans(roll, folder)
-  check_no_other_pictures(roll, io.list_names(out))
+  check_no_other_pictures(roll, folder.list_names())
 
   // The old sheet goes first and the new one comes last, so a sheet is always true of its pictures.
-  io.remove(sheet_path(out))
+  remove_sheet(folder)
   _ = cores.map(roll.frames, frame => {
     if roll.skips(frame) {
       skip_frame(frame, scans, folder)
@@ -253,5 +292,5 @@ pub fn save(roll: Roll, scans: Path, out: Path, version: Version) {
     }
   })
 
-  io.save_with(sheet_path(out), write => sheet.write_page(roll, write))
+  folder.save_with(sheet_name, write => sheet.write_page(roll, write))
 }
