@@ -105,3 +105,20 @@ test "a roll whose pictures are all foliage is balanced on them" with scenarios 
     }
   })
 }
+
+test "where the film ends inside a frame, a warm lamp isn't taken for the base" with scenarios {
+  count = each(3, 5)
+  lamp: Color = [32_512, 27_648, 22_528]
+  last = scan_of([(16, film_base), (72, shadow), (32, highlight), (72, shadow), (64, lamp)])
+  rows = List.filled_by(count, at => "0{at + 1}.tif  ok       +0.81     +0.00  +0.00  +0.00\n")
+  with_scans(List.filled(count - 1, ordinary()) + [last], () => {
+    expect run_command("roll out") == CommandResult {
+      stdout: """
+        scan    verdict  exposure  red    green  blue
+        {rows.join("")}
+        {count} frames: {count} ok, 0 blank, 0 thin, 0 overexposed.
+        {neutral_balance}
+        """,
+    }
+  })
+}

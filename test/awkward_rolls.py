@@ -2,6 +2,7 @@
 """Runs the built program on the demo roll, with things in it that could mislead its measurements."""
 import math
 import os
+import re
 import shutil
 import sys
 from statistics import median
@@ -11,7 +12,7 @@ sys.dont_write_bytecode = True
 sys.path.insert(0, os.path.join(os.path.dirname(os.path.abspath(__file__)), "..", "demo"))
 import make_roll
 from helpers import read_rows, unmask
-from make_roll import landscape
+from make_roll import landscape, scanned
 
 
 def rescan(folder, number):
@@ -53,6 +54,24 @@ def check_foliage():
     assert all(abs(level - wanted) <= 2 for level, wanted in zip(white, (220, 217, 217))), white
 
 
+def check_films_end():
+    def under_warm_lamp(x, y, number, grain):
+        is_past_end = number == 7 and 300 <= x < 394
+        color = make_roll.BARE_LIGHT if is_past_end else scanned(x, y, number, grain)
+        return [round(light * share) for light, share in zip(color, (1, 0.85, 0.7))]
+
+    with patch.object(make_roll, "scanned", under_warm_lamp):
+        make_roll.main("end")
+    shutil.copytree("end", "short", ignore=shutil.ignore_patterns("0[3-7].tif"))
+    for folder, overexposed in (("end", 1), ("short", 0)):
+        sheet = unmask(folder, f"{folder}-out")
+        base = map(int, re.search(r"Base (\d+) (\d+) (\d+)", sheet).groups())
+        errors = [abs(light / wanted - 1) for light, wanted in zip(base, (38048, 13176, 6162))]
+        assert max(errors) < 0.005, sheet
+        assert f"{overexposed} overexposed." in sheet, sheet
+
+
 make_roll.main("demo")
 check_sun()
 check_foliage()
+check_films_end()
