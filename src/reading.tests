@@ -91,3 +91,66 @@ test "film that's clipped isn't a strip, however many of its 16 bits the scanner
   clipped: Color = [full_light >> unused_bits << unused_bits, 34_000, 19_000]
   expect strip_beside([clipped, clipped]) is none
 }
+
+// How many of a scan's 36 lines come before the bare light, and how many it covers.
+type Lines = Int where 0 <= it <= 30
+type Width = Int where 2 <= it <= 30
+
+// In quarters: how much of the lamp's light reaches the line where the film ends.
+type Blur = Int where 0 <= it <= 3
+
+data Gap { start: Lines, width: Width, blur: Blur, is_level: Bool, is_lamp_even: Bool }
+
+// A picture that has bare light across it, and clear film along one side if `shows_base`.
+fn Gap.scan(self, gains: [Gain; 3], exposure: F64, shows_base: Bool) -> Preview {
+  cells = List.filled_by(36 * 36, at => {
+    (along, across) = if @is_level { (at / 36, at % 36) } else { (at % 36, at / 36) }
+    negative = if shows_base and across < 2 {
+      stock.base
+    } else {
+      stock.expose(exposure * stripes(along, across))
+    }
+
+    light = if @is_lamp_even { 60_000 } else { 60_000 - 400 * along }
+    is_edge = along == @start - 1 or along == @start + @width
+    quarters = if @start <= along < @start + @width { 4 } else if is_edge { @blur } else { 0 }
+    mixed =
+      per_channel<Light>(channel => (quarters * light + (4 - quarters) * negative[channel]) / 4)
+    cell_of(tinted(mixed, gains))
+  })
+
+  Preview { columns: 36, rows: 36, cells }
+}
+
+test "wherever a lamp's bare light shows beside film, it's never the strip" (
+  gap: Gap,
+  green_gain: Gain,
+  blue_gain: Gain,
+) {
+  gains: [Gain; 3] = [100, green_gain, blue_gain]
+  scan = gap.scan(gains, exposure: each(0.0, 0.125, 1.0, 16.0), shows_base: each(false, true))
+  strip = Reading.of(scan).clear_strip else return
+
+  // No film passes more light than its base.
+  expect strip[blue] <= tinted(stock.base, gains)[blue]
+}
+
+test "film's base is still a strip under a cool lamp, though a blue sky is far more orange" {
+  gains: [Gain; 3] = [50, 70, 100]
+  pale = Film { base: [36_000, 16_000, 11_000] }
+  sky = Film { ..pale, speed: [0.3, 1.0, 3.0] }.expose(2.0)
+  ground = each(0.0, 0.25)
+  scan = preview_by((x, y) => {
+    color = if x < 2 {
+      pale.base
+    } else if y < 7 {
+      sky
+    } else {
+      pale.expose(if x < 6 { ground } else { 0.5 })
+    }
+
+    tinted(color, gains)
+  })
+
+  expect Reading.of(scan).clear_strip == tinted(pale.base, gains)
+}
