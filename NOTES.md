@@ -26,7 +26,11 @@
 - A frame is thin if its highlights are under 0.65 above the base, on average over the layers. It's
   overexposed if its middle tones are over 1.1 above the base and its shadows over 0.5.
 - A strip isn't used if it has a sample of 65,520 or more, which may be clipped. Nor is a faintly
-  orange one beside film that's far more orange, since that's taken for a warm lamp's bare light.
+  orange one beside film that's far more orange, since that's taken for a warm lamp's bare light,
+  wherever in the scan it shows. It's the clearest film that's compared, so a blue sky doesn't count
+  unless there's next to nothing else.
+- A scan with bare light in its middle, as where the film ends, gives no strip at all. The base then
+  comes from the roll's other pictures, or from `--base`.
 - Blank frames that aren't skipped are printed at an exposure of 0. If the whole roll is blank, it
   has a contrast of 0.6 and no filters, and without `--base` each frame is its own base.
 - Automatic exposure lightens by at most 3 stops, and automatic filters stay within 3 stops.

@@ -39,7 +39,8 @@ Put one roll in a folder, with a frame in each .tif or .tiff file.
   there's none, or the scanner has already made it gray, give its raw samples, as in
   `--base 38000 15500 8800`. Without that, a roll with no real strip at all can still be misjudged,
   since an even shadow may be taken for clear film.
-- If bare light shows beside the film, its blue has to be at least half as bright as its red.
+- If bare light shows beside the film, its blue has to be at least half as bright as its red. If it
+  reaches the middle, as when the film ends inside a frame, the base has to come from another frame.
 
 Without `--base`, the run stops if any picture's strip is clearer than the roll's base by more than
 0.1 in density, on average over the layers. Shadows may have outvoted the real strip, or one scan

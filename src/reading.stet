@@ -106,6 +106,26 @@ fn is_bare_light(color: Color, others: [Color]) -> Bool {
     and others.any(other => orange_of(other) - orange_of(color) >= mask_orange)
 }
 
+// If `light` is a lamp's, these are the shadows of the film beside it, anywhere in the scan. They
+// leave out the light itself, even where it's two fifths dimmer, and the cells that it blurs into.
+fn shadows_beside(preview: Preview, light: Color) -> Color? {
+  is_lit = preview.cells.map(cell => [0, 1, 2].all(at => 5 * Int(cell[at]) >= 3 * light[at]))
+  var film = List<Cell>()
+  for at, cell in preview.cells {
+    (x, y) = (at % preview.columns, at / preview.columns)
+    var touches_light = false
+    for row in max(y - 1, 0)..min(y + 2, preview.rows) {
+      for column in max(x - 1, 0)..min(x + 2, preview.columns) {
+        if is_lit[row * preview.columns + column] { touches_light = true }
+      }
+    }
+
+    if not touches_light { film.push(cell) }
+  }
+
+  if film.is_empty() { none } else { Tones.of(film, percent: 5).shadows }
+}
+
 // The color of a line of cells, if it's even, orange and within the scanner's range.
 fn even_film(line: [Cell]) -> Color? {
   tones = Tones.of(line, percent: 10)
@@ -139,10 +159,16 @@ fn find_clear_strip(preview: Preview, shadows: Color) -> Color? {
     even_film(middle(preview.columns).map(x => preview.cell(x, y)))
   })
 
-  strips =
-    (strips_among(columns) + strips_among(rows)).filter(strip => is_no_denser(strip, shadows))
-  clearest = strips + [shadows]
-  strips.filter(strip => not is_bare_light(strip, clearest)).max_by(strip => strip.sum())
+  strips = strips_among(columns) + strips_among(rows)
+  clear = strips.filter(strip => is_no_denser(strip, shadows))
+  clearest = try clear.max_by(strip => strip.sum())
+  if orange_of(clearest) >= mask_orange { return clearest }
+
+  // It may be a lamp's light, and so may the shadows if it reaches the middle of the scan. Only the
+  // clearest film is compared with it, since a blue sky is far more orange than any base.
+  beside = shadows_beside(preview, clearest) else shadows
+  film = clear + strips.filter(strip => is_no_denser(strip, beside)) + [shadows, beside]
+  clear.filter(strip => not is_bare_light(strip, film)).max_by(strip => strip.sum())
 }
 
 pub fn Reading.of(preview: Preview) -> Reading {

@@ -128,7 +128,8 @@ test "wherever a lamp's bare light shows beside film, it's never the strip" (
   blue_gain: Gain,
 ) {
   gains: [Gain; 3] = [100, green_gain, blue_gain]
-  scan = gap.scan(gains, exposure: each(0.0, 0.125, 1.0, 16.0), shows_base: each(false, true))
+  scan =
+    gap.scan(gains, exposure: each(0.0, 0.125, 1.0, 16.0, 1000.0), shows_base: each(false, true))
   strip = Reading.of(scan).clear_strip else return
 
   // No film passes more light than its base.
