@@ -211,6 +211,8 @@ Beside what's named above:
   differ.
 - Writing PNG, the sheet and its thumbnails, finding the strip, and the verdicts thin and
   overexposed.
+- The limit on automatic exposure, that green frames are left out of the balance, and that bare
+  light isn't taken for a strip.
 - That a damaged scan is noticed. TIFF has no checksum, so damage that leaves each strip its size
   isn't, and most single flipped bits are of that kind.
 - That colors come out natural. This has only been tried on simulated film, and not on real scans.
