@@ -92,7 +92,7 @@ pub fn estimate(pictures: [Tones], base: Color) -> [Layer; 3] {
   dense_enough = pictures.filter(tones => not tones.is_thin(base))
   usable = if dense_enough.is_empty() { pictures } else { dense_enough[..] }
 
-  // So do green frames, which would agree with each other and outvote the neutral tones.
+  // The same goes for green frames, which would agree with each other and outvote neutral tones.
   not_green = usable.filter(tones => not tones.is_green(base))
   frames = if not_green.is_empty() { usable } else { not_green[..] }
 

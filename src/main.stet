@@ -15,9 +15,9 @@ data Options {
   roll: cli.File,
   out: cli.File,
   base: (Light, Light, Light)?,  // the raw samples of clear film, in place of finding a strip
-  plain: Bool,  // print with the plain version, and not the SIMD one
-  crop: Bool,  // cut the film's edge and the holder from each picture
-  skip_blank: Bool,  // save no picture of an unlocked blank frame, and remove any old one
+  plain: Bool,                   // print with the plain version, and not the SIMD one
+  crop: Bool,                    // cut the film's edge and the holder from each picture
+  skip_blank: Bool,              // leave out unlocked blank frames, and remove their old pictures
 }
 
 Options is cli.Cli { roll as "ROLL", out as "OUT", base as "--base R G B" }
