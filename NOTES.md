@@ -1,22 +1,19 @@
 # Notes
 
 ## Rules that must always hold
-1. A frame judged blank never influences the roll's color balance.
-2. Reordering the frames changes no output pixel.
-3. The fast and plain versions agree within one level per channel.
-4. A locked manual correction is always honored, with or without `--skip-blank`.
-5. My scans are never changed, and a damaged one is reported instead of printed.
-6. After a run succeeds, every visible PNG in the output folder is a picture of that roll.
-7. A run that's stopped by another roll's picture, a strip that's clearer than the base,
-   misnamed locks or a scan of several frames changes nothing in the output folder.
-8. A cropped picture is, pixel for pixel, the part of the uncropped one inside the sheet's margins.
-   Cropping changes no verdict, color or exposure.
-9. Neither a blank frame nor the order of the frames changes another frame's margins.
-10. A locked margin is always the one that's cut.
-11. Every picture that's saved is, byte for byte, what it is without `--skip-blank`.
-12. After a run succeeds, the sheet marks as skipped just those frames that have no picture in the
-    output folder, and its count of pictures is true.
-13. A sheet only ever lands beside its own roll's pictures.
+1. A frame judged blank never influences the roll's color balance or another frame's margins, and
+   reordering the frames changes no margin and no output pixel.
+2. The fast and plain versions agree within one level per channel.
+3. A locked correction or margin is always honored, whatever the options are.
+4. The scans are never changed, and a damaged one is reported instead of printed.
+5. A sheet only ever lands beside its own roll's pictures. After a run succeeds, every visible PNG
+   in the output folder is a picture of that roll, the sheet marks as skipped just those frames that
+   have no picture there, and its count of pictures is true.
+6. A run that's stopped by another roll's picture, a strip that's clearer than the base, misnamed
+   locks or a scan of several frames changes nothing in the output folder.
+7. Cropping and skipping only leave things out, and change no verdict, color or exposure. A cropped
+   picture is, pixel for pixel, the part of the uncropped one inside the sheet's margins. Every
+   picture that's saved is, byte for byte, what it is without `--skip-blank`.
 
 ## Other rules
 - A frame is blank if, in the middle of its scan, no layer's density ranges over more than 0.08,

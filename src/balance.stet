@@ -71,7 +71,7 @@ pub proof fn ignores_blank_frames(roll: [Reading], at: Size, without: [Reading],
   claim if of_roll(roll, base) returns outcome { identical(of_roll(without, base), outcome) }
 }
 
-// Rule 2: the balance is exactly the same for any order of the frames.
+// Rule 1: the balance is exactly the same for any order of the frames.
 pub proof fn ignores_order(roll: [Reading], reordered: [Reading], base: Color?) {
   require is_permutation(roll, reordered)
 

@@ -52,7 +52,7 @@ pub fn Crop.shown(self, side: Side) -> Margin {
   @margins[Int(stored_sides(@orientation)[Int(side)])]
 }
 
-// Rule 10: each margin that's locked is the one that's shown on its side.
+// Rule 3: each margin that's locked is the one that's shown on its side.
 pub spec fn Crop.honors(self, locked: LockedMargins) -> Bool {
   every side: Side {
     if locked[Int(side)] is some(pixels) {
@@ -133,7 +133,7 @@ spec fn Crop.distance(self, x: Int, y: Int, side: Side) -> Int {
   if Int(side) % 2 == Int(first_row) % 2 { @scan.height - 1 - y } else { @scan.width - 1 - x }
 }
 
-// Rule 8: the pixels that are kept are those that a viewer shows inside the sheet's margins.
+// Rule 7: the pixels that are kept are those that a viewer shows inside the sheet's margins.
 pub proof fn cuts_the_sides_that_are_shown(crop: Crop, x: Int, y: Int) {
   spec is_kept = crop.cut(:left) <= x < crop.scan.width - crop.cut(:right)
     and crop.cut(:top) <= y < crop.scan.height - crop.cut(:bottom)

@@ -276,13 +276,13 @@ pub spec fn Printer.level(self, channel: Channel, sample: u16) -> u8 {
 pub fn Printer.print(self, samples: [u8], edit levels: [u8]) {
   require samples.size == 2 * levels.size
 
-  // Rule 3: every level is within one of the plain version's.
+  // Rule 2: every level is within one of the plain version's.
   claim every at, level in levels {
     plain = @recipe.level(at % 3, samples.load_le16(2 * at))
     plain - 1 <= level <= plain + 1 and (@is_fast() or level == plain)
   }
 
-  // Rule 8: cropping a row changes none of the levels that are left.
+  // Rule 7: cropping a row changes none of the levels that are left.
   claim every at, level in levels { level == @level(at % 3, samples.load_le16(2 * at)) }
 
   if @by_lanes is some(fast) {

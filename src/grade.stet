@@ -12,7 +12,7 @@ pub type Grade {
   pub readonly lock: Lock,
   pub readonly recipe: Recipe,
 }
-  // Rule 4: whatever the verdict and the balance, a locked value is the one that's printed with.
+  // Rule 3: whatever the verdict and the balance, a locked value is the one that's printed with.
   claim @lock.is_honored_by(@recipe.correction)
 
 // In stops over middle gray: where a typical picture's highlights are, and the most that still
@@ -83,7 +83,7 @@ pub fn Grade.of(reading: Reading, roll_balance: Balance?, lock: Lock) -> Grade {
   }
 }
 
-// Rule 8: locking a margin changes no verdict, color or exposure.
+// Rule 7: locking a margin changes no verdict, color or exposure.
 pub proof fn margins_change_no_grade(reading: Reading, roll: Balance?, lock: Lock, other: Lock) {
   require lock.exposure == other.exposure and lock.filters == other.filters
 

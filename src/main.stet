@@ -22,7 +22,7 @@ data Options {
 
 Options is cli.Cli { roll as "ROLL", out as "OUT", base as "--base R G B" }
 
-// Rule 5: nothing is written until the whole roll has been read, and then only for that roll.
+// Rule 4: nothing is written until the whole roll has been read, and then only for that roll.
 claim never uses files except [files.read, io.Folder.open_to_edit, output.save]
 
 claim before output.save(saved, scans, _, _, _) {

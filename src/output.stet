@@ -61,7 +61,7 @@ fn print_inside<E>(
 ) {
   claim y == old y + 1
 
-  // Rule 8: a row is printed just if it's between the top and bottom margins, and then with just
+  // Rule 7: a row is printed just if it's between the top and bottom margins, and then with just
   // its pixels between the left and right ones.
   claim print_row.calls.size
     == if crop.cut(:top) <= old y < crop.scan.height - crop.cut(:bottom) { 1 } else { 0 }
@@ -220,7 +220,7 @@ pub fn save(
   claim if succeeds { has_done_every_frame(roll) }
   claim before save_frame(_, from, used, _) { from == scans and used == version }
 
-  // Rule 12: a picture is removed just if --skip-blank was given and its frame is blank, with
+  // Rule 5: a picture is removed just if --skip-blank was given and its frame is blank, with
   // nothing locked. Any other frame is saved.
   claim before large_file.remove(_, name) {
     roll.skips_blank and any frame in roll.frames {
@@ -236,7 +236,7 @@ pub fn save(
 
   claim never uses large_file.save except [save_frame]
 
-  // Rule 5: only the sheet and PNG files are removed or saved.
+  // Rule 4: only the sheet and PNG files are removed or saved.
   claim never uses files except [
     files.read,
     io.Folder.open_or_create,
@@ -255,7 +255,7 @@ pub fn save(
   claim before skip_frame(_, _, _) { remove_sheet returned _ and not io.Folder.save_with called }
   claim before io.Folder.save_with(_, _, _, _, _) { has_done_every_frame(roll) }
 
-  // Rules 6 and 7: nothing is changed until this run has its turn, and has then found no PNG in the
+  // Rules 5 and 6: nothing is changed until this run has its turn, and has then found no PNG in the
   // folder but its own.
   claim before io.Folder.list_names(listed, _) { is_locked(listed) }
   claim before remove_sheet(_) {
@@ -266,7 +266,7 @@ pub fn save(
 
   claim before io.Folder.save_with(_, _, _, _, _) { remove_sheet returned _ }
 
-  // Rule 13: the sheet and the pictures are saved and removed in one and the same open folder.
+  // Rule 5: the sheet and the pictures are saved and removed in one and the same open folder.
   claim io.Folder.lock.calls.size <= 1
   claim before remove_sheet(from) { is_locked(from) }
   claim before large_file.save(into, _, _, _) { is_locked(into) }

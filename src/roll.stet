@@ -65,7 +65,7 @@ pub type Roll {
     frame.survey.crop(frame.edges, @usual, frame.grade.lock) == frame.crop
   }
 
-  // Rule 10: each frame's crop is of its own scan, and has the margins that its lock gives.
+  // Rule 3: each frame's crop is of its own scan, and has the margins that its lock gives.
   claim every frame in @frames {
     frame.crop.scan == frame.survey.dimensions
       and frame.crop.orientation == frame.survey.orientation
@@ -369,8 +369,7 @@ pub fn Roll.read(
     }
   }
 
-  // Rules 4 and 10: every locks.csv in the folder is read, and each of its rows reaches its own
-  // frame.
+  // Rule 3: every locks.csv in the folder is read, and each of its rows reaches its own frame.
   claim if succeeds {
     any io.list_names(path) returned names {
       path == folder and every name in names {
@@ -458,7 +457,7 @@ pub proof fn blank_frames_change_no_grade(roll: Roll, at: Size, without: Roll) {
   )
 }
 
-// Rule 2: nor does reordering the frames.
+// Rule 1: nor does reordering the frames.
 pub proof fn order_changes_no_grade(roll: Roll, reordered: Roll) {
   require reordered.given_base == roll.given_base
   require is_permutation(readings_of(roll.frames), readings_of(reordered.frames))

@@ -31,7 +31,7 @@ spec fn are_cropped_alike(roll: Roll, other: Roll) -> Bool {
   }
 }
 
-// Rule 9: taking out a frame that the sheet marks as blank changes no other frame's margins.
+// Rule 1: taking out a frame that the sheet marks as blank changes no other frame's margins.
 pub proof fn blank_frames_change_no_margin(roll: Roll, at: Size, without: Roll) {
   require without.given_base == roll.given_base and without.finds_margins == roll.finds_margins
   require at < roll.frames.size and roll.frames[at].grade.verdict is :blank
@@ -57,7 +57,7 @@ pub proof fn order_changes_no_margin(roll: Roll, reordered: Roll) {
   usual.ignores_order(edges_of(roll.frames), edges_of(reordered.frames))
 }
 
-// Rule 11: the same scans get the same settings and margins, whether or not either roll skips.
+// Rule 7: the same scans get the same settings and margins, whether or not either roll skips.
 pub proof fn skipping_changes_no_picture(roll: Roll, other: Roll) {
   require other.given_base == roll.given_base and other.finds_margins == roll.finds_margins
   require other.views() == roll.views()

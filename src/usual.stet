@@ -81,7 +81,7 @@ pub fn Usual.margins(self, scan: Dimensions, own: Edges?) -> Margins {
   ]
 }
 
-// Rule 9: taking a blank frame out of a roll leaves its usual pairs exactly as they were.
+// Rule 1: taking a blank frame out of a roll leaves its usual pairs exactly as they were.
 pub proof fn ignores_blank_frames(roll: [Edges?], at: Size, without: [Edges?]) {
   require at < roll.size and roll[at] is none and without == roll.without(at)
 
