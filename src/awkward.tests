@@ -1,7 +1,7 @@
 // These tests run the real main on subjects that could mislead its measurements.
 import server/scenarios { CommandResult, run_command, write_file }
 import ./color { Color }
-import ./main
+import ./machine { with_machine }
 import ./preview { cell_of }
 import ./tiff_writer { Format }
 
@@ -26,7 +26,7 @@ fn picture(ground: Color, subject: Color, width: Int = 32) -> List<u8> {
 fn ordinary() -> List<u8> { picture(shadow, highlight) }
 
 fn with_scans(scans: [List<u8>], scene: fn()) {
-  scenarios.run(main.main, autostart: false, () => {
+  with_machine(() => {
     for at, scan in scans { write_file("roll/0{at + 1}.tif", scan) }
     scene()
   })

@@ -2,35 +2,25 @@
 import sim
 import server/scenarios { read_file_bytes, remove_file, run_command, write_file }
 import ./film { Film, scan_file }
-import ./main
+import ./machine { files_in, max_operations, run_well, with_machine }
 import ./preview { Preview, cell_of }
 
 const stock = Film {}
 const options = "--plain --base 36000 14500 8200"
-
-// A run takes fewer file operations than this.
-const max_operations = 140
 
 fn tiny_scan(brightness: F64) -> List<u8> {
   cells = [stock.expose(brightness), stock.expose(8.0 * brightness)].map(cell_of)
   scan_file(Preview { columns: 2, rows: 1, cells })
 }
 
-// What a run has left in a folder.
-data Output { picture: List<u8>?, sheet: List<u8>? }
-
-fn output_in(out: Str) -> Output {
-  Output { picture: read_file_bytes("{out}/1.png"), sheet: read_file_bytes("{out}/sheet.html") }
-}
-
-fn undisturbed_output(out: Str) -> Output {
-  if run_command("roll {out} {options}").exit_code != 0 { panic("the command failed") }
-  output_in(out)
+fn undisturbed_output(out: Str) -> Map<Text, List<u8>> {
+  _ = run_well("roll {out} {options}")
+  files_in(out)
 }
 
 test "whenever a scan is replaced, no run mixes the old one with the new" with scenarios {
   operation = each(1..=max_operations)
-  scenarios.run(main.main, autostart: false, () => {
+  with_machine(() => {
     write_file("roll/1.tif", tiny_scan(0.5))
     before = undisturbed_output("before")
     (run, change) = sim.pause_at_file_operation(
@@ -42,17 +32,17 @@ test "whenever a scan is replaced, no run mixes the old one with the new" with s
 
     if operation == max_operations { expect change is none }
     if run.exit_code == 0 {
-      expect output_in("out") == before or output_in("out") == undisturbed_output("after")
+      expect files_in("out") == before or files_in("out") == undisturbed_output("after")
     } else {
       expect run.exit_code == 1 and run.stderr.contains("1.tif") and run.stderr.contains("changed")
-      expect output_in("out") == Output { picture: none, sheet: none }
+      expect files_in("out").is_empty()
     }
   })
 }
 
 test "a scan that's replaced by one too small for its margins stops the run" with scenarios {
   operation = each(1..=max_operations)
-  scenarios.run(main.main, autostart: false, () => {
+  with_machine(() => {
     write_file("roll/1.tif", scan_file(stock.frame(0.0)))
     write_file("roll/locks.csv", "scan,exposure,red,green,blue,left\n1.tif,,,,,20\n")
     before = undisturbed_output("before")
@@ -64,10 +54,10 @@ test "a scan that's replaced by one too small for its margins stops the run" wit
     )
 
     if run.exit_code == 0 {
-      expect output_in("out") == before
+      expect files_in("out") == before
     } else {
       expect run.exit_code == 1 and run.stderr.contains("1.tif")
-      expect output_in("out") == Output { picture: none, sheet: none }
+      expect files_in("out").is_empty()
     }
   })
 }
@@ -92,7 +82,7 @@ fn Edit.make(self) {
 test "a run that follows an edit has the last word, whenever an earlier one ends" with scenarios {
   operation = each(1..=max_operations)
   roll_edit = each(Edit.all)
-  scenarios.run(main.main, autostart: false, () => {
+  with_machine(() => {
     for name in ["1", "2"] { write_file("roll/{name}.tif", tiny_scan(0.5)) }
     lock_exposure("roll/locks.csv", "1.tif", -1)
     (earlier, later) = sim.pause_at_file_operation(
@@ -113,9 +103,9 @@ test "a run that follows an edit has the last word, whenever an earlier one ends
 
       // Its work stays, though a pause this long may have timed out one of its saves.
       write_file("roll/2.tif", tiny_scan(0.5))
-      if earlier.exit_code == 0 { expect output_in("out") == undisturbed_output("before") }
+      if earlier.exit_code == 0 { expect files_in("out") == undisturbed_output("before") }
     } else {
-      expect run.exit_code == 0 and output_in("out") == undisturbed_output("after")
+      expect run.exit_code == 0 and files_in("out") == undisturbed_output("after")
     }
   })
 }

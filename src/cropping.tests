@@ -1,36 +1,14 @@
 // These tests run the real main on rolls that it crops.
-import codec
 import random
-import server/scenarios { CommandResult, read_file, read_file_bytes, run_command, write_file }
+import server/scenarios { read_file_bytes, run_command, write_file }
 import ./color { Color }
 import ./film { Film, scan_file }
-import ./main
+import ./machine { first_thumbnail, read_page, read_picture, refusal, run_well, with_machine }
 import ./png_reader { Picture }
 import ./preview { cell_of }
 import ./tiff_writer { Format }
 
 const heading = "scan,exposure,red,green,blue"
-
-fn with_machine(scene: fn()) { scenarios.run(main.main, autostart: false, () => scene()) }
-
-// Returns the sheet's text.
-fn run_well(arguments: Str) -> Text {
-  result = run_command(arguments)
-  if result.exit_code != 0 { panic("the command failed: {result.stderr}") }
-  result.stdout
-}
-
-fn picture(path: Str) -> Picture {
-  png_reader.decode(read_file_bytes(path) else panic("{path} wasn't written"))
-}
-
-fn page(out: Str) -> Text { read_file("{out}/sheet.html") else panic("there's no sheet") }
-
-fn first_thumbnail(out: Str) -> Picture {
-  whole_page = page(out)
-  (_, some(rest)) = whole_page.cut_text("base64,") else panic("there's no thumbnail")
-  png_reader.decode(codec.from_base64(rest.cut('"').0) else panic("it isn't base64"))
-}
 
 // What a viewer shows, by TIFF's account of where the first row and the first column go.
 fn as_shown(stored: Picture) -> Picture {
@@ -93,8 +71,9 @@ test "locked margins are cut from the sides that are shown" with scenarios {
     _ = run_well("roll whole {version}")
     lock_margins(margins)
     _ = run_well("roll out {version}")
-    expect picture("out/01.png").orientation == orientation
-    expect as_shown(picture("out/01.png")) == inside(as_shown(picture("whole/01.png")), margins)
+    expect read_picture("out/01.png").orientation == orientation
+    expect as_shown(read_picture("out/01.png"))
+      == inside(as_shown(read_picture("whole/01.png")), margins)
   })
 }
 
@@ -119,11 +98,11 @@ test "the page gives every frame's margins once any is locked, even at 0" with s
   with_machine(() => {
     for name in ["01", "02"] { write_file("roll/{name}.tif", patchwork(6)) }
     write_file("roll/locks.csv", "{heading},top\n01.tif,1,,,,\n")
-    expect not run_well("roll out").contains("top") and not page("out").contains("<dt>top")
+    expect not run_well("roll out").contains("top") and not read_page("out").contains("<dt>top")
     write_file("roll/locks.csv", "{heading},top\n01.tif,,,,,0\n")
     _ = run_well("roll out")
-    expect page("out").count("</dd></div></dl><dl><div><dt>left</dt><dd>0</dd></div>") == 2
-    expect page("out").count("<dt>top</dt><dd>0 locked</dd></div><div><dt>right</dt>") == 1
+    expect read_page("out").count("</dd></div></dl><dl><div><dt>left</dt><dd>0</dd></div>") == 2
+    expect read_page("out").count("<dt>top</dt><dd>0 locked</dd></div><div><dt>right</dt>") == 1
   })
 }
 
@@ -138,11 +117,10 @@ test "a bad margin, or margins that leave no pixel, change nothing" with scenari
   with_machine(() => {
     write_file("roll/01.tif", patchwork(1))
     _ = run_well("roll out")
-    before = (picture("out/01.png"), page("out"))
+    before = (read_picture("out/01.png"), read_page("out"))
     lock_margins(margins)
-    expect run_command("roll out")
-      == CommandResult { exit_code: 1, stderr: "unmask: locks.csv: {message}\n" }
-    expect (picture("out/01.png"), page("out")) == before
+    expect run_command("roll out") == refusal("locks.csv: {message}")
+    expect (read_picture("out/01.png"), read_page("out")) == before
   })
 }
 
@@ -188,10 +166,10 @@ test "--crop cuts clear film, the holder and sprocket holes" with scenarios {
 
     expect_sheet("roll out --crop", table, "1 frame: 1 ok, 0 blank")
     _ = run_well("roll whole")
-    expect (picture("out/01.png").width, picture("out/01.png").height) == (48, 36)
-    expect picture("out/01.png") == inside(picture("whole/01.png"), [20, 12, 12, 16])
+    expect (read_picture("out/01.png").width, read_picture("out/01.png").height) == (48, 36)
+    expect read_picture("out/01.png") == inside(read_picture("whole/01.png"), [20, 12, 12, 16])
     expect first_thumbnail("out") == inside(first_thumbnail("whole"), [5, 3, 3, 4])
-    expect page("out").contains("<dt>bottom</dt><dd>16</dd>")
+    expect read_page("out").contains("<dt>bottom</dt><dd>16</dd>")
   })
 }
 
@@ -219,7 +197,7 @@ test "a roll that's all blank isn't cropped" with scenarios {
   with_machine(() => {
     write_scan("01", [List.filled(256, base)])
     expect run_well("roll out --crop").contains("+0.00  0     0    0      0\n")
-    expect picture("out/01.png").width == 256
+    expect read_picture("out/01.png").width == 256
   })
 }
 
@@ -249,9 +227,9 @@ test "night scenes and blank frames get the roll's usual margins" with scenarios
       """
 
     expect_sheet("roll out --crop", table, "8 frames: 7 ok, 1 blank")
-    expect page("out").contains("<dt>right</dt><dd>32 guessed</dd>")
+    expect read_page("out").contains("<dt>right</dt><dd>32 guessed</dd>")
     _ = run_well("roll whole")
-    expect picture("out/05.png") == inside(picture("whole/05.png"), [16, 0, 32, 0])
+    expect read_picture("out/05.png") == inside(read_picture("whole/05.png"), [16, 0, 32, 0])
   })
 }
 
@@ -296,8 +274,7 @@ test "a lock can leave no pixel beside an automatic margin, or be negative" with
   with_machine(() => {
     write_night_roll()
     write_file("roll/locks.csv", "{heading},left\n02.tif,,,,,{left}\n")
-    expect run_command("roll out --crop")
-      == CommandResult { exit_code: 1, stderr: "unmask: locks.csv: {message}\n" }
+    expect run_command("roll out --crop") == refusal("locks.csv: {message}")
     expect read_file_bytes("out/01.png") is none
   })
 }
@@ -336,7 +313,7 @@ test "blank frames and the frames' order change no cropped picture" (seed: u8) w
 
     _ = run_well("roll second --crop")
     for at, place in places {
-      expect picture("first/{at}.png") == picture("second/{place}.png")
+      expect read_picture("first/{at}.png") == read_picture("second/{place}.png")
     }
   })
 }

@@ -1,11 +1,8 @@
 // These tests run the real main on a simulated machine.
-import codec
 import random
-import server/scenarios {
-  CommandResult, check_concurrent, read_file, read_file_bytes, run_command, write_file,
-}
+import server/scenarios { check_concurrent, read_file, read_file_bytes, run_command, write_file }
 import ./film { Film, scan_file }
-import ./png_reader { Picture }
+import ./machine { first_thumbnail, read_page, read_picture, refusal, run_well, with_machine }
 import ./preview { Preview, cell_of }
 import ./tiff_writer { Format }
 
@@ -13,7 +10,7 @@ const stock = Film {}
 
 // Runs a scene on a machine whose folder `roll` has two good frames, a thin one and a dense one.
 fn with_roll(scene: fn()) {
-  scenarios.run(main, autostart: false, () => {
+  with_machine(() => {
     for at, stops in [0.0, 1.0, -4.0, 4.0] {
       write_file("roll/{at + 1}.tif", scan_file(stock.frame(stops)))
     }
@@ -22,24 +19,11 @@ fn with_roll(scene: fn()) {
   })
 }
 
-fn run_well(arguments: Str) {
-  result = run_command(arguments)
-  if result.exit_code != 0 { panic("the command failed: {result.stderr}") }
-}
-
-fn picture(path: Str) -> Picture {
-  png_reader.decode(read_file_bytes(path) else panic("{path} wasn't written"))
-}
-
-fn refusal(message: Str) -> CommandResult {
-  CommandResult { exit_code: 1, stderr: "unmask: {message}\n" }
-}
-
 test "every frame comes out as a neutral positive, with a black border" with scenarios {
   with_roll(() => {
-    run_well("roll out")
+    _ = run_well("roll out")
     for frame in 1..=4 {
-      positive = picture("out/{frame}.png")
+      positive = read_picture("out/{frame}.png")
       expect (positive.width, positive.height) == (72, 48)
       expect positive.pixel(0, 0) == [0, 0, 0]
       gray = positive.pixel(20, 20)
@@ -51,14 +35,14 @@ test "every frame comes out as a neutral positive, with a black border" with sce
 
 test "blank frames of any color change no other picture" (tint: Color) with scenarios {
   with_roll(() => {
-    run_well("roll before")
+    _ = run_well("roll before")
     for name in ["0", "2b", "9"] {
       write_file("roll/{name}.tif", scan_file(Film { base: tint }.blank_frame()))
     }
 
-    run_well("roll after")
+    _ = run_well("roll after")
     for frame in 1..=4 {
-      expect picture("after/{frame}.png") == picture("before/{frame}.png")
+      expect read_picture("after/{frame}.png") == read_picture("before/{frame}.png")
     }
   })
 }
@@ -66,7 +50,7 @@ test "blank frames of any color change no other picture" (tint: Color) with scen
 test "reordering the frames changes no pixel" (seed: u8) with scenarios {
   var rng = random.new(seed), places: List<Int> = [0, 1, 2, 3, 4]
   rng.shuffle(edit places)
-  scenarios.run(main, autostart: false, () => {
+  with_machine(() => {
     for at, place in places {
       varied = Film {
         base: [36_000 + rng.below(500), 14_500, 8_200],
@@ -78,21 +62,21 @@ test "reordering the frames changes no pixel" (seed: u8) with scenarios {
       write_file("second/{place}.tif", scan)
     }
 
-    run_well("first first-out")
-    run_well("second second-out")
+    _ = run_well("first first-out")
+    _ = run_well("second second-out")
     for at, place in places {
-      expect picture("first-out/{at}.png") == picture("second-out/{place}.png")
+      expect read_picture("first-out/{at}.png") == read_picture("second-out/{place}.png")
     }
   })
 }
 
 test "a row that's longer than a PNG's block is printed alike all the way across" with scenarios {
-  scenarios.run(main, autostart: false, () => {
+  with_machine(() => {
     pixels = List.filled(22_000, cell_of(stock.expose(1.0)))
     write_file("roll/1.tif", Format {}.file(pixels.size, pixels.flat_map(pixel => pixel.list())))
     write_file("roll/2.tif", scan_file(stock.frame(0.0)))
-    run_well("roll out")
-    wide = picture("out/1.png")
+    _ = run_well("roll out")
+    wide = read_picture("out/1.png")
     expect wide.pixel(0, 0).all(level => level > 50)
     for x in 0..wide.width { expect wide.pixel(x, 0) == wide.pixel(0, 0) }
   })
@@ -100,11 +84,11 @@ test "a row that's longer than a PNG's block is printed alike all the way across
 
 test "--plain gives the same pictures within one level" with scenarios {
   with_roll(() => {
-    run_well("roll fast")
-    run_well("roll plain --plain")
+    _ = run_well("roll fast")
+    _ = run_well("roll plain --plain")
     for frame in 1..=4 {
-      plain = picture("plain/{frame}.png").levels
-      for at, level in picture("fast/{frame}.png").levels {
+      plain = read_picture("plain/{frame}.png").levels
+      for at, level in read_picture("fast/{frame}.png").levels {
         expect (Int(level) - Int(plain[at])).abs() <= 1
       }
     }
@@ -115,13 +99,13 @@ test "a lock reaches the pixels of its own frame, and no other's" with scenarios
   frame = each(1, 3, 4)
   version = each("", "--plain")
   with_roll(() => {
-    run_well("roll before {version}")
+    _ = run_well("roll before {version}")
     write_file("roll/locks.csv", "scan,exposure,red,green,blue\n{frame}.tif,0,16,-16,16\n")
-    run_well("roll after {version}")
-    [red, green, blue] = picture("after/{frame}.png").pixel(8, 20)
+    _ = run_well("roll after {version}")
+    [red, green, blue] = read_picture("after/{frame}.png").pixel(8, 20)
     expect (red, blue) == (255, 255) and green <= 1
     for other in [1, 2, 3, 4].filter(number => number != frame) {
-      expect picture("after/{other}.png") == picture("before/{other}.png")
+      expect read_picture("after/{other}.png") == read_picture("before/{other}.png")
     }
   })
 }
@@ -130,8 +114,8 @@ test "a lock holds on a blank frame" with scenarios {
   with_roll(() => {
     write_file("roll/gray.tif", scan_file(film.preview_by((_, _) => stock.expose(1.0))))
     write_file("roll/LOCKS.CSV", "scan,exposure,red,green,blue\ngray.tif,12,,,\n")
-    run_well("roll out")
-    expect picture("out/gray.png").levels.all(level => level == 255)
+    _ = run_well("roll out")
+    expect read_picture("out/gray.png").levels.all(level => level == 255)
   })
 }
 
@@ -172,16 +156,15 @@ test "the sheet marks blank, thin and overexposed frames, and locked values" wit
 
       """
 
-    page = read_file("out/sheet.html") else panic("there's no sheet")
+    page = read_page("out")
     expect page.contains("3.tif <mark>thin</mark>")
     expect page.contains("4.tif <mark>overexposed</mark>")
     expect page.contains("5 &lt;b&gt;#.tif <mark>blank</mark>")
     expect page.contains(`href="./5%20%3Cb%3E%23.png"`)
     expect page.contains("<dt>exposure</dt><dd>-0.50 locked</dd>")
 
-    (_, some(rest)) = page.cut_text("base64,") else panic("there's no thumbnail")
-    thumbnail = png_reader.decode(codec.from_base64(rest.cut('"').0) else panic("it isn't base64"))
-    for channel, level in picture("out/1.png").pixel(20, 20) {
+    thumbnail = first_thumbnail("out")
+    for channel, level in read_picture("out/1.png").pixel(20, 20) {
       expect (thumbnail.pixel(5, 5)[channel] - level).abs() <= 1
     }
   })
@@ -198,7 +181,7 @@ test "a roll that's all blank still gets its sheet" with scenarios {
 
 test "a run that fails partway leaves no sheet from the run before" with scenarios {
   with_roll(() => {
-    run_well("roll out")
+    _ = run_well("roll out")
     write_file("roll/5.tif", scan_file(stock.frame(2.0)))
     write_file("out/5.png/in-the-way", "")
     expect run_command("roll out").exit_code == 1
@@ -213,8 +196,8 @@ test "a roll with no clear strip needs --base" with scenarios {
       "no picture has a clear strip of film beside it: scan a wider border, or pass --base"
     )
     expect run_command("cropped out --base 0 14500 8200").exit_code == 2
-    run_well("--base 36000 14500 8200 cropped out")
-    expect picture("out/1.png").orientation == 6
+    _ = run_well("--base 36000 14500 8200 cropped out")
+    expect read_picture("out/1.png").orientation == 6
   })
 }
 
@@ -228,7 +211,7 @@ test "a damaged scan stops the run before anything is written" with scenarios {
 
 test "so does damage in the last strip of a compressed scan, and old pictures stay" with scenarios {
   with_roll(() => {
-    run_well("roll out")
+    _ = run_well("roll out")
     sheet_before = read_file("out/sheet.html")
     var file = scan_file(stock.frame(0.0), Format { packing: :lzw })
     directory = Int(file.load_le32(4))
@@ -241,8 +224,8 @@ test "so does damage in the last strip of a compressed scan, and old pictures st
 
 test "scans are left as they were, even if the pictures go beside them" with scenarios {
   with_roll(() => {
-    run_well("roll roll")
-    run_well("roll roll")
+    _ = run_well("roll roll")
+    _ = run_well("roll roll")
     expect read_file_bytes("roll/1.tif") == scan_file(stock.frame(0.0))
   })
 }
@@ -259,7 +242,7 @@ test "a roll needs scans, each with a name of its own" with scenarios {
 
 test "two runs into one folder act as if one ran after the other" with scenarios {
   set_time_limit(120s)
-  scenarios.run(main, autostart: false, () => {
+  with_machine(() => {
     cells = [stock.expose(0.5), stock.expose(4.0)].map(cell_of)
     tiny = scan_file(Preview { columns: 2, rows: 1, cells })
     for name in ["1", "2"] { write_file("roll/{name}.tif", tiny) }
@@ -268,21 +251,21 @@ test "two runs into one folder act as if one ran after the other" with scenarios
 }
 
 test "--base is used even if every frame is blank, so a gray card prints gray" with scenarios {
-  scenarios.run(main, autostart: false, () => {
+  with_machine(() => {
     nominal = Film { contrast: [0.6, 0.6, 0.6], speed: [1.0, 1.0, 1.0] }
     write_file("roll/card.tif", scan_file(film.preview_by((_, _) => nominal.expose(1.0))))
-    run_well("roll out --base 36000 14500 8200")
-    expect picture("out/card.png").levels.all(level => level == 118)
+    _ = run_well("roll out --base 36000 14500 8200")
+    expect read_picture("out/card.png").levels.all(level => level == 118)
   })
 }
 
 test "the sheet links to each picture, whatever bytes its name has" with scenarios {
   byte = each(0x23, 0x5c, 0x80, 0xe9, 0xff)
-  scenarios.run(main, autostart: false, () => {
+  with_machine(() => {
     name = system.decode_file_name(['a', u8(byte)])
     write_file("roll/{name}.tif", scan_file(stock.blank_frame()))
-    run_well("roll out --plain")
-    page = read_file("out/sheet.html") else panic("there's no sheet")
+    _ = run_well("roll out --plain")
+    page = read_page("out")
     expect page.contains("href=\"./a%{byte.hex(2).upper_ascii()}.png\"")
   })
 }

@@ -1,9 +1,11 @@
 // These tests run the real main on mistakes that have to stop it, and on near misses that mustn't.
 import sim
-import server/scenarios { CommandResult, main_host, read_file, run_command, write_file }
+import server/scenarios { CommandResult, read_file, run_command, write_file }
 import ./color { Color, Light, per_channel }
-import ./main
-import ./png_reader
+import ./machine {
+  expect_stop, files_in, is_folder, max_operations, names_in, other_picture_message, read_page,
+  read_picture, refusal, with_machine,
+}
 import ./preview { cell_of }
 import ./tiff_writer { Format }
 
@@ -21,29 +23,10 @@ fn scan_with(border: Color) -> List<u8> {
 }
 
 fn with_one_scan(scene: fn()) {
-  scenarios.run(main.main, autostart: false, () => {
+  with_machine(() => {
     write_file("roll/01.tif", scan_with(film_base))
     scene()
   })
-}
-
-// Each file below out/, by its path from there.
-fn output_files() -> Map<Text, List<u8>> {
-  main_host().edit_disk(disk => {
-    Map.of_pairs(disk.files.filter_map((path, bytes) => {
-      (Text(try path.strip_prefix("out/")), bytes)
-    }))
-  })
-}
-
-fn expect_stop(message: Str) {
-  before = output_files()
-  expect run_command("roll out") == CommandResult { exit_code: 1, stderr: "unmask: {message}\n" }
-  expect output_files() == before
-}
-
-fn stranger(name: Str) -> Text {
-  "the output folder holds {name}, which isn't one of this roll's pictures: move it, or use another folder"
 }
 
 test "a picture from an earlier roll stops the run" with scenarios {
@@ -51,8 +34,8 @@ test "a picture from an earlier roll stops the run" with scenarios {
     write_file("out/01.png", "old")
     write_file("out/02.png", "from an earlier roll")
     write_file("out/sheet.html", "old")
-    expect output_files().size == 3
-    expect_stop(stranger("02.png"))
+    expect files_in("out").size == 3
+    expect_stop("roll out", other_picture_message("02.png"))
   })
 }
 
@@ -73,7 +56,7 @@ test "a roll's own picture is replaced, and other files are left" with scenarios
         """,
     }
 
-    expect png_reader.decode(output_files()["01.png"]).width == 48
+    expect read_picture("out/01.png").width == 48
     expect read_file("out/.02.png") == "hidden" and read_file("out/order.txt") == "an order"
   })
 }
@@ -88,16 +71,13 @@ test "any visible PNG stops the run, unless it has exactly a picture's name" wit
     write_file("out/sheet.html", "old")
     write_file("out/{name}", "old")
     if is_png and is_in_sight and name != "01.png" {
-      expect_stop(stranger(name))
+      expect_stop("roll out", other_picture_message(name))
     } else {
       expect run_command("roll out").exit_code == 0
       expect (read_file("out/{name}") == "old") == (name != "01.png")
     }
   })
 }
-
-// A run on one scan takes fewer file operations than this.
-const max_operations = 90
 
 test "of two rolls that are printed into one folder at once, one stops" with scenarios {
   operation = each(1..=max_operations)
@@ -113,9 +93,9 @@ test "of two rolls that are printed into one folder at once, one stops" with sce
     if operation == max_operations { expect meanwhile is none }
     second = meanwhile else run_command("other out --plain")
     (saved, stopped) = if first.exit_code == 0 { ("01", second) } else { ("02", first) }
-    expect stopped == CommandResult { exit_code: 1, stderr: "unmask: {stranger("{saved}.png")}\n" }
-    expect output_files().keys().sorted() == ["{saved}.png", "sheet.html"]
-    expect (read_file("out/sheet.html") else panic("there's no sheet")).contains("{saved}.tif")
+    expect stopped == refusal(other_picture_message("{saved}.png"))
+    expect names_in("out") == ["{saved}.png", "sheet.html"]
+    expect read_page("out").contains("{saved}.tif")
   })
 }
 
@@ -130,7 +110,7 @@ test "shadows that outvote a real strip stop the run, until --base settles it" w
   with_one_scan(() => {
     write_file("roll/02.tif", scan_with(film_base))
     for name in ["01", "03", "04"] { write_file("roll/{name}.tif", cropped_scan()) }
-    expect_stop(disputed("02.tif", "24576 12288 6144"))
+    expect_stop("roll out", disputed("02.tif", "24576 12288 6144"))
     expect run_command("roll out --base 24576 12288 6144") == CommandResult {
       stdout: """
         scan    verdict  exposure  red    green  blue
@@ -186,7 +166,7 @@ fn expect_clearest_is_offered(gains: [[Gain; 3]; 2]) {
     // A density of 0.1 in each of three layers is a product of 64^3 * 10^0.3, or 523,046.04.
     if products[clearest] > 523_046 {
       [red, green, blue] = borders[clearest]
-      expect_stop(disputed(names[clearest], "{red} {green} {blue}"))
+      expect_stop("roll out", disputed(names[clearest], "{red} {green} {blue}"))
     } else {
       expect run_command("roll out").stdout.contains("Base 24576 12288 6144,")
     }
@@ -223,8 +203,8 @@ fn misnamed(names: Str) -> Text {
 test "corrections under a name that isn't quite locks.csv stop the run" with scenarios {
   with_one_scan(() => {
     write_file("roll/Locks.csv.txt", corrections)
-    expect_stop(misnamed("Locks.csv.txt"))
-    expect not main_host().edit_disk(disk => disk.is_folder("out"))
+    expect_stop("roll out", misnamed("Locks.csv.txt"))
+    expect not is_folder("out")
   })
 }
 
@@ -239,7 +219,7 @@ test "beside no locks.csv, a file stops the run exactly if it's named like one" 
     write_file("roll/{name}", corrections)
     is_real = name is "locks.csv" | "lOcKs.csv"
     if is_like_locks and not is_real {
-      expect_stop(misnamed(name))
+      expect_stop("roll out", misnamed(name))
     } else {
       run = run_command("roll out")
       expect run.exit_code == 0 and run.stdout.contains("-1.50 locked") == is_real
@@ -256,7 +236,7 @@ test "every misnamed file is named, and no scan, picture or folder is one" with 
     for name in ["lock.png", "lock 17/order.txt"] { write_file("roll/{name}", "") }
     expect run_command("roll out").exit_code == 0
     for name in ["lock.csv", "locks.tif.txt"] { write_file("roll/{name}", corrections) }
-    expect_stop(misnamed("lock.csv, locks.tif.txt"))
+    expect_stop("roll out", misnamed("lock.csv, locks.tif.txt"))
   })
 }
 
@@ -265,8 +245,11 @@ test "a second frame in a scan stops the run, even behind an infrared image" wit
   for channels in [1, 3] { _ = Format {}.add_image(edit file, 48, 1, channels) }
   with_one_scan(() => {
     write_file("roll/02.tif", file)
-    expect_stop("02.tif: it holds more than one frame, and each needs a file of its own")
-    expect not main_host().edit_disk(disk => disk.is_folder("out"))
+    expect_stop(
+      "roll out",
+      "02.tif: it holds more than one frame, and each needs a file of its own",
+    )
+    expect not is_folder("out")
   })
 }
 

@@ -2,16 +2,13 @@
 import file_details
 import io
 import sim
-import server/scenarios { main_host, run_command, write_file }
+import server/scenarios { run_command, write_file }
 import ./film { Film, scan_file }
-import ./main
+import ./machine { files_in, max_operations, run_well, with_machine }
 import ./preview { Preview, cell_of }
 
 const stock = Film {}
 const options = "--plain --skip-blank --base 36000 14500 8200"
-
-// A run takes fewer file operations than this.
-const max_operations = 140
 
 fn tiny_scan(dark: F64, light: F64) -> List<u8> {
   scan_file(Preview {
@@ -21,26 +18,14 @@ fn tiny_scan(dark: F64, light: F64) -> List<u8> {
   })
 }
 
-fn print_roll(roll: Str, out: Str) {
-  if run_command("{roll} {out} {options}").exit_code != 0 { panic("the command failed") }
-}
-
-fn files_in(folder: Str) -> Map<Text, List<u8>> {
-  main_host().edit_disk(disk => {
-    Map.of_pairs(disk.files.filter_map((path, bytes) => {
-      (Text(try path.strip_prefix("{folder}/")), bytes)
-    }))
-  })
-}
-
 // Both rolls have the same names. The first would replace one of the second's pictures, and remove
 // the other.
 fn with_two_rolls(scene: fn()) {
-  scenarios.run(main.main, autostart: false, () => {
+  with_machine(() => {
     write_file("first/1.tif", tiny_scan(0.5, 4.0))
     write_file("first/2.tif", tiny_scan(0.0, 0.0))
     for name in ["1", "2"] { write_file("second/{name}.tif", tiny_scan(1.0, 2.0)) }
-    print_roll("first", "alone")
+    _ = run_well("first alone {options}")
     scene()
   })
 }
@@ -58,7 +43,7 @@ fn Successor.take_name(self, is_link: Bool) -> Map<Text, List<u8>> {
     io.make_folders("out")
   }
 
-  if self is :second_roll { print_roll("second", "out") }
+  if self is :second_roll { _ = run_well("second out {options}") }
   files_in(if is_link { "next" } else { "out" })
 }
 

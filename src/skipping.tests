@@ -1,10 +1,11 @@
 // These tests run the real main with --skip-blank.
 import sim
-import server/scenarios {
-  CommandResult, check_concurrent, main_host, read_file, run_command, write_file,
-}
+import server/scenarios { check_concurrent, main_host, read_file, run_command, write_file }
 import ./color { Color }
-import ./main
+import ./machine {
+  expect_stop, files_in, max_operations, names_in, other_picture_message, read_page, refusal,
+  run_well, with_machine,
+}
 import ./preview { cell_of }
 import ./tiff_writer { Format }
 
@@ -25,8 +26,6 @@ fn picture_scan(subject: Color) -> List<u8> {
 
 fn blank_scan(color: Color) -> List<u8> { one_row(List.filled(256, color)) }
 
-fn with_machine(scene: fn()) { scenarios.run(main.main, autostart: false, () => scene()) }
-
 // The folder `roll` has a good frame, a clear one, a thin one and a fogged one. The folder `rest`
 // has just the two pictures.
 fn with_roll(scene: fn()) {
@@ -41,25 +40,6 @@ fn with_roll(scene: fn()) {
     scene()
   })
 }
-
-// Returns the sheet's text.
-fn run_well(arguments: Str) -> Text {
-  result = run_command(arguments)
-  if result.exit_code != 0 { panic("the command failed: {result.stderr}") }
-  result.stdout
-}
-
-fn files_in(folder: Str) -> Map<Text, List<u8>> {
-  main_host().edit_disk(disk => {
-    Map.of_pairs(disk.files.filter_map((path, bytes) => {
-      (Text(try path.strip_prefix("{folder}/")), bytes)
-    }))
-  })
-}
-
-fn names_in(folder: Str) -> List<Text> { files_in(folder).keys().sorted() }
-
-fn page(out: Str) -> Text { read_file("{out}/sheet.html") else panic("there's no sheet") }
 
 const balance_line = "Base 30840 24672 18504, contrast 0.50 0.50 0.50 (red, green, blue).\n"
 
@@ -134,21 +114,14 @@ test "a roll that's all blank saves only its sheet" with scenarios {
 test "another roll's picture or a damaged blank scan stops the run, and nothing is removed"
     with scenarios {
   (path, contents, message) = each<(Text, List<u8>, Text)>(
-    (
-      "out/z.png",
-      copy "another roll\n".bytes,
-      "the output folder holds z.png, which isn't one of this roll's pictures: move it, or use another folder",
-    ),
+    ("out/z.png", copy "another roll\n".bytes, other_picture_message("z.png")),
     ("roll/b.tif", copy blank_scan(clear)[..1000], "b.tif: the file is cut short"),
   )
 
   with_roll(() => {
     _ = run_well("roll out {base}")
     write_file(path, contents)
-    before = files_in("out")
-    expect run_command("roll out {base} --skip-blank")
-      == CommandResult { exit_code: 1, stderr: "unmask: {message}\n" }
-    expect files_in("out") == before
+    expect_stop("roll out {base} --skip-blank", message)
   })
 }
 
@@ -159,16 +132,17 @@ test "the page keeps a skipped frame's thumbnail but not its link, and all of a 
     _ = run_well("roll all {base}")
     _ = run_well("roll out {base} --skip-blank")
     expect names_in("out") == ["a.png", "b.png", "c.png", "sheet.html"]
-    expect page("out").contains("<dd>+2.00 locked</dd>") and page("out").count("<a href") == 3
+    expect read_page("out").contains("<dd>+2.00 locked</dd>")
+      and read_page("out").count("<a href") == 3
 
     var expected = ""
-    for line in page("all").lines() {
+    for line in read_page("all").lines() {
       is_skipped = line.contains("./d.png")
       expected.add(if is_skipped { (line.cut('>').1 else "").trim_suffix("</a>") } else { line })
       expected.add("\n")
     }
 
-    expect page("out") + "\n"
+    expect read_page("out") + "\n"
       == expected
         .replace("d.tif <mark>blank<", "d.tif <mark>blank skipped<")
         .replace("0 overexposed.", "0 overexposed. Pictures saved: 3.")
@@ -201,10 +175,7 @@ test "a blank frame with a locked value or margin is printed, and is then a pict
 
       """
     expect names_in("out") == ["01.png", "02.png", "03.png", "sheet.html"]
-    expect run_command("rest out") == CommandResult {
-      exit_code: 1,
-      stderr: "unmask: the output folder holds 02.png, which isn't one of this roll's pictures: move it, or use another folder\n",
-    }
+    expect run_command("rest out") == refusal(other_picture_message("02.png"))
   })
 }
 
@@ -260,12 +231,12 @@ test "just the blank frames with no lock are left out, and the other pictures ar
       is_skipped = shot.kind is :clear_film | :fogged and shot.filled is none | some(:note)
       expect saved.get("{at}.png") == if is_skipped { none } else { all.get("{at}.png") }
       expect sheet.lines()[at + 1].contains("blank skipped") == is_skipped
-      expect page("out").contains("{at}.tif <mark>blank skipped<") == is_skipped
-      expect page("out").contains("./{at}.png") == not is_skipped
+      expect read_page("out").contains("{at}.tif <mark>blank skipped<") == is_skipped
+      expect read_page("out").contains("./{at}.png") == not is_skipped
     }
 
     count = "{shots.count(shot => shot.kind is :overexposed)} overexposed. Pictures saved: {saved.size - 1}."
-    expect sheet.contains(count) and page("out").contains(count)
+    expect sheet.contains(count) and read_page("out").contains(count)
   })
 }
 
@@ -278,9 +249,6 @@ fn with_printed_pair(scene: fn()) {
     scene()
   })
 }
-
-// A run on two scans takes fewer file operations than this.
-const max_operations = 140
 
 test "a run that's killed leaves no false sheet, and no draft once the next has skipped"
     with scenarios {
@@ -308,7 +276,7 @@ test "a blank scan that's replaced by a picture stops the run, unless it's been 
     with scenarios {
   operation = each(1..=max_operations)
   with_printed_pair(() => {
-    old_page = page("out")
+    old_page = read_page("out")
     (run, was_untouched) = sim.pause_at_file_operation(
       operation,
       1s,
