@@ -2,28 +2,9 @@
 import server/scenarios { CommandResult, run_command, write_file }
 import ./color { Color }
 import ./machine { with_machine }
-import ./preview { cell_of }
-import ./tiff_writer { Format }
+import ./row_scans { blank_scan, one_row_scan, orange }
 
-const film_base: Color = [24_576, 12_288, 6_144]
-const shadow: Color = [12_288, 6_144, 3_072]
-const midtone: Color = [6_144, 3_072, 1_536]
-const highlight: Color = [3_072, 1_536, 768]
 const sun: Color = [96, 48, 24]
-
-// A scan of one row, which has this many pixels of each color in turn.
-fn scan_of(runs: [(Int, Color)]) -> List<u8> {
-  pixels = runs.flat_map(((count, color)) => List.filled(count, color))
-  Format {}.file(pixels.size, pixels.flat_map(pixel => cell_of(pixel).list()))
-}
-
-// A subject of this width on an even ground, between two clear strips.
-fn picture(ground: Color, subject: Color, width: Int = 32) -> List<u8> {
-  side = 112 - width / 2
-  scan_of([(16, film_base), (side, ground), (width, subject), (side, ground), (16, film_base)])
-}
-
-fn ordinary() -> List<u8> { picture(shadow, highlight) }
 
 fn with_scans(scans: [List<u8>], scene: fn()) {
   with_machine(() => {
@@ -35,8 +16,9 @@ fn with_scans(scans: [List<u8>], scene: fn()) {
 const neutral_balance = "Base 24576 12288 6144, contrast 0.50 0.50 0.50 (red, green, blue).\n"
 
 test "the sun darkens a frame only a little, unless a lock says more" with scenarios {
-  (lit, dim) = (picture(midtone, sun, width: 8), picture(shadow, sun, width: 24))
-  with_scans([ordinary(), lit, ordinary(), dim, ordinary()], () => {
+  lit = orange.subject_scan(orange.midtone, sun, width: 8)
+  dim = orange.subject_scan(orange.shadow, sun, width: 24)
+  with_scans([orange.good_scan(), lit, orange.good_scan(), dim, orange.good_scan()], () => {
     expect run_command("roll out") == CommandResult {
       stdout: """
         scan    verdict  exposure  red    green  blue
@@ -68,10 +50,12 @@ test "the sun darkens a frame only a little, unless a lock says more" with scena
   })
 }
 
-fn foliage() -> List<u8> { picture([12_288, 3_072, 3_072], [6_144, 1_536, 1_536]) }
+fn foliage() -> List<u8> {
+  orange.subject_scan([12_288, 3_072, 3_072], [6_144, 1_536, 1_536])
+}
 
 test "foliage doesn't tint a roll's other pictures, though it's most of them" with scenarios {
-  with_scans([ordinary()] + List.filled(4, foliage()) + [ordinary()], () => {
+  with_scans([orange.good_scan()] + List.filled(4, foliage()) + [orange.good_scan()], () => {
     expect run_command("roll out") == CommandResult {
       stdout: """
         scan    verdict  exposure  red    green  blue
@@ -90,7 +74,7 @@ test "foliage doesn't tint a roll's other pictures, though it's most of them" wi
 }
 
 test "a roll whose pictures are all foliage is balanced on them" with scenarios {
-  with_scans([foliage(), foliage(), scan_of([(256, film_base)])], () => {
+  with_scans([foliage(), foliage(), blank_scan(orange.base)], () => {
     expect run_command("roll out") == CommandResult {
       stdout: """
         scan    verdict  exposure  red    green  blue
@@ -109,9 +93,15 @@ test "a roll whose pictures are all foliage is balanced on them" with scenarios 
 test "where the film ends inside a frame, a warm lamp isn't taken for the base" with scenarios {
   count = each(3, 5)
   lamp: Color = [32_512, 27_648, 22_528]
-  last = scan_of([(16, film_base), (72, shadow), (32, highlight), (72, shadow), (64, lamp)])
+  last = one_row_scan([
+    (16, orange.base),
+    (72, orange.shadow),
+    (32, orange.highlight),
+    (72, orange.shadow),
+    (64, lamp),
+  ])
   rows = List.filled_by(count, at => "0{at + 1}.tif  ok       +0.81     +0.00  +0.00  +0.00\n")
-  with_scans(List.filled(count - 1, ordinary()) + [last], () => {
+  with_scans(List.filled(count - 1, orange.good_scan()) + [last], () => {
     expect run_command("roll out") == CommandResult {
       stdout: """
         scan    verdict  exposure  red    green  blue

@@ -3,15 +3,9 @@ import sim
 import server/scenarios { read_file_bytes, remove_file, run_command, write_file }
 import ./film { Film, scan_file }
 import ./machine { files_in, max_operations, run_well, with_machine }
-import ./preview { Preview, cell_of }
 
 const stock = Film {}
 const options = "--plain --base 36000 14500 8200"
-
-fn tiny_scan(brightness: F64) -> List<u8> {
-  cells = [stock.expose(brightness), stock.expose(8.0 * brightness)].map(cell_of)
-  scan_file(Preview { columns: 2, rows: 1, cells })
-}
 
 fn undisturbed_output(out: Str) -> Map<Text, List<u8>> {
   _ = run_well("roll {out} {options}")
@@ -21,13 +15,13 @@ fn undisturbed_output(out: Str) -> Map<Text, List<u8>> {
 test "whenever a scan is replaced, no run mixes the old one with the new" with scenarios {
   operation = each(1..=max_operations)
   with_machine(() => {
-    write_file("roll/1.tif", tiny_scan(0.5))
+    write_file("roll/1.tif", stock.tiny_scan(0.5, 4.0))
     before = undisturbed_output("before")
     (run, change) = sim.pause_at_file_operation(
       operation,
       1m,
       () => run_command("roll out {options}"),
-      _ => write_file("roll/1.tif", tiny_scan(6.0)),
+      _ => write_file("roll/1.tif", stock.tiny_scan(6.0, 48.0)),
     )
 
     if operation == max_operations { expect change is none }
@@ -50,7 +44,7 @@ test "a scan that's replaced by one too small for its margins stops the run" wit
       operation,
       1m,
       () => run_command("roll out {options}"),
-      _ => write_file("roll/1.tif", tiny_scan(6.0)),
+      _ => write_file("roll/1.tif", stock.tiny_scan(6.0, 48.0)),
     )
 
     if run.exit_code == 0 {
@@ -73,8 +67,8 @@ fn Edit.make(self) {
     :add_lock => lock_exposure("roll/LOCKS.CSV", "2.tif", 2)
     :change_lock => lock_exposure("roll/locks.csv", "1.tif", 2)
     :remove_lock => remove_file("roll/locks.csv")
-    :add_scan => write_file("roll/3.tif", tiny_scan(6.0))
-    :replace_scan => write_file("roll/2.tif", tiny_scan(6.0))
+    :add_scan => write_file("roll/3.tif", stock.tiny_scan(6.0, 48.0))
+    :replace_scan => write_file("roll/2.tif", stock.tiny_scan(6.0, 48.0))
     :remove_scan => remove_file("roll/2.tif")
   }
 }
@@ -83,7 +77,7 @@ test "a run that follows an edit has the last word, whenever an earlier one ends
   operation = each(1..=max_operations)
   roll_edit = each(Edit.all)
   with_machine(() => {
-    for name in ["1", "2"] { write_file("roll/{name}.tif", tiny_scan(0.5)) }
+    for name in ["1", "2"] { write_file("roll/{name}.tif", stock.tiny_scan(0.5, 4.0)) }
     lock_exposure("roll/locks.csv", "1.tif", -1)
     (earlier, later) = sim.pause_at_file_operation(
       operation,
@@ -102,7 +96,7 @@ test "a run that follows an edit has the last word, whenever an earlier one ends
       expect run.exit_code == 1 and run.stderr.contains("the output folder holds 2.png")
 
       // Its work stays, though a pause this long may have timed out one of its saves.
-      write_file("roll/2.tif", tiny_scan(0.5))
+      write_file("roll/2.tif", stock.tiny_scan(0.5, 4.0))
       if earlier.exit_code == 0 { expect files_in("out") == undisturbed_output("before") }
     } else {
       expect run.exit_code == 0 and files_in("out") == undisturbed_output("after")

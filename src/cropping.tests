@@ -5,8 +5,7 @@ import ./color { Color }
 import ./film { Film, scan_file }
 import ./machine { first_thumbnail, read_page, read_picture, refusal, run_well, with_machine }
 import ./png_reader { Picture }
-import ./preview { cell_of }
-import ./tiff_writer { Format }
+import ./row_scans { pale, row_of, scan_of_rows }
 
 const heading = "scan,exposure,red,green,blue"
 
@@ -124,25 +123,23 @@ test "a bad margin, or margins that leave no pixel, change nothing" with scenari
   })
 }
 
-const base: Color = [30_840, 24_672, 18_504]
-const shadow: Color = [15_420, 12_336, 9_252]
-const highlight: Color = [3_855, 3_084, 2_313]
 const holder: Color = [32, 32, 32]
 const bare_light: Color = [32_382, 32_382, 32_382]
 
-fn runs(parts: [(Int, Color)]) -> List<Color> {
-  parts.flat_map(((count, color)) => List.filled(count, color))
-}
-
 fn write_scan(name: Str, rows: [List<Color>], orientation: Int = 1) {
-  samples = rows.flatten().flat_map(pixel => cell_of(pixel).list())
-  write_file("roll/{name}.tif", Format {}.file(rows[0].size, samples, [(274, orientation)]))
+  write_file("roll/{name}.tif", scan_of_rows(rows, orientation))
 }
 
 // A row with a highlight at its center, and these colors at its ends.
 fn row_between(width: Int, left: (Int, Color), right: (Int, Color)) -> List<Color> {
   half = width / 2 - 16
-  runs([left, (half - left.0, shadow), (32, highlight), (half - right.0, shadow), right])
+  row_of([
+    left,
+    (half - left.0, pale.shadow),
+    (32, pale.highlight),
+    (half - right.0, pale.shadow),
+    right,
+  ])
 }
 
 fn expect_sheet(arguments: Str, table: Str, counts: Str) {
@@ -151,11 +148,23 @@ fn expect_sheet(arguments: Str, table: Str, counts: Str) {
 }
 
 test "--crop cuts clear film, the holder and sprocket holes" with scenarios {
-  film_edge = runs([(76, base), (4, holder)])
-  even = runs([(12, base), (64, shadow), (4, holder)])
-  lit = runs([(12, base), (20, shadow), (16, highlight), (28, shadow), (4, holder)])
-  holes =
-    List.filled_by(80, x => if x >= 76 { holder } else if x % 16 < 8 { bare_light } else { base })
+  film_edge = row_of([(76, pale.base), (4, holder)])
+  even = row_of([(12, pale.base), (64, pale.shadow), (4, holder)])
+  lit = row_of([
+    (12, pale.base),
+    (20, pale.shadow),
+    (16, pale.highlight),
+    (28, pale.shadow),
+    (4, holder),
+  ])
+  holes = List.filled_by(80, x => if x >= 76 {
+    holder
+  } else if x % 16 < 8 {
+    bare_light
+  } else {
+    pale.base
+  })
+
   bands = [(4, film_edge), (20, even), (16, lit), (16, even), (4, film_edge), (4, holes)]
   with_machine(() => {
     write_scan("01", bands.flat_map(((count, row)) => List.filled(count, row)))
@@ -179,8 +188,8 @@ test "scans of different sizes keep their own margins, by the base that's given"
       row_between(256, (12, [24_672, 19_738, 14_848]), (20, [24_671, 19_738, 14_848])),
     ])
     write_scan("02", [row_between(512, (12, [309, 32, 32]), (20, [308, 32, 32]))])
-    write_scan("03", List.filled(2, row_between(64, (12, base), (12, base))))
-    write_scan("04", List.filled(2, List.filled(256, base)))
+    write_scan("03", List.filled(2, row_between(64, (12, pale.base), (12, pale.base))))
+    write_scan("04", List.filled(2, List.filled(256, pale.base)))
     table = """
       scan    verdict  exposure  red    green  blue   left  top  right  bottom
       01.tif  ok       +0.81     +0.00  +0.00  +0.00  20    0    0      0
@@ -195,7 +204,7 @@ test "scans of different sizes keep their own margins, by the base that's given"
 
 test "a roll that's all blank isn't cropped" with scenarios {
   with_machine(() => {
-    write_scan("01", [List.filled(256, base)])
+    write_scan("01", [List.filled(256, pale.base)])
     expect run_well("roll out --crop").contains("+0.00  0     0    0      0\n")
     expect read_picture("out/01.png").width == 256
   })
@@ -204,11 +213,11 @@ test "a roll that's all blank isn't cropped" with scenarios {
 // Frames 04 to 06 have a black sky at one end or both, and 07 is blank.
 fn write_night_roll() {
   for at, (left, right) in [(12, 20), (16, 16), (20, 20), (48, 16), (8, 60), (60, 60)] {
-    write_scan("0{at + 1}", [row_between(256, (left, base), (right, base))])
+    write_scan("0{at + 1}", [row_between(256, (left, pale.base), (right, pale.base))])
   }
 
-  write_scan("07", [List.filled(256, base)])
-  write_scan("08", [row_between(256, (4, base), (16, base))])
+  write_scan("07", [List.filled(256, pale.base)])
+  write_scan("08", [row_between(256, (4, pale.base), (16, pale.base))])
 }
 
 test "night scenes and blank frames get the roll's usual margins" with scenarios {
@@ -282,10 +291,10 @@ test "a lock can leave no pixel beside an automatic margin, or be negative" with
 test "turned scans are compared as they're stored, and named as they're shown" with scenarios {
   with_machine(() => {
     for at, orientation in [6, 2, 8] {
-      write_scan("0{at + 1}", [row_between(256, (12, base), (20, base))], orientation)
+      write_scan("0{at + 1}", [row_between(256, (12, pale.base), (20, pale.base))], orientation)
     }
 
-    write_scan("04", [List.filled(256, base)], orientation: 3)
+    write_scan("04", [List.filled(256, pale.base)], orientation: 3)
     write_file("roll/locks.csv", "{heading},top\n03.tif,,,,,7\n")
     table = """
       scan    verdict  exposure  red    green  blue   left        top        right       bottom
@@ -302,13 +311,14 @@ test "turned scans are compared as they're stored, and named as they're shown" w
 test "blank frames and the frames' order change no cropped picture" (seed: u8) with scenarios {
   var rng = random.new(seed), places: List<Int> = [0, 1, 2, 3, 4, 5]
   rng.shuffle(edit places)
-  rows = places.map(_ => row_between(256, (8 + rng.below(30), base), (rng.below(30), base)))
+  rows =
+    places.map(_ => row_between(256, (8 + rng.below(30), pale.base), (rng.below(30), pale.base)))
   with_machine(() => {
     for at, row in rows { write_scan("{at}", [row]) }
     _ = run_well("roll first --crop")
     for at, row in rows { write_scan("{places[at]}", [row]) }
     for name in ["0b", "9"] {
-      write_scan(name, [List.filled(256, [base, shadow, holder][rng.below(3)])])
+      write_scan(name, [List.filled(256, [pale.base, pale.shadow, holder][rng.below(3)])])
     }
 
     _ = run_well("roll second --crop")

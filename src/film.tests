@@ -52,3 +52,8 @@ pub fn scan_file(
 
   format.file(4 * preview.columns, samples, overrides)
 }
+
+// A scan of just two cells, which is quick to print at every step of a run.
+pub fn Film.tiny_scan(self, dark: F64, light: F64) -> List<u8> {
+  scan_file(Preview { columns: 2, rows: 1, cells: [@expose(dark), @expose(light)].map(cell_of) })
+}

@@ -3,7 +3,7 @@ import random
 import server/scenarios { check_concurrent, read_file, read_file_bytes, run_command, write_file }
 import ./film { Film, scan_file }
 import ./machine { first_thumbnail, read_page, read_picture, refusal, run_well, with_machine }
-import ./preview { Preview, cell_of }
+import ./row_scans { one_row_scan }
 import ./tiff_writer { Format }
 
 const stock = Film {}
@@ -72,8 +72,7 @@ test "reordering the frames changes no pixel" (seed: u8) with scenarios {
 
 test "a row that's longer than a PNG's block is printed alike all the way across" with scenarios {
   with_machine(() => {
-    pixels = List.filled(22_000, cell_of(stock.expose(1.0)))
-    write_file("roll/1.tif", Format {}.file(pixels.size, pixels.flat_map(pixel => pixel.list())))
+    write_file("roll/1.tif", one_row_scan([(22_000, stock.expose(1.0))]))
     write_file("roll/2.tif", scan_file(stock.frame(0.0)))
     _ = run_well("roll out")
     wide = read_picture("out/1.png")
@@ -243,9 +242,7 @@ test "a roll needs scans, each with a name of its own" with scenarios {
 test "two runs into one folder act as if one ran after the other" with scenarios {
   set_time_limit(120s)
   with_machine(() => {
-    cells = [stock.expose(0.5), stock.expose(4.0)].map(cell_of)
-    tiny = scan_file(Preview { columns: 2, rows: 1, cells })
-    for name in ["1", "2"] { write_file("roll/{name}.tif", tiny) }
+    for name in ["1", "2"] { write_file("roll/{name}.tif", stock.tiny_scan(0.5, 4.0)) }
     check_concurrent("roll out --base 36000 14500 8200", "roll out --base 20000 9000 5000")
   })
 }

@@ -1,30 +1,17 @@
 // These tests run the real main on mistakes that have to stop it, and on near misses that mustn't.
 import sim
 import server/scenarios { CommandResult, read_file, run_command, write_file }
-import ./color { Color, Light, per_channel }
+import ./color { Light, per_channel }
 import ./machine {
   expect_stop, files_in, is_folder, max_operations, names_in, other_picture_message, read_page,
   read_picture, refusal, with_machine,
 }
-import ./preview { cell_of }
+import ./row_scans { one_row_scan, orange }
 import ./tiff_writer { Format }
-
-const film_base: Color = [24_576, 12_288, 6_144]
-const shadow: Color = [12_288, 6_144, 3_072]
-const highlight: Color = [3_072, 1_536, 768]
-
-fn one_row(pixels: [Color]) -> List<u8> {
-  Format {}.file(pixels.size, pixels.flat_map(pixel => cell_of(pixel).list()))
-}
-
-// A picture with an even shadow, beside a border of this color.
-fn scan_with(border: Color) -> List<u8> {
-  one_row(List.filled(12, border) + List.filled(16, shadow) + List.filled(20, highlight))
-}
 
 fn with_one_scan(scene: fn()) {
   with_machine(() => {
-    write_file("roll/01.tif", scan_with(film_base))
+    write_file("roll/01.tif", orange.bordered_scan(orange.base))
     scene()
   })
 }
@@ -82,7 +69,7 @@ test "any visible PNG stops the run, unless it has exactly a picture's name" wit
 test "of two rolls that are printed into one folder at once, one stops" with scenarios {
   operation = each(1..=max_operations)
   with_one_scan(() => {
-    write_file("other/02.tif", scan_with(film_base))
+    write_file("other/02.tif", orange.bordered_scan(orange.base))
     (first, meanwhile) = sim.pause_at_file_operation(
       operation,
       1s,  // This is time for a whole run, and too little for a paused listing to give up.
@@ -100,7 +87,7 @@ test "of two rolls that are printed into one folder at once, one stops" with sce
 }
 
 // The same picture with no border, so that its shadow passes for a strip.
-fn cropped_scan() -> List<u8> { scan_with(shadow) }
+fn cropped_scan() -> List<u8> { orange.bordered_scan(orange.shadow) }
 
 fn disputed(scan: Str, samples: Str) -> Text {
   "{scan} has a much clearer strip than the roll's base: if that's the film, pass --base {samples}"
@@ -108,7 +95,7 @@ fn disputed(scan: Str, samples: Str) -> Text {
 
 test "shadows that outvote a real strip stop the run, until --base settles it" with scenarios {
   with_one_scan(() => {
-    write_file("roll/02.tif", scan_with(film_base))
+    write_file("roll/02.tif", orange.bordered_scan(orange.base))
     for name in ["01", "03", "04"] { write_file("roll/{name}.tif", cropped_scan()) }
     expect_stop("roll out", disputed("02.tif", "24576 12288 6144"))
     expect run_command("roll out --base 24576 12288 6144") == CommandResult {
@@ -130,9 +117,12 @@ test "shadows that outvote a real strip stop the run, until --base settles it" w
 test "a slightly clearer strip doesn't stop the run, nor a much clearer blank frame"
     with scenarios {
   with_one_scan(() => {
-    write_file("roll/01.tif", scan_with([27_648, 13_824, 6_912]))
-    for name in ["02", "03", "04"] { write_file("roll/{name}.tif", scan_with(film_base)) }
-    write_file("roll/05.tif", one_row(List.filled<Color>(48, [32_512, 20_480, 12_288])))
+    write_file("roll/01.tif", orange.bordered_scan([27_648, 13_824, 6_912]))
+    for name in ["02", "03", "04"] {
+      write_file("roll/{name}.tif", orange.bordered_scan(orange.base))
+    }
+
+    write_file("roll/05.tif", one_row_scan([(48, [32_512, 20_480, 12_288])]))
     expect run_command("roll out") == CommandResult {
       stdout: """
         scan    verdict  exposure  red    green  blue
@@ -155,13 +145,16 @@ type Gain = Int where 64 <= it <= 128
 
 // Runs a roll of eight, whose scans 03 and 06 have borders with these gains.
 fn expect_clearest_is_offered(gains: [[Gain; 3]; 2]) {
-  borders = gains.map(gain => per_channel<Light>(at => film_base[at] * gain[at] / 64))
+  borders = gains.map(gain => per_channel<Light>(at => orange.base[at] * gain[at] / 64))
   products = gains.map(gain => gain[0] * gain[1] * gain[2])
   clearest = if products[1] > products[0] { 1 } else { 0 }
   names = ["03.tif", "06.tif"]
   with_one_scan(() => {
-    for number in 2..=8 { write_file("roll/0{number}.tif", scan_with(film_base)) }
-    for at, border in borders { write_file("roll/{names[at]}", scan_with(border)) }
+    for number in 2..=8 {
+      write_file("roll/0{number}.tif", orange.bordered_scan(orange.base))
+    }
+
+    for at, border in borders { write_file("roll/{names[at]}", orange.bordered_scan(border)) }
 
     // A density of 0.1 in each of three layers is a product of 64^3 * 10^0.3, or 523,046.04.
     if products[clearest] > 523_046 {
@@ -232,7 +225,10 @@ test "beside no locks.csv, a file stops the run exactly if it's named like one" 
 
 test "every misnamed file is named, and no scan, picture or folder is one" with scenarios {
   with_one_scan(() => {
-    for name in ["lock.tif", "Locks 2.TIFF"] { write_file("roll/{name}", scan_with(film_base)) }
+    for name in ["lock.tif", "Locks 2.TIFF"] {
+      write_file("roll/{name}", orange.bordered_scan(orange.base))
+    }
+
     for name in ["lock.png", "lock 17/order.txt"] { write_file("roll/{name}", "") }
     expect run_command("roll out").exit_code == 0
     for name in ["lock.csv", "locks.tif.txt"] { write_file("roll/{name}", corrections) }
@@ -241,7 +237,7 @@ test "every misnamed file is named, and no scan, picture or folder is one" with 
 }
 
 test "a second frame in a scan stops the run, even behind an infrared image" with scenarios {
-  var file = scan_with(film_base)
+  var file = orange.bordered_scan(orange.base)
   for channels in [1, 3] { _ = Format {}.add_image(edit file, 48, 1, channels) }
   with_one_scan(() => {
     write_file("roll/02.tif", file)
@@ -255,7 +251,7 @@ test "a second frame in a scan stops the run, even behind an infrared image" wit
 
 test "a later thumbnail and infrared are skipped, and so is locks.xlsx by locks.csv"
     with scenarios {
-  var file = scan_with(film_base)
+  var file = orange.bordered_scan(orange.base)
   _ = Format {}.add_image(edit file, 12, 1, channels: 3)
   _ = Format {}.add_image(edit file, 48, 1, channels: 1)
   with_one_scan(() => {

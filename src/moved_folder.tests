@@ -3,28 +3,19 @@ import file_details
 import io
 import sim
 import server/scenarios { run_command, write_file }
-import ./film { Film, scan_file }
+import ./film { Film }
 import ./machine { files_in, max_operations, run_well, with_machine }
-import ./preview { Preview, cell_of }
 
 const stock = Film {}
 const options = "--plain --skip-blank --base 36000 14500 8200"
-
-fn tiny_scan(dark: F64, light: F64) -> List<u8> {
-  scan_file(Preview {
-    columns: 2,
-    rows: 1,
-    cells: [stock.expose(dark), stock.expose(light)].map(cell_of),
-  })
-}
 
 // Both rolls have the same names. The first would replace one of the second's pictures, and remove
 // the other.
 fn with_two_rolls(scene: fn()) {
   with_machine(() => {
-    write_file("first/1.tif", tiny_scan(0.5, 4.0))
-    write_file("first/2.tif", tiny_scan(0.0, 0.0))
-    for name in ["1", "2"] { write_file("second/{name}.tif", tiny_scan(1.0, 2.0)) }
+    write_file("first/1.tif", stock.tiny_scan(0.5, 4.0))
+    write_file("first/2.tif", stock.tiny_scan(0.0, 0.0))
+    for name in ["1", "2"] { write_file("second/{name}.tif", stock.tiny_scan(1.0, 2.0)) }
     _ = run_well("first alone {options}")
     scene()
   })

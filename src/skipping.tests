@@ -1,42 +1,27 @@
 // These tests run the real main with --skip-blank.
 import sim
 import server/scenarios { check_concurrent, main_host, read_file, run_command, write_file }
-import ./color { Color }
 import ./machine {
   expect_stop, files_in, max_operations, names_in, other_picture_message, read_page, refusal,
   run_well, with_machine,
 }
-import ./preview { cell_of }
-import ./tiff_writer { Format }
+import ./row_scans { blank_scan, one_row_scan, orange, pale }
 
-const clear: Color = [30_840, 24_672, 18_504]
-const shadow: Color = [15_420, 12_336, 9_252]
-const midtone: Color = [7_710, 6_168, 4_626]
-const dense: Color = [3_855, 3_084, 2_313]
-const base = "--base 30840 24672 18504"
+const base_option = "--base 30840 24672 18504"
 
-fn one_row(pixels: [Color]) -> List<u8> {
-  Format {}.file(pixels.size, pixels.flat_map(pixel => cell_of(pixel).list()))
-}
-
-fn picture_scan(subject: Color) -> List<u8> {
-  side = List.filled(16, clear) + List.filled(96, shadow)
-  one_row(side + List.filled(32, subject) + side.reversed())
-}
-
-fn blank_scan(color: Color) -> List<u8> { one_row(List.filled(256, color)) }
+fn thin_scan() -> List<u8> { pale.subject_scan(pale.shadow, pale.midtone) }
 
 // The folder `roll` has a good frame, a clear one, a thin one and a fogged one. The folder `rest`
 // has just the two pictures.
 fn with_roll(scene: fn()) {
   with_machine(() => {
     for folder in ["roll", "rest"] {
-      write_file("{folder}/a.tif", picture_scan(dense))
-      write_file("{folder}/c.tif", picture_scan(midtone))
+      write_file("{folder}/a.tif", pale.good_scan())
+      write_file("{folder}/c.tif", thin_scan())
     }
 
-    write_file("roll/b.tif", blank_scan(clear))
-    write_file("roll/d.tif", blank_scan(dense))
+    write_file("roll/b.tif", blank_scan(pale.base))
+    write_file("roll/d.tif", blank_scan(pale.highlight))
     scene()
   })
 }
@@ -53,7 +38,7 @@ test "blank frames get no picture, and lose the one from an earlier run" with sc
     """
 
   with_roll(() => {
-    expect run_well("roll out {base} --skip-blank") == """
+    expect run_well("roll out {base_option} --skip-blank") == """
       scan   verdict        exposure  red    green  blue
       a.tif  ok             +0.81     +0.00  +0.00  +0.00
       b.tif  blank skipped  +0.00     +0.00  +0.00  +0.00
@@ -64,9 +49,9 @@ test "blank frames get no picture, and lose the one from an earlier run" with sc
       {balance_line}
       """
     expect names_in("out") == ["a.png", "c.png", "sheet.html"]
-    expect run_well("rest out {base}") == "{rest_sheet}\n{balance_line}"
+    expect run_well("rest out {base_option}") == "{rest_sheet}\n{balance_line}"
 
-    expect run_well("roll out {base}") == """
+    expect run_well("roll out {base_option}") == """
       scan   verdict  exposure  red    green  blue
       a.tif  ok       +0.81     +0.00  +0.00  +0.00
       b.tif  blank    +0.00     +0.00  +0.00  +0.00
@@ -78,7 +63,7 @@ test "blank frames get no picture, and lose the one from an earlier run" with sc
       """
     expect names_in("out") == ["a.png", "b.png", "c.png", "d.png", "sheet.html"]
 
-    expect run_well("roll out {base} --skip-blank --crop") == """
+    expect run_well("roll out {base_option} --skip-blank --crop") == """
       scan   verdict        exposure  red    green  blue   left        top        right       bottom
       a.tif  ok             +0.81     +0.00  +0.00  +0.00  24          0          24          0
       b.tif  blank skipped  +0.00     +0.00  +0.00  +0.00  24 guessed  0 guessed  24 guessed  0 guessed
@@ -89,15 +74,15 @@ test "blank frames get no picture, and lose the one from an earlier run" with sc
       {balance_line}
       """
     expect names_in("out") == ["a.png", "c.png", "sheet.html"]
-    expect run_well("rest out {base} --skip-blank")
+    expect run_well("rest out {base_option} --skip-blank")
       == "{rest_sheet} Pictures saved: 2.\n{balance_line}"
   })
 }
 
 test "a roll that's all blank saves only its sheet" with scenarios {
   with_machine(() => {
-    write_file("roll/a.tif", blank_scan(clear))
-    write_file("roll/b.tif", blank_scan(dense))
+    write_file("roll/a.tif", blank_scan(pale.base))
+    write_file("roll/b.tif", blank_scan(pale.highlight))
     expect run_well("roll out --skip-blank") == """
       scan   verdict        exposure  red    green  blue
       a.tif  blank skipped  +0.00     +0.00  +0.00  +0.00
@@ -115,13 +100,13 @@ test "another roll's picture or a damaged blank scan stops the run, and nothing 
     with scenarios {
   (path, contents, message) = each<(Text, List<u8>, Text)>(
     ("out/z.png", copy "another roll\n".bytes, other_picture_message("z.png")),
-    ("roll/b.tif", copy blank_scan(clear)[..1000], "b.tif: the file is cut short"),
+    ("roll/b.tif", copy blank_scan(pale.base)[..1000], "b.tif: the file is cut short"),
   )
 
   with_roll(() => {
-    _ = run_well("roll out {base}")
+    _ = run_well("roll out {base_option}")
     write_file(path, contents)
-    expect_stop("roll out {base} --skip-blank", message)
+    expect_stop("roll out {base_option} --skip-blank", message)
   })
 }
 
@@ -129,8 +114,8 @@ test "the page keeps a skipped frame's thumbnail but not its link, and all of a 
     with scenarios {
   with_roll(() => {
     write_file("roll/locks.csv", "scan,exposure,red,green,blue,left\nb.tif,2,,,,8\n")
-    _ = run_well("roll all {base}")
-    _ = run_well("roll out {base} --skip-blank")
+    _ = run_well("roll all {base_option}")
+    _ = run_well("roll out {base_option} --skip-blank")
     expect names_in("out") == ["a.png", "b.png", "c.png", "sheet.html"]
     expect read_page("out").contains("<dd>+2.00 locked</dd>")
       and read_page("out").count("<a href") == 3
@@ -152,12 +137,9 @@ test "the page keeps a skipped frame's thumbnail but not its link, and all of a 
 test "a blank frame with a locked value or margin is printed, and is then a picture like any other"
     with scenarios {
   with_machine(() => {
-    film_base: Color = [24_576, 12_288, 6_144]
-    side = List.filled(16, film_base) + List.filled<Color>(96, [12_288, 6_144, 3_072])
-    picture = one_row(side + List.filled<Color>(32, [3_072, 1_536, 768]) + side.reversed())
-    for folder in ["roll", "rest"] { write_file("{folder}/01.tif", picture) }
-    for number in 2..=5 { write_file("roll/0{number}.tif", blank_scan(film_base)) }
-    write_file("rest/03.tif", blank_scan(film_base))
+    for folder in ["roll", "rest"] { write_file("{folder}/01.tif", orange.good_scan()) }
+    for number in 2..=5 { write_file("roll/0{number}.tif", blank_scan(orange.base)) }
+    write_file("rest/03.tif", blank_scan(orange.base))
     write_file(
       "roll/locks.csv",
       "scan,exposure,red,green,blue,left\n02.tif,1,,,,\n03.tif,,,,,0\n04.tif,,,,,\n",
@@ -183,12 +165,11 @@ type Kind = good | thin | overexposed | clear_film | fogged
 
 fn Kind.scan(self) -> List<u8> {
   match self {
-    :good => picture_scan(dense)
-    :thin => picture_scan(midtone)
-    :overexposed =>
-      one_row(List.filled<Color>(128, [900, 700, 500]) + List.filled<Color>(128, [90, 70, 50]))
-    :clear_film => blank_scan(clear)
-    :fogged => blank_scan(dense)
+    :good => pale.good_scan()
+    :thin => thin_scan()
+    :overexposed => one_row_scan([(128, [900, 700, 500]), (128, [90, 70, 50])])
+    :clear_film => blank_scan(pale.base)
+    :fogged => blank_scan(pale.highlight)
   }
 }
 
@@ -215,8 +196,11 @@ test "just the blank frames with no lock are left out, and the other pictures ar
   crops: Bool,
   is_plain: Bool,
 ) with scenarios {
-  options =
-    [base, if crops { "--crop" } else { "" }, if is_plain { "--plain" } else { "" }].join(" ")
+  options = [
+    base_option,
+    if crops { "--crop" } else { "" },
+    if is_plain { "--plain" } else { "" },
+  ].join(" ")
   with_machine(() => {
     for at, shot in shots {
       write_file("roll/{at}.tif", shot.kind.scan())
@@ -243,9 +227,9 @@ test "just the blank frames with no lock are left out, and the other pictures ar
 // The folder `roll` has a good frame and a blank one, and `out` has both of their pictures.
 fn with_printed_pair(scene: fn()) {
   with_machine(() => {
-    write_file("roll/a.tif", picture_scan(dense))
-    write_file("roll/b.tif", blank_scan(clear))
-    _ = run_well("roll out {base}")
+    write_file("roll/a.tif", pale.good_scan())
+    write_file("roll/b.tif", blank_scan(pale.base))
+    _ = run_well("roll out {base_option}")
     scene()
   })
 }
@@ -258,7 +242,7 @@ test "a run that's killed leaves no false sheet, and no draft once the next has 
     (_, killed) = sim.pause_at_file_operation(
       operation,
       1s,
-      () => run_command("roll out {base} {option}"),
+      () => run_command("roll out {base_option} {option}"),
       _ => main_host().kill(),
     )
 
@@ -267,7 +251,7 @@ test "a run that's killed leaves no false sheet, and no draft once the next has 
       expect left.contains("blank skipped") == not files_in("out").has("b.png")
     }
 
-    _ = run_well("roll out {base} --skip-blank")
+    _ = run_well("roll out {base_option} --skip-blank")
     expect names_in("out") == ["a.png", "sheet.html"]
   })
 }
@@ -280,9 +264,9 @@ test "a blank scan that's replaced by a picture stops the run, unless it's been 
     (run, was_untouched) = sim.pause_at_file_operation(
       operation,
       1s,
-      () => run_command("roll out {base} --skip-blank"),
+      () => run_command("roll out {base_option} --skip-blank"),
       _ => {
-        write_file("roll/b.tif", picture_scan(dense))
+        write_file("roll/b.tif", pale.good_scan())
         read_file("out/sheet.html") == old_page
       },
     )
@@ -301,5 +285,7 @@ test "a blank scan that's replaced by a picture stops the run, unless it's been 
 test "runs with and without the option act as if one ran after the other" with scenarios {
   set_time_limit(120s)
   (first, second) = each(("--skip-blank", ""), ("", "--skip-blank"))
-  with_printed_pair(() => check_concurrent("roll out {base} {first}", "roll out {base} {second}"))
+  with_printed_pair(
+    () => check_concurrent("roll out {base_option} {first}", "roll out {base_option} {second}")
+  )
 }
