@@ -143,8 +143,8 @@ fn row_between(width: Int, left: (Int, Color), right: (Int, Color)) -> List<Colo
 }
 
 fn expect_sheet(arguments: Str, table: Str, counts: Str) {
-  balance = "Base 30840 24672 18504, contrast 0.50 0.50 0.50 (red, green, blue)."
-  expect run_well(arguments) == "{table}\n\n{counts}, 0 thin, 0 overexposed.\n{balance}\n"
+  expect run_well(arguments)
+    == "{table}\n\n{counts}, 0 thin, 0 overexposed.\n{pale.neutral_balance()}"
 }
 
 test "--crop cuts clear film, the holder and sprocket holes" with scenarios {

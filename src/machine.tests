@@ -1,6 +1,8 @@
 // Helpers for the tests that run the real main on a simulated machine.
 import codec
-import server/scenarios { CommandResult, main_host, read_file, read_file_bytes, run_command }
+import server/scenarios {
+  CommandResult, main_host, read_file, read_file_bytes, run_command, write_file,
+}
 import ./main
 import ./png_reader { Picture }
 
@@ -8,6 +10,14 @@ import ./png_reader { Picture }
 pub const max_operations = 140
 
 pub fn with_machine(scene: fn()) { scenarios.run(main.main, autostart: false, () => scene()) }
+
+// Runs a scene on a machine whose folder `roll` has these scans, as 01.tif, 02.tif and so on.
+pub fn with_scans(scans: [List<u8>], scene: fn()) {
+  with_machine(() => {
+    for at, scan in scans { write_file("roll/0{at + 1}.tif", scan) }
+    scene()
+  })
+}
 
 // Runs a command that has to succeed, and returns the sheet's text.
 pub fn run_well(arguments: Str) -> Text {

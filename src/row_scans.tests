@@ -45,3 +45,8 @@ pub fn Palette.good_scan(self) -> List<u8> { @subject_scan(@shadow, @highlight) 
 pub fn Palette.bordered_scan(self, border: Color) -> List<u8> {
   one_row_scan([(12, border), (16, @shadow), (20, @highlight)])
 }
+
+// The sheet's last line, for a roll of this film's good scans.
+pub fn Palette.neutral_balance(self) -> Text {
+  "Base {@base[0]} {@base[1]} {@base[2]}, contrast 0.50 0.50 0.50 (red, green, blue).\n"
+}

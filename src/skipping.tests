@@ -26,8 +26,6 @@ fn with_roll(scene: fn()) {
   })
 }
 
-const balance_line = "Base 30840 24672 18504, contrast 0.50 0.50 0.50 (red, green, blue).\n"
-
 test "blank frames get no picture, and lose the one from an earlier run" with scenarios {
   rest_sheet = """
     scan   verdict  exposure  red    green  blue
@@ -46,10 +44,10 @@ test "blank frames get no picture, and lose the one from an earlier run" with sc
       d.tif  blank skipped  +0.00     +0.00  +0.00  +0.00
 
       4 frames: 1 ok, 2 blank, 1 thin, 0 overexposed. Pictures saved: 2.
-      {balance_line}
+      {pale.neutral_balance()}
       """
     expect names_in("out") == ["a.png", "c.png", "sheet.html"]
-    expect run_well("rest out {base_option}") == "{rest_sheet}\n{balance_line}"
+    expect run_well("rest out {base_option}") == "{rest_sheet}\n{pale.neutral_balance()}"
 
     expect run_well("roll out {base_option}") == """
       scan   verdict  exposure  red    green  blue
@@ -59,7 +57,7 @@ test "blank frames get no picture, and lose the one from an earlier run" with sc
       d.tif  blank    +0.00     +0.00  +0.00  +0.00
 
       4 frames: 1 ok, 2 blank, 1 thin, 0 overexposed.
-      {balance_line}
+      {pale.neutral_balance()}
       """
     expect names_in("out") == ["a.png", "b.png", "c.png", "d.png", "sheet.html"]
 
@@ -71,11 +69,11 @@ test "blank frames get no picture, and lose the one from an earlier run" with sc
       d.tif  blank skipped  +0.00     +0.00  +0.00  +0.00  24 guessed  0 guessed  24 guessed  0 guessed
 
       4 frames: 1 ok, 2 blank, 1 thin, 0 overexposed. Pictures saved: 2.
-      {balance_line}
+      {pale.neutral_balance()}
       """
     expect names_in("out") == ["a.png", "c.png", "sheet.html"]
     expect run_well("rest out {base_option} --skip-blank")
-      == "{rest_sheet} Pictures saved: 2.\n{balance_line}"
+      == "{rest_sheet} Pictures saved: 2.\n{pale.neutral_balance()}"
   })
 }
 

@@ -1,5 +1,5 @@
 #!/usr/bin/env python3
-"""Runs the built program on the demo roll, with things in it that could mislead its measurements."""
+"""Runs the built program on the demo roll, with the sun, foliage or a lamp's bare light in it."""
 import math
 import os
 import re
