@@ -75,15 +75,13 @@ def scanned(x, y, number, grain):
     return negative([value * 2 ** stops for value in light], grain)
 
 
-def write_tiff(path, width, height, rows, lzw_size=None):
-    """With `lzw_size`, the rows are that many bytes of LZW, with its predictor."""
-    size = lzw_size or 6 * width * height
-    compression, predictor = (5, 2) if lzw_size else (1, 1)
+def write_tiff(path, width, height, rows):
+    size = 6 * width * height
     short, long = 3, 4
     entries = [(256, long, 1, width), (257, long, 1, height), (258, short, 3, 8),
-               (259, short, 1, compression), (262, short, 1, 2), (273, long, 1, 14),
+               (259, short, 1, 1), (262, short, 1, 2), (273, long, 1, 14),
                (277, short, 1, 3), (278, long, 1, height), (279, long, 1, size),
-               (317, short, 1, predictor)]
+               (317, short, 1, 1)]
     with open(path, "wb") as file:
         file.write(struct.pack("<2sHI3H", b"II", 42, 14 + size, 16, 16, 16))
         file.writelines(rows)
