@@ -1,12 +1,13 @@
 // The lamp's bare light is never taken for the film's base.
 import server/scenarios { CommandResult, run_command }
 import ./color { Color }
-import ./machine { with_scans }
-import ./row_scans { one_row_scan, orange }
+import ./machine { expect_stop, with_scans }
+import ./row_scans { blank_scan, one_row_scan, orange }
+
+const lamp: Color = [32_512, 27_648, 22_528]
 
 test "where the film ends inside a frame, a warm lamp isn't taken for the base" with scenarios {
   count = each(3, 5)
-  lamp: Color = [32_512, 27_648, 22_528]
   last = one_row_scan([
     (16, orange.base),
     (72, orange.shadow),
@@ -24,5 +25,23 @@ test "where the film ends inside a frame, a warm lamp isn't taken for the base" 
         {orange.neutral_balance()}
         """,
     }
+  })
+}
+
+test "a roll whose only picture has bare light in its middle needs a real --base" with scenarios {
+  cut_off = one_row_scan([
+    (16, orange.base),
+    (72, orange.shadow),
+    (32, orange.highlight),
+    (40, orange.shadow),
+    (96, lamp),
+  ])
+  with_scans([cut_off, blank_scan(orange.base)], () => {
+    expect_stop(
+      "roll out",
+      "no picture has a clear strip of film beside it: scan a wider border, or pass --base",
+    )
+    run = run_command("roll out --base 0 12288 6144")
+    expect run.exit_code == 2 and run.stdout == "" and run.stderr.contains("--base")
   })
 }

@@ -2,8 +2,11 @@
 import random
 import server/scenarios { check_concurrent, read_file, read_file_bytes, run_command, write_file }
 import ./film { Film, scan_file }
-import ./machine { first_thumbnail, read_page, read_picture, refusal, run_well, with_machine }
-import ./row_scans { one_row_scan }
+import ./machine {
+  expect_stop, first_thumbnail, names_in, read_page, read_picture, refusal, run_well, with_machine,
+  with_scans,
+}
+import ./row_scans { blank_scan, one_row_scan, orange }
 import ./tiff_writer { Format }
 
 const stock = Film {}
@@ -264,5 +267,84 @@ test "the sheet links to each picture, whatever bytes its name has" with scenari
     _ = run_well("roll out --plain")
     page = read_page("out")
     expect page.contains("href=\"./a%{byte.hex(2).upper_ascii()}.png\"")
+  })
+}
+
+// The folder `roll` has a good frame, a thin one, an overexposed one and another good one.
+fn with_each_verdict(scene: fn()) {
+  thin = orange.subject_scan([18_432, 9_216, 4_608], orange.shadow)
+  overexposed = orange.subject_scan([1_536, 768, 383], [768, 383, 127])
+  with_scans([orange.good_scan(), thin, overexposed, orange.good_scan()], () => scene())
+}
+
+test "each frame gets its own exposure, until a lock in any order of columns replaces it"
+    with scenarios {
+  with_each_verdict(() => {
+    expect run_well("roll out") == """
+      scan    verdict      exposure  red    green  blue
+      01.tif  ok           +0.81     +0.00  +0.00  +0.00
+      02.tif  thin         +3.00     +0.00  +0.00  +0.00
+      03.tif  overexposed  -4.21     +0.00  +0.00  +0.00
+      04.tif  ok           +0.81     +0.00  +0.00  +0.00
+
+      4 frames: 2 ok, 0 blank, 1 thin, 1 overexposed.
+      {orange.neutral_balance()}
+      """
+
+    write_file(
+      "roll/locks.csv",
+      """
+        blue,Notes,scan,green,red,exposure,cyan
+        -16,"cool, on purpose",01.tif,,0.25,,
+        ,,,,,,
+        ,,03.tif,0,,16,
+
+        """,
+    )
+    expect run_well("roll out") == """
+      scan    verdict      exposure       red           green         blue
+      01.tif  ok           +0.81          +0.25 locked  +0.00         -16.00 locked
+      02.tif  thin         +3.00          +0.00         +0.00         +0.00
+      03.tif  overexposed  +16.00 locked  +0.00         +0.00 locked  +0.00
+      04.tif  ok           +0.81          +0.00         +0.00         +0.00
+
+      4 frames: 2 ok, 0 blank, 1 thin, 1 overexposed.
+      {orange.neutral_balance()}
+      """
+  })
+}
+
+test "a lock on a missing scan or in an unknown column leaves the old pictures" with scenarios {
+  with_each_verdict(() => {
+    _ = run_well("roll out")
+    write_file("roll/locks.csv", "scan,exposure,red,green,blue\n01.tif,1,,,\n05.tif,1,,,\n")
+    expect_stop("roll out", "locks.csv: the roll has no scan named \"05.tif\"")
+    write_file("roll/locks.csv", "scan,exposure,red,green,blue,cyan\n01.tif,,,,,0.5\n")
+    expect_stop(
+      "roll out",
+      "locks.csv: \"cyan\" isn't exposure, red, green, blue, left, top, right, bottom or note, on line 2",
+    )
+  })
+}
+
+test "the frames are the visible .tif and .tiff files, in the order of their names' text"
+    with scenarios {
+  with_machine(() => {
+    for name in ["1.tif", "10.tif"] { write_file("roll/{name}", orange.good_scan()) }
+    write_file("roll/2.TIFF", blank_scan(orange.base))
+    for name in ["3.dng", "._1.tif"] { write_file("roll/{name}", "not read") }
+    expect run_well("roll {each("out", "out/.")}") == """
+      scan    verdict  exposure  red    green  blue
+      1.tif   ok       +0.81     +0.00  +0.00  +0.00
+      10.tif  ok       +0.81     +0.00  +0.00  +0.00
+      2.TIFF  blank    +0.00     +0.00  +0.00  +0.00
+
+      3 frames: 2 ok, 1 blank, 0 thin, 0 overexposed.
+      {orange.neutral_balance()}
+      """
+    expect names_in("out") == ["1.png", "10.png", "2.png", "sheet.html"]
+
+    write_file("roll/2.tif", orange.good_scan())
+    expect_stop("roll out", "2.TIFF and 2.tif name the same frame")
   })
 }

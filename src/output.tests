@@ -37,6 +37,16 @@ test "a margin that's locked before a run gets its turn stops it" {
   }
 }
 
+test "a scan that's removed before a run gets its turn is reported, and not the lock on it" {
+  for name in ["1", "2"] { save_scan("roll/{name}.tif", 0.0) }
+  io.save("roll/locks.csv", "scan,exposure,red,green,blue\n2.tif,2,,,\n")
+  waiting = Roll.read("roll", none)
+  io.remove("roll/2.tif")
+  expect save(waiting, "roll", "out", :plain) fails Failure {
+    message: "a scan was added or removed during the run",
+  }
+}
+
 test "misnamed locks that are saved before a run gets its turn stop it" {
   save_scan("roll/1.tif", 0.0)
   waiting = Roll.read("roll", none)
