@@ -6,7 +6,7 @@ import ./color { Color, Light }
 import ./failure { Failure }
 import ./locks { Lock }
 import ./output
-import ./roll { Roll }
+import ./roll { Choices, Roll }
 import ./sheet
 import ./large_file
 
@@ -26,13 +26,13 @@ Options is cli.Cli { roll as "ROLL", out as "OUT", base as "--base R G B" }
 claim never uses files except [files.read, io.Folder.open_to_edit, output.save]
 
 claim before output.save(saved, scans, _, _, _) {
-  any Roll.read(folder, _, _, _) returned graded { folder == scans and identical(graded, saved) }
+  any Roll.read(folder, _) returned graded { folder == scans and identical(graded, saved) }
 }
 
 // A picture that the customer is owed is never removed, even under another frame's name.
 claim before large_file.remove(_, name) {
-  any Roll.read(_, _, _, _) returned graded {
-    graded.skips_blank and every frame in graded.frames {
+  any Roll.read(_, _) returned graded {
+    graded.choices.skips_blank and every frame in graded.frames {
       frame.picture_name() != name
         or (frame.grade.verdict is :blank and frame.grade.lock == Lock {})
     }
@@ -41,19 +41,20 @@ claim before large_file.remove(_, name) {
 
 fn run(options: Options) {
   claim before output.save(_, _, _, version, _) { (version == :plain) == options.plain }
-  claim before Roll.read(_, _, finds_margins, _) { finds_margins == options.crop }
-  claim before Roll.read(_, _, _, skips_blank) { skips_blank == options.skip_blank }
-  claim before Roll.read(_, given, _, _) {
+  claim before Roll.read(_, choices) { choices.finds_margins == options.crop }
+  claim before Roll.read(_, choices) { choices.skips_blank == options.skip_blank }
+  claim before Roll.read(_, choices) {
     if options.base is some((red, green, blue)) {
-      given == [red, green, blue]
+      choices.base == [red, green, blue]
     } else {
-      given is none
+      choices.base is none
     }
   }
 
   base: Color? = if options.base is some((red, green, blue)) { [red, green, blue] } else { none }
+  choices = Choices { base, finds_margins: options.crop, skips_blank: options.skip_blank }
   existing = output.open_existing(options.out.path())
-  graded = Roll.read(options.roll.path(), base, options.crop, options.skip_blank)
+  graded = Roll.read(options.roll.path(), choices)
   version: output.Version = if options.plain { :plain } else { :fast }
   output.save(graded, options.roll.path(), options.out.path(), version, existing)
   Console.print(sheet.text(graded))

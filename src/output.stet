@@ -223,7 +223,7 @@ pub fn save(
   // Rule 5: a picture is removed just if --skip-blank was given and its frame is blank, with
   // nothing locked. Any other frame is saved.
   claim before large_file.remove(_, name) {
-    roll.skips_blank and any frame in roll.frames {
+    roll.choices.skips_blank and any frame in roll.frames {
       frame.grade.verdict is :blank
         and frame.grade.lock == Lock {}
         and name == "{frame.survey.name}.png"
@@ -231,7 +231,7 @@ pub fn save(
   }
 
   claim before save_frame(frame, _, _, _) {
-    not roll.skips_blank or frame.grade.verdict is not :blank or frame.grade.lock != Lock {}
+    not roll.choices.skips_blank or frame.grade.verdict is not :blank or frame.grade.lock != Lock {}
   }
 
   claim never uses large_file.save except [save_frame]

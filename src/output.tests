@@ -2,6 +2,7 @@ import file_details
 import system { FakeDisk }
 import ./failure { Failure }
 import ./film { Film, scan_file }
+import ./roll { Choices }
 
 with Fs, Disk, FileInfo, FileControl = FakeDisk.new()
 
@@ -12,7 +13,7 @@ fn save_scan(path: Path, stops: F64) {
 
 test "a scan that's replaced after it was measured isn't printed" {
   save_scan("roll/1.tif", -4.0)
-  thin = Roll.read("roll", none)
+  thin = Roll.read("roll")
   save_scan("roll/1.tif", 4.0)
   expect save(thin, "roll", "out", :plain) fails io.Error { reason: :changed, .. }
   expect io.list_names("out").is_empty()
@@ -20,9 +21,9 @@ test "a scan that's replaced after it was measured isn't printed" {
 
 test "a run that read the roll before a lock was added doesn't undo a later run's work" {
   save_scan("roll/1.tif", 0.0)
-  overtaken = Roll.read("roll", none)
+  overtaken = Roll.read("roll")
   io.save("roll/locks.csv", "scan,exposure,red,green,blue\n1.tif,2,,,\n")
-  save(Roll.read("roll", none), "roll", "out", :plain)
+  save(Roll.read("roll"), "roll", "out", :plain)
   locked = io.read("out/1.png")
   save(overtaken, "roll", "out", :plain) catch Failure(_) {}
   expect io.read("out/1.png") == locked and io.read_text("out/sheet.html").contains("+2.00 locked")
@@ -30,7 +31,7 @@ test "a run that read the roll before a lock was added doesn't undo a later run'
 
 test "a margin that's locked before a run gets its turn stops it" {
   save_scan("roll/1.tif", 0.0)
-  waiting = Roll.read("roll", none)
+  waiting = Roll.read("roll")
   io.save("roll/locks.csv", "scan,exposure,red,green,blue,top\n1.tif,,,,,2\n")
   expect save(waiting, "roll", "out", :plain) fails Failure {
     message: "locks.csv changed during the run",
@@ -40,7 +41,7 @@ test "a margin that's locked before a run gets its turn stops it" {
 test "a scan that's removed before a run gets its turn is reported, and not the lock on it" {
   for name in ["1", "2"] { save_scan("roll/{name}.tif", 0.0) }
   io.save("roll/locks.csv", "scan,exposure,red,green,blue\n2.tif,2,,,\n")
-  waiting = Roll.read("roll", none)
+  waiting = Roll.read("roll")
   io.remove("roll/2.tif")
   expect save(waiting, "roll", "out", :plain) fails Failure {
     message: "a scan was added or removed during the run",
@@ -49,7 +50,7 @@ test "a scan that's removed before a run gets its turn is reported, and not the 
 
 test "misnamed locks that are saved before a run gets its turn stop it" {
   save_scan("roll/1.tif", 0.0)
-  waiting = Roll.read("roll", none)
+  waiting = Roll.read("roll")
   io.save("roll/lock.csv", "scan,exposure,red,green,blue\n1.tif,2,,,\n")
   expect save(waiting, "roll", "out", :plain) fails Failure { .. }
   expect io.list_names("out").is_empty()
@@ -62,7 +63,7 @@ test "a scan that's a link to a skipped frame's picture, or through it, is never
   folder = io.Folder.open_to_edit("roll")
   if is_through_link { file_details.make_symlink_below(folder, "2.png", "raw") }
   file_details.make_symlink_below(folder, "1.tif", "2.png")
-  roll = Roll.read("roll", none, skips_blank: true)
+  roll = Roll.read("roll", Choices { skips_blank: true })
   expect save(roll, "roll", "roll", :plain) fails _
   expect io.read("roll/1.tif") == scan_file(Film {}.frame(0.0))
 }
@@ -73,6 +74,6 @@ test "a scan that's a link to a file that the run would write is never replaced"
   save_scan("roll/{name}", 1.0)
   file_details.make_symlink_below(io.Folder.open_to_edit("roll"), "1.tif", name)
   scanned = io.read("roll/1.tif")
-  save(Roll.read("roll", none), "roll", "roll", :plain) catch _ {}
+  save(Roll.read("roll"), "roll", "roll", :plain) catch _ {}
   expect io.read("roll/1.tif") == scanned
 }

@@ -33,18 +33,19 @@ pub data Frame { survey: Survey, grade: Grade, edges: Edges?, crop: Crop }
 
 pub fn Frame.picture_name(self) -> Text { "{@survey.name}.png" }
 
+// What the user asked of a run, with --base, --crop and --skip-blank.
+pub data Choices { base: Color? = none, finds_margins: Bool = false, skips_blank: Bool = false }
+
 // `balance` is none if every frame is blank and no base was given.
 pub type Roll {
   pub readonly frames: List<Frame>,
   pub readonly balance: Balance?,
-  pub readonly given_base: Color?,
-  pub readonly finds_margins: Bool,
-  pub readonly skips_blank: Bool,
+  pub readonly choices: Choices,
   usual: Usual,
 }
   // The balance is the one that the frames' own readings give.
-  claim balance.of_roll(readings_of(@frames), @given_base) returns _
-  claim identical(balance.of_roll(readings_of(@frames), @given_base), outcome_of(@balance))
+  claim balance.of_roll(readings_of(@frames), @choices.base) returns _
+  claim identical(balance.of_roll(readings_of(@frames), @choices.base), outcome_of(@balance))
 
   // Each frame's grade comes from the roll's balance, its own reading and its lock, and nothing
   // else.
@@ -56,10 +57,10 @@ pub type Roll {
   // nothing else.
   claim @usual == Usual.of(edges_of(@frames))
   claim every frame in @frames {
-    frame.survey.edges(base_for_edges(@balance, @finds_margins)) returns _
+    frame.survey.edges(base_for_edges(@balance, @choices)) returns _
   }
   claim every frame in @frames {
-    frame.edges == frame.survey.edges(base_for_edges(@balance, @finds_margins))
+    frame.edges == frame.survey.edges(base_for_edges(@balance, @choices))
   }
   claim every frame in @frames {
     frame.survey.crop(frame.edges, @usual, frame.grade.lock) == frame.crop
@@ -74,7 +75,7 @@ pub type Roll {
 
   // Nothing is clearer than unexposed film, so no picture's strip is much clearer than a base that
   // was measured.
-  claim if @given_base is none and @balance is some(found) {
+  claim if @choices.base is none and @balance is some(found) {
     every frame in @frames {
       if frame.grade.verdict is not :blank and frame.survey.reading.clear_strip is some(strip) {
         not (mean(dye_densities(found.base, strip)) > 0.1)
@@ -84,7 +85,7 @@ pub type Roll {
 
 // A skipped frame is on the sheet, but has no picture. Whoever locked a frame saw something in it.
 pub fn Roll.skips(self, frame: Frame) -> Bool {
-  @skips_blank and frame.grade.verdict is :blank and frame.grade.lock == Lock {}
+  @choices.skips_blank and frame.grade.verdict is :blank and frame.grade.lock == Lock {}
 }
 
 // Returns none for a file that isn't a scan. A Mac leaves hidden files such as ._01.tif beside
@@ -209,8 +210,8 @@ fn check_base_is_undisputed(surveys: [Survey], base: Color) {
 }
 
 // The base to find edges by. Without --crop there's none, and so every automatic margin is 0.
-fn base_for_edges(roll_balance: Balance?, finds_margins: Bool) -> Color? {
-  if finds_margins { roll_balance?.base } else { none }
+fn base_for_edges(roll_balance: Balance?, choices: Choices) -> Color? {
+  if choices.finds_margins { roll_balance?.base } else { none }
 }
 
 // A blank frame has no edges to find.
@@ -248,20 +249,11 @@ fn Survey.crop(self, own: Edges?, roll_usual: Usual, lock: Lock) -> Crop? {
   Crop.of(@dimensions, @orientation, roll_usual.margins(@dimensions, own), lock.margins)
 }
 
-fn Roll.of(
-  take surveys: List<Survey>,
-  given_base: Color?,
-  finds_margins: Bool,
-  skips_blank: Bool,
-  roll_locks: Locks,
-) -> Roll {
-  claim if given_base is not none { succeeds or Survey.crop returned none }
+fn Roll.of(take surveys: List<Survey>, choices: Choices, roll_locks: Locks) -> Roll {
+  claim if choices.base is not none { succeeds or Survey.crop returned none }
 
   claim if succeeds {
-    result.given_base == given_base
-      and result.finds_margins == finds_margins
-      and result.skips_blank == skips_blank
-      and result.frames.size == (old surveys).size
+    result.choices == choices and result.frames.size == (old surveys).size
   }
 
   claim if succeeds {
@@ -272,7 +264,7 @@ fn Roll.of(
   }
 
   readings = surveys.map(survey => survey.reading)
-  roll_balance: Balance? = match balance.of_roll(readings, given_base) {
+  roll_balance: Balance? = match balance.of_roll(readings, choices.base) {
     :balanced(found) => found
     :all_blank => none
     :no_clear_strip => fail Failure {
@@ -280,11 +272,11 @@ fn Roll.of(
     }
   }
 
-  if given_base is none and roll_balance is some(found) {
+  if choices.base is none and roll_balance is some(found) {
     check_base_is_undisputed(surveys, found.base)
   }
 
-  edge_base = base_for_edges(roll_balance, finds_margins)
+  edge_base = base_for_edges(roll_balance, choices)
   own = surveys.map(survey => survey.edges(edge_base))
   roll_usual = Usual.of(own)
   var frames = List<Frame>()
@@ -298,11 +290,11 @@ fn Roll.of(
 
   prove identical(readings_of(frames), readings)
   prove identical(edges_of(frames), own)
-  prove if given_base is none and roll_balance is some(found) {
+  prove if choices.base is none and roll_balance is some(found) {
     every frame in frames { frame.survey.reading.strip_that_disputes(found.base) is none }
   }
 
-  Roll { frames, balance: roll_balance, given_base, finds_margins, skips_blank, usual: roll_usual }
+  Roll { frames, balance: roll_balance, choices, usual: roll_usual }
 }
 
 fn read_lock_rows(folder: Path, file_name: Str) -> List<Row> {
@@ -336,21 +328,12 @@ spec fn Roll.honors(self, rows: [Row]) -> Bool {
   }
 }
 
-pub fn Roll.read(
-  folder: Path,
-  given_base: Color?,
-  finds_margins: Bool = false,
-  skips_blank: Bool = false,
-) -> Roll {
+pub fn Roll.read(folder: Path, choices: Choices = Choices {}) -> Roll {
   claim never uses files except [files.read]
-  claim if succeeds {
-    result.given_base == given_base
-      and result.finds_margins == finds_margins
-      and result.skips_blank == skips_blank
-  }
+  claim if succeeds { result.choices == choices }
 
   // A base that the user gives is the one that every frame is printed with.
-  claim if succeeds and given_base is some(base) {
+  claim if succeeds and choices.base is some(base) {
     every frame in result.frames { frame.grade.recipe.base == base }
   }
 
@@ -403,7 +386,7 @@ pub fn Roll.read(
   scan_files = scans.map(((_, file)) => file)
   roll_locks = Locks.of(lock_rows, scan_files)
   surveys = survey_all(folder, scans)
-  roll = Roll.of(surveys, given_base, finds_margins, skips_blank, roll_locks)
+  roll = Roll.of(surveys, choices, roll_locks)
   prove every at, frame in roll.frames { frame.survey.file_name == scan_files[at] }
   prove roll.honors(lock_rows)
   roll
@@ -443,7 +426,7 @@ spec fn are_graded_alike(roll: Roll, other: Roll) -> Bool {
 
 // Rule 1: taking out a frame that the sheet marks as blank changes no other frame's grade.
 pub proof fn blank_frames_change_no_grade(roll: Roll, at: Size, without: Roll) {
-  require without.given_base == roll.given_base
+  require without.choices.base == roll.choices.base
   require at < roll.frames.size and roll.frames[at].grade.verdict is :blank
   require readings_of(without.frames) == readings_of(roll.frames).without(at)
 
@@ -453,16 +436,16 @@ pub proof fn blank_frames_change_no_grade(roll: Roll, at: Size, without: Roll) {
     readings_of(roll.frames),
     at,
     readings_of(without.frames),
-    roll.given_base,
+    roll.choices.base,
   )
 }
 
 // Rule 1: nor does reordering the frames.
 pub proof fn order_changes_no_grade(roll: Roll, reordered: Roll) {
-  require reordered.given_base == roll.given_base
+  require reordered.choices.base == roll.choices.base
   require is_permutation(readings_of(roll.frames), readings_of(reordered.frames))
 
   claim are_graded_alike(roll, reordered)
 
-  balance.ignores_order(readings_of(roll.frames), readings_of(reordered.frames), roll.given_base)
+  balance.ignores_order(readings_of(roll.frames), readings_of(reordered.frames), roll.choices.base)
 }

@@ -33,7 +33,8 @@ spec fn are_cropped_alike(roll: Roll, other: Roll) -> Bool {
 
 // Rule 1: taking out a frame that the sheet marks as blank changes no other frame's margins.
 pub proof fn blank_frames_change_no_margin(roll: Roll, at: Size, without: Roll) {
-  require without.given_base == roll.given_base and without.finds_margins == roll.finds_margins
+  require without.choices.base == roll.choices.base
+  require without.choices.finds_margins == roll.choices.finds_margins
   require at < roll.frames.size and roll.frames[at].grade.verdict is :blank
   require without.views() == roll.views().without(at)
 
@@ -45,31 +46,33 @@ pub proof fn blank_frames_change_no_margin(roll: Roll, at: Size, without: Roll) 
 
 // Nor does reordering the frames.
 pub proof fn order_changes_no_margin(roll: Roll, reordered: Roll) {
-  require reordered.given_base == roll.given_base and reordered.finds_margins == roll.finds_margins
+  require reordered.choices.base == roll.choices.base
+  require reordered.choices.finds_margins == roll.choices.finds_margins
   require is_permutation(roll.views(), reordered.views())
 
   claim are_cropped_alike(roll, reordered)
 
-  spec base = base_for_edges(roll.balance, roll.finds_margins)
+  spec base = base_for_edges(roll.balance, roll.choices)
   views_decide(roll, base)
-  views_decide(reordered, base_for_edges(reordered.balance, reordered.finds_margins))
+  views_decide(reordered, base_for_edges(reordered.balance, reordered.choices))
   order_changes_no_grade(roll, reordered)
   usual.ignores_order(edges_of(roll.frames), edges_of(reordered.frames))
 }
 
 // Rule 7: the same scans get the same settings and margins, whether or not either roll skips.
 pub proof fn skipping_changes_no_picture(roll: Roll, other: Roll) {
-  require other.given_base == roll.given_base and other.finds_margins == roll.finds_margins
+  require other.choices.base == roll.choices.base
+  require other.choices.finds_margins == roll.choices.finds_margins
   require other.views() == roll.views()
 
   claim are_graded_alike(roll, other) and are_cropped_alike(roll, other)
 
-  views_decide(roll, base_for_edges(roll.balance, roll.finds_margins))
-  views_decide(other, base_for_edges(other.balance, other.finds_margins))
+  views_decide(roll, base_for_edges(roll.balance, roll.choices))
+  views_decide(other, base_for_edges(other.balance, other.choices))
 }
 
 proof fn views_decide(roll: Roll, base: Color?) {
-  require base == base_for_edges(roll.balance, roll.finds_margins)
+  require base == base_for_edges(roll.balance, roll.choices)
 
   claim identical(readings_of(roll.frames), roll.views().map(view => view.reading))
   claim identical(edges_of(roll.frames), roll.views().map(view => view.edges(base)))

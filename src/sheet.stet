@@ -41,13 +41,13 @@ fn margin_texts(crop: Crop) -> List<Text> {
 }
 
 fn gives_margins(roll: Roll) -> Bool {
-  roll.finds_margins
+  roll.choices.finds_margins
     or roll.frames.any(frame => frame.grade.lock.margins.any(margin => margin is not none))
 }
 
 fn verdict_text(roll: Roll, frame: Frame) -> Text {
   claim (result == "blank skipped")
-    == (roll.skips_blank and frame.grade.verdict is :blank and frame.grade.lock == Lock {})
+    == (roll.choices.skips_blank and frame.grade.verdict is :blank and frame.grade.lock == Lock {})
 
   verdict = frame.grade.verdict.name
   if roll.skips(frame) { "{verdict} skipped" } else { verdict }
@@ -59,7 +59,7 @@ fn counts_text(roll: Roll) -> Text {
   })
 
   frames = "{roll.frames.size.with_noun("frame", "frames")}: {counts.join(", ")}."
-  if not roll.skips_blank { return frames }
+  if not roll.choices.skips_blank { return frames }
   "{frames} Pictures saved: {roll.frames.count(frame => not roll.skips(frame))}."
 }
 
