@@ -3,13 +3,13 @@ part roll_proofs
 
 import cores
 import io
-import unicode
 import ./balance { Balance }
 import ./color { Color, dye_densities, mean }
 import ./crop { Crop, Dimensions }
 import ./edges { Edges }
 import ./failure { Failure }
 import ./grade { Grade }
+import ./listing { Listing, ScanName, frame_name, has_read_locks, read_lock_rows }
 import ./locks { Lock, Locks, Row }
 import ./preview { Preview }
 import ./reading { Reading }
@@ -88,53 +88,6 @@ pub fn Roll.skips(self, frame: Frame) -> Bool {
   @choices.skips_blank and frame.grade.verdict is :blank and frame.grade.lock == Lock {}
 }
 
-// Returns none for a file that isn't a scan. A Mac leaves hidden files such as ._01.tif beside
-// them.
-fn frame_name(file_name: Str) -> Str? {
-  (name, some(extension)) = file_name.cut_last('.') else return none
-  is_tiff = extension.lower_ascii() is "tif" | "tiff"
-  if is_tiff and not file_name.starts_with(".") { name } else { none }
-}
-
-// Returns each scan's frame name and file name. Case is ignored, since some disks ignore it.
-fn scans_among(file_names: [Text]) -> List<(Text, Text)> {
-  claim if succeeds {
-    every file_name in file_names {
-      frame_name(file_name) is none or any scan in result { scan.1 == file_name }
-    }
-  }
-
-  claim if succeeds {
-    every at, scan in result {
-      every earlier in result[..at] { earlier.0 != scan.0 }
-    }
-  }
-
-  var scans = Map<Text, (Text, Text)>()
-  for at, file_name in file_names {
-    invariant every key, scan in scans { key == unicode.name_key(scan.0) }
-    invariant every done in file_names[..at] {
-      if frame_name(done) is some(name) {
-        scans.get(unicode.name_key(name)) is some(scan) and scan.1 == done
-      }
-    }
-
-    name = frame_name(file_name) else continue
-    key = unicode.name_key(name)
-    if scans.get(key) is some((_, other)) {
-      fail Failure { message: "{other} and {file_name} name the same frame" }
-    }
-
-    scans[key] = (name, file_name)
-  }
-
-  if scans.is_empty() {
-    fail Failure { message: "the roll's folder has no .tif or .tiff files" }
-  }
-
-  scans.values()
-}
-
 // Opens one of a roll's scans for `use_scan`, and names the file if it turns out to be unreadable.
 pub fn with_scan<T: Owned>(
   folder: Path,
@@ -175,14 +128,14 @@ fn Survey.of(folder: Path, name: Str, file_name: Str) -> Survey {
   })
 }
 
-fn survey_all(folder: Path, scans: [(Text, Text)]) -> List<Survey> {
+fn survey_all(folder: Path, scans: [ScanName]) -> List<Survey> {
   claim if succeeds {
     result.size == scans.size and every at, survey in result {
-      survey.name == scans[at].0 and survey.file_name == scans[at].1
+      survey.name == scans[at].frame and survey.file_name == scans[at].file
     }
   }
 
-  cores.map(scans, ((name, file_name)) => Survey.of(folder, name, file_name))
+  cores.map(scans, scan => Survey.of(folder, scan.frame, scan.file))
 }
 
 spec fn outcome_of(roll_balance: Balance?) -> balance.Outcome {
@@ -297,24 +250,6 @@ fn Roll.of(take surveys: List<Survey>, choices: Choices, roll_locks: Locks) -> R
   Roll { frames, balance: roll_balance, choices, usual: roll_usual }
 }
 
-fn read_lock_rows(folder: Path, file_name: Str) -> List<Row> {
-  locks.rows_in(io.read_text("{folder}/{file_name}"))
-}
-
-// Corrections that were saved under the wrong name would be dropped.
-fn check_no_misnamed_locks(folder: Path, file_names: [Text]) {
-  if file_names.any(name => locks.is_locks_file(name)) { return }
-  misnamed = file_names.filter(name => {
-    locks.is_like_locks_file(name) and io.stat("{folder}/{name}")?.kind != :folder
-  })
-
-  if not misnamed.is_empty() {
-    fail Failure {
-      message: "the roll has no locks.csv, but it has {misnamed.join(", ")}: save any corrections as locks.csv",
-    }
-  }
-}
-
 // The roll has the scan that each row names, and prints it with the row's values. Only a row with
 // no value at all may have its frame skipped.
 spec fn Roll.honors(self, rows: [Row]) -> Bool {
@@ -354,55 +289,29 @@ pub fn Roll.read(folder: Path, choices: Choices = Choices {}) -> Roll {
 
   // Rule 3: every locks.csv in the folder is read, and each of its rows reaches its own frame.
   claim if succeeds {
-    any io.list_names(path) returned names {
-      path == folder and every name in names {
-        not locks.is_locks_file(name)
-          or any read_lock_rows(from, file_name) returned _ { from == folder and file_name == name }
-      }
-    }
+    any io.list_names(path) returned names { path == folder and has_read_locks(folder, names) }
   }
 
   claim if succeeds {
     every read_lock_rows(_, _) returned rows { result.honors(rows) }
   }
 
-  file_names = io.list_names(folder)
-  scans = scans_among(file_names)
-  check_no_misnamed_locks(folder, file_names)
-  var lock_rows = List<Row>()
-  for at, file_name in file_names {
-    invariant every name in file_names[..at] {
-      not locks.is_locks_file(name)
-        or any read_lock_rows(from, read) returned _ { from == folder and read == name }
-    }
-
-    invariant every read_lock_rows(_, _) returned rows {
-      every row in rows { lock_rows.has(row) }
-    }
-
-    if locks.is_locks_file(file_name) { lock_rows.append(read_lock_rows(folder, file_name)) }
-  }
-
-  scan_files = scans.map(((_, file)) => file)
-  roll_locks = Locks.of(lock_rows, scan_files)
-  surveys = survey_all(folder, scans)
-  roll = Roll.of(surveys, choices, roll_locks)
-  prove every at, frame in roll.frames { frame.survey.file_name == scan_files[at] }
-  prove roll.honors(lock_rows)
+  listed = Listing.read(folder)
+  roll_locks = listed.read_locks()
+  roll = Roll.of(survey_all(folder, listed.scans), choices, roll_locks)
+  prove every at, frame in roll.frames { frame.survey.file_name == listed.scan_files()[at] }
   roll
 }
 
 // Fails unless the folder still has the scans and the locks that this roll was graded from.
 pub fn Roll.check_unchanged(self, folder: Path) {
-  file_names = io.list_names(folder)
-  scan_files = scans_among(file_names).map(((_, file)) => file)
-  if scan_files != @frames.map(frame => frame.survey.file_name) {
+  listed = Listing.read(folder)
+  if listed.scan_files() != @frames.map(frame => frame.survey.file_name) {
     fail Failure { message: "a scan was added or removed during the run" }
   }
 
-  check_no_misnamed_locks(folder, file_names)
-  lock_files = file_names.filter(name => locks.is_locks_file(name))
-  roll_locks = Locks.of(lock_files.flat_map(name => read_lock_rows(folder, name)), scan_files)
+  // This comes second, or a lock on a scan that's gone would be blamed in its place.
+  roll_locks = listed.read_locks()
   for frame in @frames {
     if roll_locks.for_scan(frame.survey.file_name) != frame.grade.lock {
       fail Failure { message: "locks.csv changed during the run" }
