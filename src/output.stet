@@ -4,11 +4,12 @@ import io
 import ./crop { Crop, Dimensions }
 import ./failure { Failure }
 import ./fast_print { Printer }
+import ./frame { Frame }
 import ./large_file
 import ./locks { Lock }
 import ./png
-import ./roll { Frame, Roll, with_scan }
-import ./scan { Scan }
+import ./roll { Roll }
+import ./scan { Scan, with_scan }
 import ./sheet
 
 pub type Version = fast | plain

@@ -1,37 +1,21 @@
 // Reads a roll's folder, and grades its frames. Nothing is written until all of this has succeeded.
 part roll_proofs
 
-import cores
 import io
 import ./balance { Balance }
 import ./color { Color, dye_densities, mean }
-import ./crop { Crop, Dimensions }
+import ./crop { Dimensions }
 import ./edges { Edges }
 import ./failure { Failure }
+import ./frame { Frame, crop_of }
 import ./grade { Grade }
-import ./listing { Listing, ScanName, frame_name, has_read_locks, read_lock_rows }
+import ./listing { Listing, frame_name, has_read_locks, read_lock_rows }
 import ./locks { Lock, Locks, Row }
 import ./preview { Preview }
 import ./reading { Reading }
-import ./scan { Scan }
-import ./tiff
+import ./scan { with_scan }
+import ./survey { Survey, find_edges, survey_all }
 import ./usual { Usual }
-
-// What the first pass over a scan finds. A frame's name is its file's, without the extension.
-pub type Survey {
-  pub readonly name: Text,
-  pub readonly file_name: Text,
-  pub readonly stat: io.Stat,
-  pub readonly dimensions: Dimensions,
-  pub readonly orientation: tiff.Orientation,
-  pub readonly preview: Preview,
-  pub readonly reading: Reading,
-}
-  claim @reading == Reading.of(@preview)
-
-pub data Frame { survey: Survey, grade: Grade, edges: Edges?, crop: Crop }
-
-pub fn Frame.picture_name(self) -> Text { "{@survey.name}.png" }
 
 // What the user asked of a run, with --base, --crop and --skip-blank.
 pub data Choices { base: Color? = none, finds_margins: Bool = false, skips_blank: Bool = false }
@@ -63,7 +47,7 @@ pub type Roll {
     frame.edges == frame.survey.edges(base_for_edges(@balance, @choices))
   }
   claim every frame in @frames {
-    frame.survey.crop(frame.edges, @usual, frame.grade.lock) == frame.crop
+    crop_of(frame.survey, frame.edges, @usual, frame.grade.lock) == frame.crop
   }
 
   // Rule 3: each frame's crop is of its own scan, and has the margins that its lock gives.
@@ -86,56 +70,6 @@ pub type Roll {
 // A skipped frame is on the sheet, but has no picture. Whoever locked a frame saw something in it.
 pub fn Roll.skips(self, frame: Frame) -> Bool {
   @choices.skips_blank and frame.grade.verdict is :blank and frame.grade.lock == Lock {}
-}
-
-// Opens one of a roll's scans for `use_scan`, and names the file if it turns out to be unreadable.
-pub fn with_scan<T: Owned>(
-  folder: Path,
-  file_name: Str,
-  use_scan: fn(Scan) -> T fails io.Error | tiff.Problem,
-) -> T {
-  use_scan(Scan.open("{folder}/{file_name}")) catch tiff.Problem(problem) {
-    fail Failure { message: "{file_name}: {problem.message}" }
-  }
-}
-
-fn preview_of(from: Scan) -> Preview {
-  // Every row of the scan is shrunk.
-  claim if succeeds {
-    preview.Shrinker.add_row.calls.size == scan.give_row.calls.size
-  }
-
-  claim if succeeds { preview.Shrinker.add_row.calls.size == from.layout.height }
-
-  Preview.of(from.layout.width, from.layout.height, use_row => from.each_row(use_row))
-}
-
-fn Survey.of(folder: Path, name: Str, file_name: Str) -> Survey {
-  claim if succeeds { result.name == name and result.file_name == file_name }
-  claim before with_scan<Survey>(from, opened, _) { from == folder and opened == file_name }
-
-  with_scan(folder, file_name, scan => {
-    preview = preview_of(scan)
-    Survey {
-      name,
-      file_name,
-      stat: scan.stat,
-      dimensions: scan.dimensions(),
-      orientation: scan.layout.orientation,
-      reading: Reading.of(preview),
-      preview,
-    }
-  })
-}
-
-fn survey_all(folder: Path, scans: [ScanName]) -> List<Survey> {
-  claim if succeeds {
-    result.size == scans.size and every at, survey in result {
-      survey.name == scans[at].frame and survey.file_name == scans[at].file
-    }
-  }
-
-  cores.map(scans, scan => Survey.of(folder, scan.frame, scan.file))
 }
 
 spec fn outcome_of(roll_balance: Balance?) -> balance.Outcome {
@@ -167,43 +101,8 @@ fn base_for_edges(roll_balance: Balance?, choices: Choices) -> Color? {
   if choices.finds_margins { roll_balance?.base } else { none }
 }
 
-// A blank frame has no edges to find.
-fn find_edges(preview: Preview, reading: Reading, scan: Dimensions, base: Color?) -> Edges? {
-  if reading.is_blank() { none } else { Edges.of(preview, scan, try base) }
-}
-
-fn Survey.edges(self, base: Color?) -> Edges? {
-  claim result is none or result?.scan == @dimensions
-
-  find_edges(@preview, @reading, @dimensions, base)
-}
-
-// Returns none if the margins leave no pixel.
-fn Survey.crop(self, own: Edges?, roll_usual: Usual, lock: Lock) -> Crop? {
-  // Only a lock can do that.
-  claim if (own is none or own?.scan == @dimensions) and lock.margins == [none; 4] {
-    result is not none
-  }
-
-  // Nor does anything else take over a quarter of the scan, or more than a picture's own edges do.
-  claim if result is some(made) and (own is none or own?.scan == @dimensions) {
-    every at, margin in made.margins {
-      length = if at % 2 == 0 { @dimensions.width } else { @dimensions.height }
-      margin.source is :locked or margin.pixels <= length / 4
-    }
-  }
-
-  claim if result is some(made) and own is some(found) {
-    every at, limit in [found.across.first, found.down.first, found.across.last, found.down.last] {
-      made.margins[at].source is :locked or made.margins[at].pixels <= limit
-    }
-  }
-
-  Crop.of(@dimensions, @orientation, roll_usual.margins(@dimensions, own), lock.margins)
-}
-
 fn Roll.of(take surveys: List<Survey>, choices: Choices, roll_locks: Locks) -> Roll {
-  claim if choices.base is not none { succeeds or Survey.crop returned none }
+  claim if choices.base is not none { succeeds or crop_of returned none }
 
   claim if succeeds {
     result.choices == choices and result.frames.size == (old surveys).size
@@ -234,11 +133,8 @@ fn Roll.of(take surveys: List<Survey>, choices: Choices, roll_locks: Locks) -> R
   roll_usual = Usual.of(own)
   var frames = List<Frame>()
   for at, survey in take surveys {
-    frame_grade = Grade.of(survey.reading, roll_balance, roll_locks.for_scan(survey.file_name))
-    frame_crop = survey.crop(own[at], roll_usual, frame_grade.lock)
-      else fail Failure { message: "locks.csv: the margins leave no pixel of {survey.file_name}" }
-
-    frames.push(Frame { survey, grade: frame_grade, edges: own[at], crop: frame_crop })
+    lock = roll_locks.for_scan(survey.file_name)
+    frames.push(Frame.of(survey, roll_balance, own[at], roll_usual, lock))
   }
 
   prove identical(readings_of(frames), readings)

@@ -12,17 +12,18 @@ spec fn View.edges(self, base: Color?) -> Edges? {
   }
 }
 
-spec fn Frame.view(self) -> View {
-  View { preview: @survey.preview, reading: @survey.reading, dimensions: @survey.dimensions }
+spec fn view_of(frame: Frame) -> View {
+  survey = frame.survey
+  View { preview: survey.preview, reading: survey.reading, dimensions: survey.dimensions }
 }
 
-spec fn Roll.views(self) -> [View] { @frames.map(frame => frame.view()) }
+spec fn Roll.views(self) -> [View] { @frames.map(frame => view_of(frame)) }
 
 // Two frames that show the same, are turned alike and have the same lock get the same margins.
 spec fn are_cropped_alike(roll: Roll, other: Roll) -> Bool {
   every frame in roll.frames {
     every twin in other.frames {
-      if frame.view() == twin.view()
+      if view_of(frame) == view_of(twin)
           and frame.survey.orientation == twin.survey.orientation
           and frame.grade.lock == twin.grade.lock {
         frame.crop == twin.crop

@@ -1,6 +1,7 @@
 // Reads a scan a row at a time, so that a whole frame needn't be in memory.
 import io
 import ./crop { Dimensions }
+import ./failure { Failure }
 import ./lzw
 import ./predictor
 import ./scan_rules {
@@ -21,6 +22,17 @@ pub fn Scan.open(path: Path) -> Scan {
   stat = file.stat()
   layout = Layout.read(file.size(), (at, size) => file.read_exact(at, size))
   Scan { file, stat, layout }
+}
+
+// Opens one of a roll's scans for `use_scan`, and names the file if it turns out to be unreadable.
+pub fn with_scan<T: Owned>(
+  folder: Path,
+  file_name: Str,
+  use_scan: fn(Scan) -> T fails io.Error | Problem,
+) -> T {
+  use_scan(Scan.open("{folder}/{file_name}")) catch Problem(problem) {
+    fail Failure { message: "{file_name}: {problem.message}" }
+  }
 }
 
 // Fails unless this is the file that had that `stat`, and it hasn't been written to since.

@@ -6,12 +6,13 @@ import system
 import unicode
 import ./balance { Balance }
 import ./crop { Crop, Side }
+import ./frame { Frame }
 import ./grade { Grade, Verdict }
 import ./locks { Lock }
 import ./png
 import ./preview { Cell, Preview, cell_side }
 import ./recipe { Recipe, Stops }
-import ./roll { Frame, Roll }
+import ./roll { Roll }
 
 const style: Html = embed "sheet_style.html"
 

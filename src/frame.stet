@@ -1,0 +1,56 @@
+// Grades and crops one frame, given what the whole roll has decided.
+import ./balance { Balance }
+import ./crop { Crop }
+import ./edges { Edges }
+import ./failure { Failure }
+import ./grade { Grade }
+import ./locks { Lock }
+import ./survey { Survey }
+import ./usual { Usual }
+
+pub data Frame { survey: Survey, grade: Grade, edges: Edges?, crop: Crop }
+
+pub fn Frame.of(
+  take survey: Survey,
+  roll_balance: Balance?,
+  own: Edges?,
+  roll_usual: Usual,
+  lock: Lock,
+) -> Frame {
+  grade = Grade.of(survey.reading, roll_balance, lock)
+  crop = crop_of(survey, own, roll_usual, lock)
+    else fail Failure { message: "locks.csv: the margins leave no pixel of {survey.file_name}" }
+
+  Frame { survey, grade, edges: own, crop }
+}
+
+pub fn Frame.picture_name(self) -> Text { "{@survey.name}.png" }
+
+// Returns none if the margins leave no pixel.
+pub fn crop_of(survey: Survey, own: Edges?, roll_usual: Usual, lock: Lock) -> Crop? {
+  // Only a lock can do that.
+  claim if (own is none or own?.scan == survey.dimensions) and lock.margins == [none; 4] {
+    result is not none
+  }
+
+  // Nor does anything else take over a quarter of the scan, or more than a picture's own edges do.
+  claim if result is some(made) and (own is none or own?.scan == survey.dimensions) {
+    every at, margin in made.margins {
+      length = if at % 2 == 0 { survey.dimensions.width } else { survey.dimensions.height }
+      margin.source is :locked or margin.pixels <= length / 4
+    }
+  }
+
+  claim if result is some(made) and own is some(found) {
+    every at, limit in [found.across.first, found.down.first, found.across.last, found.down.last] {
+      made.margins[at].source is :locked or made.margins[at].pixels <= limit
+    }
+  }
+
+  Crop.of(
+    survey.dimensions,
+    survey.orientation,
+    roll_usual.margins(survey.dimensions, own),
+    lock.margins,
+  )
+}
