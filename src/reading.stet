@@ -19,9 +19,6 @@ const blank_range_percent = 20
 // How far apart two densities can be, and still be the same film.
 const strip_tolerance = 0.05
 
-// How much clearer than the roll's base a picture's strip may be, in mean density.
-const max_strip_excess = 0.1
-
 // In a scan, film's base is denser in blue than in red by at least this, even under a cool lamp.
 const min_orange = 0.12
 
@@ -44,13 +41,6 @@ pub fn Reading.is_blank(self) -> Bool {
   }
 
   @tones.is_flat(red) and @tones.is_flat(green) and @tones.is_flat(blue)
-}
-
-// A picture's strip, if it's too clear for `base` to be the same film's.
-pub fn Reading.strip_that_disputes(self, base: Color) -> Color? {
-  if @is_blank() { return none }
-  strip = try @clear_strip
-  if mean(dye_densities(base, strip)) > max_strip_excess { strip } else { none }
 }
 
 // The highlights have less dye than a gray card should, which is about three stops too little.

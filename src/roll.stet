@@ -5,6 +5,7 @@ import io
 import ./balance { Balance }
 import ./color { Color, dye_densities, mean }
 import ./crop { Dimensions }
+import ./dispute { check_base_is_undisputed, rival_strip }
 import ./edges { Edges }
 import ./failure { Failure }
 import ./frame { Frame, crop_of }
@@ -80,22 +81,6 @@ spec fn readings_of(frames: [Frame]) -> [Reading] { frames.map(frame => frame.su
 
 spec fn edges_of(frames: [Frame]) -> [Edges?] { frames.map(frame => frame.edges) }
 
-// Even shadows may have outvoted the real strip, or one scan may have had more exposure. The scans
-// can't settle which.
-fn check_base_is_undisputed(surveys: [Survey], base: Color) {
-  claim succeeds == every survey in surveys { survey.reading.strip_that_disputes(base) is none }
-
-  rivals =
-    surveys.filter_map(survey => (survey.file_name, try survey.reading.strip_that_disputes(base)))
-
-  // The largest product has the lowest mean density, and no rounding breaks its ties.
-  clearest = rivals.max_by(((_, strip)) => strip[0] * strip[1] * strip[2])
-  (file_name, [red, green, blue]) = clearest else return
-  fail Failure {
-    message: "{file_name} has a much clearer strip than the roll's base: if that's the film, pass --base {red} {green} {blue}",
-  }
-}
-
 // The base to find edges by. Without --crop there's none, and so every automatic margin is 0.
 fn base_for_edges(roll_balance: Balance?, choices: Choices) -> Color? {
   if choices.finds_margins { roll_balance?.base } else { none }
@@ -140,7 +125,7 @@ fn Roll.of(take surveys: List<Survey>, choices: Choices, roll_locks: Locks) -> R
   prove identical(readings_of(frames), readings)
   prove identical(edges_of(frames), own)
   prove if choices.base is none and roll_balance is some(found) {
-    every frame in frames { frame.survey.reading.strip_that_disputes(found.base) is none }
+    every frame in frames { rival_strip(frame.survey.reading, found.base) is none }
   }
 
   Roll { frames, balance: roll_balance, choices, usual: roll_usual }
@@ -215,42 +200,4 @@ pub fn Roll.check_unchanged(self, folder: Path) {
 
     with_scan(folder, frame.survey.file_name, scan => scan.check_unchanged(frame.survey.stat))
   }
-}
-
-// The rolls have the same balance. Two frames that read the same and have the same lock get the
-// same grade, whatever their names and the other frames' locks are.
-spec fn are_graded_alike(roll: Roll, other: Roll) -> Bool {
-  identical(roll.balance, other.balance) and every frame in roll.frames {
-    every twin in other.frames {
-      if frame.survey.reading == twin.survey.reading and frame.grade.lock == twin.grade.lock {
-        identical(frame.grade, twin.grade)
-      }
-    }
-  }
-}
-
-// Rule 1: taking out a frame that the sheet marks as blank changes no other frame's grade.
-pub proof fn blank_frames_change_no_grade(roll: Roll, at: Size, without: Roll) {
-  require without.choices.base == roll.choices.base
-  require at < roll.frames.size and roll.frames[at].grade.verdict is :blank
-  require readings_of(without.frames) == readings_of(roll.frames).without(at)
-
-  claim are_graded_alike(roll, without)
-
-  balance.ignores_blank_frames(
-    readings_of(roll.frames),
-    at,
-    readings_of(without.frames),
-    roll.choices.base,
-  )
-}
-
-// Rule 1: nor does reordering the frames.
-pub proof fn order_changes_no_grade(roll: Roll, reordered: Roll) {
-  require reordered.choices.base == roll.choices.base
-  require is_permutation(readings_of(roll.frames), readings_of(reordered.frames))
-
-  claim are_graded_alike(roll, reordered)
-
-  balance.ignores_order(readings_of(roll.frames), readings_of(reordered.frames), roll.choices.base)
 }

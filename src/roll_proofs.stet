@@ -1,5 +1,43 @@
-// Why blank frames, the frames' order and --skip-blank have no say in any margin.
+// Why blank frames, the frames' order and --skip-blank have no say in any frame's grade or margins.
 part of roll
+
+// The rolls have the same balance. Two frames that read the same and have the same lock get the
+// same grade, whatever their names and the other frames' locks are.
+spec fn are_graded_alike(roll: Roll, other: Roll) -> Bool {
+  identical(roll.balance, other.balance) and every frame in roll.frames {
+    every twin in other.frames {
+      if frame.survey.reading == twin.survey.reading and frame.grade.lock == twin.grade.lock {
+        identical(frame.grade, twin.grade)
+      }
+    }
+  }
+}
+
+// Rule 1: taking out a frame that the sheet marks as blank changes no other frame's grade.
+pub proof fn blank_frames_change_no_grade(roll: Roll, at: Size, without: Roll) {
+  require without.choices.base == roll.choices.base
+  require at < roll.frames.size and roll.frames[at].grade.verdict is :blank
+  require readings_of(without.frames) == readings_of(roll.frames).without(at)
+
+  claim are_graded_alike(roll, without)
+
+  balance.ignores_blank_frames(
+    readings_of(roll.frames),
+    at,
+    readings_of(without.frames),
+    roll.choices.base,
+  )
+}
+
+// Rule 1: nor does reordering the frames.
+pub proof fn order_changes_no_grade(roll: Roll, reordered: Roll) {
+  require reordered.choices.base == roll.choices.base
+  require is_permutation(readings_of(roll.frames), readings_of(reordered.frames))
+
+  claim are_graded_alike(roll, reordered)
+
+  balance.ignores_order(readings_of(roll.frames), readings_of(reordered.frames), roll.choices.base)
+}
 
 // What a frame's scan shows, whatever its name is.
 spec data View { preview: Preview, reading: Reading, dimensions: Dimensions }
