@@ -6,6 +6,7 @@ import ./color { Color, Light }
 import ./failure { Failure }
 import ./locks { Lock }
 import ./output
+import ./output_folder { OutputFolder }
 import ./roll { Choices, Roll }
 import ./sheet
 import ./large_file
@@ -25,7 +26,7 @@ Options is cli.Cli { roll as "ROLL", out as "OUT", base as "--base R G B" }
 // Rule 4: nothing is written until the whole roll has been read, and then only for that roll.
 claim never uses files except [files.read, io.Folder.open_to_edit, output.save]
 
-claim before output.save(saved, scans, _, _, _) {
+claim before output.save(saved, scans, _, _) {
   any Roll.read(folder, _) returned graded { folder == scans and identical(graded, saved) }
 }
 
@@ -40,7 +41,7 @@ claim before large_file.remove(_, name) {
 }
 
 fn run(options: Options) {
-  claim before output.save(_, _, _, version, _) { (version == :plain) == options.plain }
+  claim before output.save(_, _, _, version) { (version == :plain) == options.plain }
   claim before Roll.read(_, choices) { choices.finds_margins == options.crop }
   claim before Roll.read(_, choices) { choices.skips_blank == options.skip_blank }
   claim before Roll.read(_, choices) {
@@ -53,10 +54,10 @@ fn run(options: Options) {
 
   base: Color? = if options.base is some((red, green, blue)) { [red, green, blue] } else { none }
   choices = Choices { base, finds_margins: options.crop, skips_blank: options.skip_blank }
-  existing = output.open_existing(options.out.path())
+  out = OutputFolder.find(options.out.path())
   graded = Roll.read(options.roll.path(), choices)
   version: output.Version = if options.plain { :plain } else { :fast }
-  output.save(graded, options.roll.path(), options.out.path(), version, existing)
+  output.save(graded, options.roll.path(), out, version)
   Console.print(sheet.text(graded))
 }
 

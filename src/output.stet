@@ -1,11 +1,11 @@
 // Writes a graded roll's pictures and its sheet.
 import cores
 import io
-import ./failure { Failure }
 import ./fast_print { Printer }
 import ./frame { Frame }
 import ./large_file
 import ./locks { Lock }
+import ./output_folder { OutputFolder }
 import ./picture { print_inside, print_row, write_picture }
 import ./png
 import ./roll { Roll }
@@ -50,61 +50,6 @@ fn skip_frame(frame: Frame, scans: Path, folder: io.Folder) {
   large_file.remove(folder, frame.picture_name())
 }
 
-const sheet_name = "sheet.html"
-
-fn remove_sheet(folder: io.Folder) {
-  claim never uses files except [io.Folder.remove]
-  claim before io.Folder.remove(from, name, _) { identical(from, folder) and name == sheet_name }
-  claim if succeeds { io.Folder.remove returned _ }
-
-  folder.remove(sheet_name)
-}
-
-// The output folder, if it's there yet. A run opens it before all else, since its name may have
-// passed to another roll's folder by the time that the scans are measured.
-pub fn open_existing(out: Path) -> io.Folder? {
-  io.Folder.open_to_edit(out) catch io.Error { reason: :missing | :not_folder, .. } { none }
-}
-
-// A folder that has been put aside may hold a finished roll.
-fn check_has_name(folder: io.Folder, out: Path) {
-  if not ((folder.stat(), io.stat(out)) is (some(own), some(named)) and own.is_same_file(named)) {
-    fail Failure { message: "the output folder was moved or replaced during the run" }
-  }
-}
-
-// A scan may be a link to a file of any name.
-fn check_spares_scans(roll: Roll, folder: io.Folder) {
-  for name in roll.frames.map(frame => frame.picture_name()) + [sheet_name] {
-    existing = folder.stat(name) else continue
-    if roll.frames.first_where(frame => frame.survey.stat.is_same_file(existing)) is some(frame) {
-      fail Failure { message: "saving {name} would replace the scan {frame.survey.file_name}" }
-    }
-  }
-}
-
-spec fn has_only_pictures_of(names: [Text], roll: Roll) -> Bool {
-  every name in names {
-    if name.lower_ascii().ends_with(".png") and not name.starts_with(".") {
-      any frame in roll.frames { name == frame.picture_name() }
-    }
-  }
-}
-
-// A picture that's left from another roll would be mailed to the wrong customer.
-fn check_no_other_pictures(roll: Roll, names: [Text]) {
-  claim succeeds == has_only_pictures_of(names, roll)
-
-  for name in names {
-    is_visible_png = name.lower_ascii().ends_with(".png") and not name.starts_with(".")
-    if is_visible_png and not roll.frames.any(frame => frame.picture_name() == name) {
-      fail Failure {
-        message: "the output folder holds {name}, which isn't one of this roll's pictures: move it, or use another folder",
-      }
-    }
-  }
-}
-
 spec fn has_done_every_frame(roll: Roll) -> Bool {
   every frame in roll.frames {
     if roll.skips(frame) {
@@ -115,18 +60,7 @@ spec fn has_done_every_frame(roll: Roll) -> Bool {
   }
 }
 
-spec fn is_locked(folder: io.Folder) -> Bool {
-  any io.Folder.lock(locked, _, _) returned _ { identical(locked, folder) }
-}
-
-// `existing` is what `open_existing` found before the roll was read.
-pub fn save(
-  roll: Roll,
-  scans: Path,
-  out: Path,
-  version: Version,
-  take existing: io.Folder? = none,
-) {
+fn save_pictures(roll: Roll, scans: Path, version: Version, folder: io.Folder) {
   claim if succeeds { has_done_every_frame(roll) }
   claim before save_frame(_, from, used, _) { from == scans and used == version }
 
@@ -144,56 +78,15 @@ pub fn save(
     not roll.choices.skips_blank or frame.grade.verdict is not :blank or frame.grade.lock != Lock {}
   }
 
+  // Rule 4: only the frames' PNG files are saved or removed, and only in this folder.
+  claim never uses files except [files.read, large_file.save, large_file.remove]
   claim never uses large_file.save except [save_frame]
-
-  // Rule 4: only the sheet and PNG files are removed or saved.
-  claim never uses files except [
-    files.read,
-    io.Folder.open_or_create,
-    io.Folder.lock,
-    io.Folder.save_with,
-    remove_sheet,
-    large_file.save,
-    large_file.remove,
-  ]
-  claim before io.Folder.save_with(_, name, _, _, _) { name == sheet_name }
-  claim before large_file.save(_, name, _, _) { name.ends_with(".png") }
-  claim before large_file.remove(_, name) { name.ends_with(".png") }
-
-  // A folder that has a sheet has all of that sheet's pictures, and none that it marks as skipped.
-  claim before save_frame(_, _, _, _) { remove_sheet returned _ and not io.Folder.save_with called }
-  claim before skip_frame(_, _, _) { remove_sheet returned _ and not io.Folder.save_with called }
-  claim before io.Folder.save_with(_, _, _, _, _) { has_done_every_frame(roll) }
-
-  // Rules 5 and 6: nothing is changed until this run has its turn, and has then found no PNG in the
-  // folder but its own.
-  claim before io.Folder.list_names(listed, _) { is_locked(listed) }
-  claim before remove_sheet(_) {
-    any io.Folder.list_names(_, below) returned names {
-      below == "" and has_only_pictures_of(names, roll)
-    }
+  claim before large_file.save(into, name, _, _) {
+    identical(into, folder) and name.ends_with(".png")
   }
 
-  claim before io.Folder.save_with(_, _, _, _, _) { remove_sheet returned _ }
+  claim before large_file.remove(from, _) { identical(from, folder) }
 
-  // Rule 5: the sheet and the pictures are saved and removed in one and the same open folder.
-  claim io.Folder.lock.calls.size <= 1
-  claim before remove_sheet(from) { is_locked(from) }
-  claim before large_file.save(into, _, _, _) { is_locked(into) }
-  claim before large_file.remove(from, _) { is_locked(from) }
-  claim before io.Folder.save_with(into, _, _, _, _) { is_locked(into) }
-
-  // The folder's name can change at any time, so all that's done in it goes through this one
-  // handle.
-  folder = existing else io.Folder.open_or_create(out)
-  _lock = folder.lock()        // Two runs at once would leave some pictures from each.
-  roll.check_unchanged(scans)  // A run that read the roll later may have had its turn already.
-  check_has_name(folder, out)
-  check_spares_scans(roll, folder)
-  check_no_other_pictures(roll, folder.list_names())
-
-  // The old sheet goes first and the new one comes last, so a sheet is always true of its pictures.
-  remove_sheet(folder)
   _ = cores.map(roll.frames, frame => {
     if roll.skips(frame) {
       skip_frame(frame, scans, folder)
@@ -201,6 +94,54 @@ pub fn save(
       save_frame(frame, scans, version, folder)
     }
   })
+}
 
-  folder.save_with(sheet_name, write => sheet.write_page(roll, write))
+fn remove_sheet(folder: io.Folder) {
+  claim never uses files except [io.Folder.remove]
+  claim before io.Folder.remove(from, name, _) {
+    identical(from, folder) and name == sheet.file_name
+  }
+
+  claim if succeeds { io.Folder.remove returned _ }
+
+  folder.remove(sheet.file_name)
+}
+
+spec fn has_turn_at(folder: io.Folder, roll: Roll) -> Bool {
+  any OutputFolder.take_turn(_, checked, _) returned turn {
+    identical(checked, roll) and identical(turn.folder, folder)
+  }
+}
+
+pub fn save(roll: Roll, scans: Path, take out: OutputFolder, version: Version) {
+  claim if succeeds { save_pictures returned _ }
+
+  // Rules 4 to 6: only this roll's pictures and sheet are changed, all in one turn at one folder.
+  claim never uses files except [
+    OutputFolder.take_turn,
+    remove_sheet,
+    save_pictures,
+    io.Folder.save_with,
+  ]
+  claim OutputFolder.take_turn.calls.size <= 1
+  claim before remove_sheet(from) { has_turn_at(from, roll) }
+  claim before save_pictures(saved, from, used, into) {
+    has_turn_at(into, roll) and identical(saved, roll) and from == scans and used == version
+  }
+
+  claim before io.Folder.save_with(into, name, _, _, _) {
+    has_turn_at(into, roll) and name == sheet.file_name
+  }
+
+  // The old sheet goes first and the new one comes last, so a sheet is always true of its pictures.
+  claim before save_pictures(_, _, _, _) {
+    remove_sheet returned _ and not io.Folder.save_with called
+  }
+
+  claim before io.Folder.save_with(_, _, _, _, _) { save_pictures returned _ }
+
+  turn = out.take_turn(roll, scans)
+  remove_sheet(turn.folder)
+  save_pictures(roll, scans, version, turn.folder)
+  turn.folder.save_with(sheet.file_name, write => sheet.write_page(roll, write))
 }

@@ -14,6 +14,8 @@ import ./preview { Cell, Preview, cell_side }
 import ./recipe { Recipe, Stops }
 import ./roll { Roll }
 
+pub const file_name = "sheet.html"
+
 const style: Html = embed "sheet_style.html"
 
 const figures_at_once = 4
