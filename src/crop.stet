@@ -1,5 +1,5 @@
 // The margins that are cut from a scan, and the picture that they leave.
-import ./tiff { Extent, Orientation }
+import ./tiff { Dimensions, Orientation }
 
 pub type Side = left | top | right | bottom
 
@@ -33,8 +33,6 @@ pub type Margins = [Margin; 4]
 
 // By the sides of the picture as it's shown. One that's none stays automatic.
 pub type LockedMargins = [Pixels?; 4]
-
-pub data Dimensions { width: Extent, height: Extent }
 
 pub type Crop {
   pub readonly scan: Dimensions,

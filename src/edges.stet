@@ -1,9 +1,8 @@
 // Finds the film's edge and the holder around one frame, as its scan is stored.
 import ./color { Color, red }
-import ./crop { Dimensions }
 import ./preview { Cell, Preview, cell_side }
 import ./reading { middle }
-import ./tiff { Extent }
+import ./tiff { Dimensions, Extent }
 
 // A margin also takes this many lines of cells inside the border.
 const inner_lines = 2

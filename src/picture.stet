@@ -1,8 +1,9 @@
 // Prints the rows of a scan that are inside its margins, as a PNG.
-import ./crop { Crop, Dimensions }
+import ./crop { Crop }
 import ./fast_print { Printer }
 import ./png
 import ./scan { Scan }
+import ./tiff { Dimensions }
 
 // The levels are those of the row's first samples, each within one of the recipe's.
 spec fn is_print_of(levels: [u8], row: [u8], printer: Printer) -> Bool {

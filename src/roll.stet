@@ -4,7 +4,6 @@ part roll_proofs
 import io
 import ./balance { Balance }
 import ./color { Color, dye_densities, mean }
-import ./crop { Dimensions }
 import ./dispute { check_base_is_undisputed, rival_strip }
 import ./edges { Edges }
 import ./failure { Failure }
@@ -16,6 +15,7 @@ import ./preview { Preview }
 import ./reading { Reading }
 import ./scan { with_scan }
 import ./survey { Survey, find_edges, survey_all }
+import ./tiff { Dimensions }
 import ./usual { Usual }
 
 // What the user asked of a run, with --base, --crop and --skip-blank.

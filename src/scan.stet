@@ -1,6 +1,5 @@
 // Reads a scan a row at a time, so that a whole frame needn't be in memory.
 import io
-import ./crop { Dimensions }
 import ./failure { Failure }
 import ./lzw
 import ./predictor
@@ -8,7 +7,7 @@ import ./scan_rules {
   has_pixels_of, is_row_of, is_row_of_file, is_row_of_strip, is_row_of_whole, part_of, rows_before,
   sample_in, strip_bytes,
 }
-import ./tiff { Layout, Problem, Strip }
+import ./tiff { Dimensions, Layout, Problem, Strip }
 
 // Each read is about this large, so that its rows are still in the cache when they're used.
 const band_bytes = 1 << 18

@@ -2,13 +2,12 @@
 import cores
 import io
 import ./color { Color }
-import ./crop { Dimensions }
 import ./edges { Edges }
 import ./listing { ScanName }
 import ./preview { Preview }
 import ./reading { Reading }
 import ./scan { Scan, with_scan }
-import ./tiff
+import ./tiff { Dimensions, Orientation }
 
 // What the first pass over a scan finds. A frame's name is its file's, without the extension.
 pub type Survey {
@@ -16,7 +15,7 @@ pub type Survey {
   pub readonly file_name: Text,
   pub readonly stat: io.Stat,
   pub readonly dimensions: Dimensions,
-  pub readonly orientation: tiff.Orientation,
+  pub readonly orientation: Orientation,
   pub readonly preview: Preview,
   pub readonly reading: Reading,
 }

@@ -16,6 +16,8 @@ pub table Problem | message: Str {
 
 pub type Extent = Int where 1 <= it < 1 << 31
 
+pub data Dimensions { width: Extent, height: Extent }
+
 // One of the eight ways to turn and flip a picture, as TIFF and Exif number them.
 pub type Orientation = Int where 1 <= it <= 8
 

@@ -1,7 +1,8 @@
 // The roll's say in each frame's margins, since a black sky looks like clear film.
-import ./crop { Dimensions, Margin, Margins, Source }
+import ./crop { Margin, Margins, Source }
 import ./edges { Edges, Pair }
 import ./preview { cell_side }
+import ./tiff { Dimensions }
 
 // How far a frame's total may be over the usual one, and still be believed.
 const max_extra_cells = 2
