@@ -3,9 +3,9 @@ import ./tiff { Dimensions, Orientation }
 
 pub type Side = left | top | right | bottom
 
-// Returns a value for each side, in the order of `Side.all`.
-pub inline fn per_side<T: Plain>(value_of: fn(Side) -> T) -> [T; 4] {
-  [value_of(:left), value_of(:top), value_of(:right), value_of(:bottom)]
+// The length of a scan that a margin on this side takes from.
+pub spec fn length_toward(side: Side, scan: Dimensions) -> Int {
+  if side is :left | :right { scan.width } else { scan.height }
 }
 
 // The sides of a stored scan that are shown on the left, at the top, on the right and at the
@@ -21,6 +21,11 @@ table stored_sides(orientation: Orientation) -> [Side; 4] {
   8 => [:top, :right, :bottom, :left]
 }
 
+// The side of a stored scan that's shown on this side.
+fn stored_side(orientation: Orientation, shown: Side) -> Side {
+  stored_sides(orientation)[Int(shown)]
+}
+
 pub type Pixels = Int where 0 <= it
 
 // A guessed margin came from the roll's usual pair, and not from the frame's own edges.
@@ -28,32 +33,54 @@ pub type Source = own | guessed | locked
 
 pub data Margin { pixels: Pixels = 0, source: Source = :own }
 
-// By the sides of the scan as it's stored.
-pub type Margins = [Margin; 4]
+// By the sides of the scan as it's stored, which is how margins are found and cut.
+pub data StoredMargins { left: Margin, top: Margin, right: Margin, bottom: Margin }
 
-// By the sides of the picture as it's shown. One that's none stays automatic.
-pub type LockedMargins = [Pixels?; 4]
+pub fn StoredMargins.on(self, stored: Side) -> edit Margin {
+  match stored {
+    :left => @left
+    :top => @top
+    :right => @right
+    :bottom => @bottom
+  }
+}
+
+// By the sides of the picture as it's shown, which is how its user names them. One that's none
+// stays automatic.
+pub data LockedMargins {
+  left: Pixels? = none,
+  top: Pixels? = none,
+  right: Pixels? = none,
+  bottom: Pixels? = none,
+}
+
+pub fn LockedMargins.on(self, shown: Side) -> Pixels? {
+  match shown {
+    :left => @left
+    :top => @top
+    :right => @right
+    :bottom => @bottom
+  }
+}
 
 pub type Crop {
   pub readonly scan: Dimensions,
   pub readonly orientation: Orientation,
-  pub readonly margins: Margins,
+  pub readonly margins: StoredMargins,
 }
-  claim @margins[0].pixels + @margins[2].pixels < @scan.width
-  claim @margins[1].pixels + @margins[3].pixels < @scan.height
+  claim @margins.left.pixels + @margins.right.pixels < @scan.width
+  claim @margins.top.pixels + @margins.bottom.pixels < @scan.height
 
 // How much is cut from this side of the scan as it's stored.
-pub fn Crop.cut(self, side: Side) -> Pixels { @margins[Int(side)].pixels }
+pub fn Crop.cut(self, side: Side) -> Pixels { @margins.on(side).pixels }
 
 // The margin on this side of the picture as it's shown.
-pub fn Crop.shown(self, side: Side) -> Margin {
-  @margins[Int(stored_sides(@orientation)[Int(side)])]
-}
+pub fn Crop.shown(self, side: Side) -> Margin { @margins.on(stored_side(@orientation, side)) }
 
 // Rule 3: each margin that's locked is the one that's shown on its side.
 pub spec fn Crop.honors(self, locked: LockedMargins) -> Bool {
   every side: Side {
-    if locked[Int(side)] is some(pixels) {
+    if locked.on(side) is some(pixels) {
       @shown(side).pixels == pixels and @shown(side).source is :locked
     }
   }
@@ -68,16 +95,26 @@ pub fn Crop.picture(self) -> Dimensions {
 }
 
 // A lock may be any Int, so this subtracts where a sum could overflow.
-fn leaves_a_pixel(scan: Dimensions, margins: Margins) -> Bool {
-  [left, top, right, bottom] = margins
+fn leaves_a_pixel(scan: Dimensions, margins: StoredMargins) -> Bool {
+  StoredMargins { left, top, right, bottom } = margins
   left.pixels < scan.width - right.pixels and top.pixels < scan.height - bottom.pixels
+}
+
+// The margin that's asked for on this side of the picture as it's shown.
+spec fn wanted(
+  shown: Side,
+  orientation: Orientation,
+  automatic: StoredMargins,
+  locked: LockedMargins,
+) -> Int {
+  locked.on(shown) else automatic.on(stored_side(orientation, shown)).pixels
 }
 
 // Returns none if the margins leave no pixel.
 pub fn Crop.of(
   scan: Dimensions,
   orientation: Orientation,
-  automatic: Margins,
+  automatic: StoredMargins,
   locked: LockedMargins,
 ) -> Crop? {
   claim if result is some(crop) {
@@ -86,27 +123,29 @@ pub fn Crop.of(
 
   // A lock changes no margin but its own.
   claim if result is some(crop) {
-    every at, stored in stored_sides(orientation) {
-      locked[at] is not none or crop.margins[Int(stored)] == automatic[Int(stored)]
+    every side: Side {
+      locked.on(side) is not none
+        or crop.shown(side) == automatic.on(stored_side(orientation, side))
     }
   }
 
   // Margins that leave a pixel are never refused.
-  spec wanted = per_side<Pixels>(
-    side => locked[Int(side)] else automatic[Int(stored_sides(orientation)[Int(side)])].pixels
-  )
   spec shown_size = if orientation < 5 {
     (scan.width, scan.height)
   } else {
     (scan.height, scan.width)
   }
 
-  claim (result is not none)
-    == (wanted[0] + wanted[2] < shown_size.0 and wanted[1] + wanted[3] < shown_size.1)
+  spec across =
+    wanted(:left, orientation, automatic, locked) + wanted(:right, orientation, automatic, locked)
+  spec down =
+    wanted(:top, orientation, automatic, locked) + wanted(:bottom, orientation, automatic, locked)
+  claim (result is not none) == (across < shown_size.0 and down < shown_size.1)
 
   var margins = automatic
-  for shown, stored in stored_sides(orientation) {
-    if locked[shown] is some(pixels) { margins[Int(stored)] = Margin { pixels, source: :locked } }
+  for shown in Side.all {
+    pixels = locked.on(shown) else continue
+    margins.on(stored_side(orientation, shown)) = Margin { pixels, source: :locked }
   }
 
   if leaves_a_pixel(scan, margins) { Crop { scan, orientation, margins } } else { none }
@@ -128,7 +167,8 @@ spec fn Crop.distance(self, x: Int, y: Int, side: Side) -> Int {
 
   if side == first_row { return y }
   if side == first_column { return x }
-  if Int(side) % 2 == Int(first_row) % 2 { @scan.height - 1 - y } else { @scan.width - 1 - x }
+  is_last_row = (side is :left | :right) == (first_row is :left | :right)
+  if is_last_row { @scan.height - 1 - y } else { @scan.width - 1 - x }
 }
 
 // Rule 7: the pixels that are kept are those that a viewer shows inside the sheet's margins.

@@ -1,14 +1,19 @@
-const scan = Dimensions { width: 40, height: 30 }
-const unlocked: LockedMargins = [none; 4]
+import arrays
 
-fn own(pixels: [Pixels; 4]) -> Margins { per_side(side => Margin { pixels: pixels[Int(side)] }) }
+const scan = Dimensions { width: 40, height: 30 }
+const unlocked = LockedMargins {}
+
+fn own(pixels: [Pixels; 4]) -> StoredMargins {
+  [left, top, right, bottom] = arrays.map(pixels, count => Margin { pixels: count })
+  StoredMargins { left, top, right, bottom }
+}
 
 fn crop_of(orientation: Orientation, locked: LockedMargins) -> Crop {
   Crop.of(scan, orientation, own([1, 2, 3, 4]), locked) else panic("these leave a pixel")
 }
 
-fn shown_with(orientation: Orientation) -> [Pixels; 4] {
-  per_side(side => crop_of(orientation, unlocked).shown(side).pixels)
+fn shown_with(orientation: Orientation) -> List<Pixels> {
+  Side.all.map(side => crop_of(orientation, unlocked).shown(side).pixels)
 }
 
 test shown_with {
@@ -28,10 +33,15 @@ test "the picture is the scan less its margins, however it's shown" {
 
 test "a lock replaces the margin that's shown on its side, and no other" {
   orientation = each(1..=8)
-  locked_side = each(Side.all)
   pixels: Pixels = each(0, 20)
-  crop =
-    crop_of(orientation, per_side<Pixels?>(side => if side == locked_side { pixels } else { none }))
+  (locked_side, locked) = each(
+    (Side.left, LockedMargins { left: pixels }),
+    (Side.top, LockedMargins { top: pixels }),
+    (Side.right, LockedMargins { right: pixels }),
+    (Side.bottom, LockedMargins { bottom: pixels }),
+  )
+
+  crop = crop_of(orientation, locked)
   for side in Side.all {
     automatic = crop_of(orientation, unlocked).shown(side)
     expect crop.shown(side)
@@ -40,9 +50,16 @@ test "a lock replaces the margin that's shown on its side, and no other" {
 }
 
 test "margins have to leave a pixel" {
-  expect crop_of(1, [36, 25, none, none]).picture() == Dimensions { width: 1, height: 1 }
-  expect Crop.of(scan, 1, own([1, 2, 3, 4]), [37, none, none, none]) is none
-  expect Crop.of(scan, 1, own([1, 2, 3, 4]), [none, 26, none, none]) is none
-  expect Crop.of(scan, 6, own([0; 4]), [30, none, none, none]) is none
-  expect Crop.of(scan, 1, own([0; 4]), [Int.max_value(); 4]) is none
+  expect crop_of(1, LockedMargins { left: 36, top: 25 }).picture()
+    == Dimensions { width: 1, height: 1 }
+  expect Crop.of(scan, 1, own([1, 2, 3, 4]), LockedMargins { left: 37 }) is none
+  expect Crop.of(scan, 1, own([1, 2, 3, 4]), LockedMargins { top: 26 }) is none
+  expect Crop.of(scan, 6, own([0; 4]), LockedMargins { left: 30 }) is none
+  most = Int.max_value()
+  expect Crop.of(scan, 1, own([0; 4]), LockedMargins {
+    left: most,
+    top: most,
+    right: most,
+    bottom: most,
+  }) is none
 }

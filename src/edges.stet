@@ -1,5 +1,6 @@
 // Finds the film's edge and the holder around one frame, as its scan is stored.
 import ./color { Color, red }
+import ./crop { Side }
 import ./preview { Cell, Preview, cell_side }
 import ./reading { middle }
 import ./tiff { Dimensions, Extent }
@@ -22,6 +23,15 @@ pub fn Pair.is_within_quarters(self, length: Extent) -> Bool {
 // A frame's own margins.
 pub data Edges { scan: Dimensions, across: Pair, down: Pair }
   where across.is_within_quarters(scan.width) and down.is_within_quarters(scan.height)
+
+pub spec fn Edges.on(self, stored: Side) -> Inset {
+  match stored {
+    :left => @across.first
+    :top => @down.first
+    :right => @across.last
+    :bottom => @down.last
+  }
+}
 
 fn is_outside(cell: Cell, base: Color) -> Bool {
   is_clear = [0, 1, 2].all(channel => 5 * Int(cell[channel]) >= 4 * base[channel])

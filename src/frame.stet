@@ -1,6 +1,6 @@
 // Grades and crops one frame, given what the whole roll has decided.
 import ./balance { Balance }
-import ./crop { Crop }
+import ./crop { Crop, LockedMargins, Side, length_toward }
 import ./edges { Edges }
 import ./failure { Failure }
 import ./grade { Grade }
@@ -29,21 +29,21 @@ pub fn Frame.picture_name(self) -> Text { "{@survey.name}.png" }
 // Returns none if the margins leave no pixel.
 pub fn crop_of(survey: Survey, own: Edges?, roll_usual: Usual, lock: Lock) -> Crop? {
   // Only a lock can do that.
-  claim if (own is none or own?.scan == survey.dimensions) and lock.margins == [none; 4] {
+  claim if (own is none or own?.scan == survey.dimensions) and lock.margins == LockedMargins {} {
     result is not none
   }
 
   // Nor does anything else take over a quarter of the scan, or more than a picture's own edges do.
   claim if result is some(made) and (own is none or own?.scan == survey.dimensions) {
-    every at, margin in made.margins {
-      length = if at % 2 == 0 { survey.dimensions.width } else { survey.dimensions.height }
-      margin.source is :locked or margin.pixels <= length / 4
+    every side: Side {
+      made.margins.on(side).source is :locked
+        or made.cut(side) <= length_toward(side, survey.dimensions) / 4
     }
   }
 
   claim if result is some(made) and own is some(found) {
-    every at, limit in [found.across.first, found.down.first, found.across.last, found.down.last] {
-      made.margins[at].source is :locked or made.margins[at].pixels <= limit
+    every side: Side {
+      made.margins.on(side).source is :locked or made.cut(side) <= found.on(side)
     }
   }
 

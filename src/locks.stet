@@ -10,7 +10,7 @@ import ./recipe { Correction, Stops }
 pub data Lock {
   exposure: Stops? = none,
   filters: [Stops?; 3] = [none, none, none],
-  margins: LockedMargins = [none, none, none, none],
+  margins: LockedMargins = LockedMargins {},
 }
 
 pub spec fn Lock.is_honored_by(self, correction: Correction) -> Bool {
@@ -82,7 +82,7 @@ pub fn Row.lock(self) -> Lock {
   Lock {
     exposure: @exposure,
     filters: [@red, @green, @blue],
-    margins: [@left, @top, @right, @bottom],
+    margins: LockedMargins { left: @left, top: @top, right: @right, bottom: @bottom },
   }
 }
 

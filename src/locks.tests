@@ -1,3 +1,5 @@
+import ./crop { Side }
+
 const heading = "scan,exposure,red,green,blue\n"
 
 fn locks_in(text: Str) -> Locks { Locks.of(rows_in(text), ["1.tif", "2.tif", "3.tif"]) }
@@ -33,10 +35,11 @@ test "a lock that can't be honored is refused" {
 
 test "any of the margins may have a column" {
   locks = locks_in("bottom,scan,exposure,red,green,blue,left\n 7,1.tif,,,,,0\n,2.tif,1,,,,\n")
-  expect locks.for_scan("1.tif") == Lock { margins: [0, none, none, 7] }
+  expect locks.for_scan("1.tif") == Lock { margins: LockedMargins { left: 0, bottom: 7 } }
   expect locks.for_scan("2.tif") == Lock { exposure: 1 }
   all_four = locks_in("scan,exposure,red,green,blue,left,top,right,bottom\n1.tif,,,,,1,2,3,20.0")
-  expect all_four.for_scan("1.tif") == Lock { margins: [1, 2, 3, 20] }
+  expect all_four.for_scan("1.tif")
+    == Lock { margins: LockedMargins { left: 1, top: 2, right: 3, bottom: 20 } }
 }
 
 test "a margin is refused unless it's a whole number from 0 up, in a row that names a scan" {
@@ -78,5 +81,5 @@ test "whatever its heading, a filled cell is locked or refused, unless it's a no
   lock = locks.for_scan("1.tif")
   expect lock.exposure == value
     or lock.filters.has(value)
-    or lock.margins.any(margin => margin is some(pixels) and 100 * pixels == value.units)
+    or Side.all.any(side => lock.margins.on(side) is some(pixels) and 100 * pixels == value.units)
 }

@@ -5,7 +5,7 @@ import parallel
 import system
 import unicode
 import ./balance { Balance }
-import ./crop { Crop, Side }
+import ./crop { Crop, LockedMargins, Side }
 import ./frame { Frame }
 import ./grade { Grade, Verdict }
 import ./locks { Lock }
@@ -45,7 +45,7 @@ fn margin_texts(crop: Crop) -> List<Text> {
 
 fn gives_margins(roll: Roll) -> Bool {
   roll.choices.finds_margins
-    or roll.frames.any(frame => frame.grade.lock.margins.any(margin => margin is not none))
+    or roll.frames.any(frame => frame.grade.lock.margins != LockedMargins {})
 }
 
 fn verdict_text(roll: Roll, frame: Frame) -> Text {

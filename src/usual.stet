@@ -1,5 +1,5 @@
 // The roll's say in each frame's margins, since a black sky looks like clear film.
-import ./crop { Margin, Margins, Source }
+import ./crop { Margin, Side, Source, StoredMargins, length_toward }
 import ./edges { Edges, Pair }
 import ./preview { cell_side }
 import ./tiff { Dimensions }
@@ -55,31 +55,25 @@ fn chosen_pair(own_pair: Pair?, votes: [Vote], scan: Dimensions) -> (Pair, Sourc
 }
 
 // A frame's margins, before any lock.
-pub fn Usual.margins(self, scan: Dimensions, own: Edges?) -> Margins {
+pub fn Usual.margins(self, scan: Dimensions, own: Edges?) -> StoredMargins {
   // The roll never takes more from a picture than its own edges do.
   claim if own is some(found) {
-    result[0].pixels <= found.across.first
-      and result[2].pixels <= found.across.last
-      and result[1].pixels <= found.down.first
-      and result[3].pixels <= found.down.last
+    every side: Side { result.on(side).pixels <= found.on(side) }
   }
 
   // No frame loses more than a quarter from any side.
   claim if own is none or own?.scan == scan {
-    result[0].pixels <= scan.width / 4
-      and result[2].pixels <= scan.width / 4
-      and result[1].pixels <= scan.height / 4
-      and result[3].pixels <= scan.height / 4
+    every side: Side { result.on(side).pixels <= length_toward(side, scan) / 4 }
   }
 
   (across, across_source) = chosen_pair(own?.across, @across, scan)
   (down, down_source) = chosen_pair(own?.down, @down, scan)
-  [
-    Margin { pixels: across.first, source: across_source },
-    Margin { pixels: down.first, source: down_source },
-    Margin { pixels: across.last, source: across_source },
-    Margin { pixels: down.last, source: down_source },
-  ]
+  StoredMargins {
+    left: Margin { pixels: across.first, source: across_source },
+    top: Margin { pixels: down.first, source: down_source },
+    right: Margin { pixels: across.last, source: across_source },
+    bottom: Margin { pixels: down.last, source: down_source },
+  }
 }
 
 // Rule 1: taking a blank frame out of a roll leaves its usual pairs exactly as they were.

@@ -10,7 +10,7 @@ fn roll_of(pairs: [(Int, Int)]) -> List<Edges?> {
 }
 
 fn across(roll: [Edges?], own: Edges?) -> (Int, Int, Source) {
-  [left, _, right, _] = Usual.of(roll).margins(large, own)
+  StoredMargins { left, right, .. } = Usual.of(roll).margins(large, own)
   (left.pixels, right.pixels, left.source)
 }
 
@@ -23,7 +23,7 @@ test "the usual pair is a quarter of the way up, by total and then by left" {
 
 test "top and bottom are sorted by themselves, with top for left" {
   margins = Usual.of(roll_of([(4, 6), (7, 3)])).margins(large, none)
-  expect margins.map(margin => margin.pixels) == [4, 3, 6, 7]
+  expect Side.all.map(side => margins.on(side).pixels) == [4, 3, 6, 7]
 }
 
 test "only pictures of the same width and height have a say" {
