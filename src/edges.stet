@@ -1,8 +1,8 @@
 // Finds the film's edge and the holder around one frame, as its scan is stored.
 import ./color { Color, red }
 import ./crop { Side }
+import ./middle { measure_lines, middle_lines }
 import ./preview { Cell, Preview, cell_side }
-import ./reading { middle }
 import ./tiff { Dimensions, Extent }
 
 // A margin also takes this many lines of cells inside the border.
@@ -45,7 +45,7 @@ fn is_border(line: [Cell], base: Color) -> Bool {
 
 // The margins at the ends of `length` pixels, given which of their lines of cells are border.
 fn Pair.of(borders: [Bool], length: Extent, side: Extent) -> Pair {
-  measured = middle(borders.size)
+  measured = middle_lines(borders.size)
   (start, end) = (measured[0], measured[0] + measured.size)
   before = borders[..start].find_last_where(border => border)
   after = borders[end..].find(true)
@@ -57,11 +57,11 @@ fn Pair.of(borders: [Bool], length: Extent, side: Extent) -> Pair {
 pub fn Edges.of(preview: Preview, scan: Dimensions, base: Color) -> Edges {
   claim result.scan == scan
 
-  (middle_columns, middle_rows) = (middle(preview.columns), middle(preview.rows))
-  columns =
-    List.filled_by(preview.columns, x => is_border(middle_rows.map(y => preview.cell(x, y)), base))
-  rows =
-    List.filled_by(preview.rows, y => is_border(middle_columns.map(x => preview.cell(x, y)), base))
+  borders = measure_lines(preview, line => is_border(line, base))
   side = cell_side(scan.width, scan.height)
-  Edges { scan, across: Pair.of(columns, scan.width, side), down: Pair.of(rows, scan.height, side) }
+  Edges {
+    scan,
+    across: Pair.of(borders.columns, scan.width, side),
+    down: Pair.of(borders.rows, scan.height, side),
+  }
 }

@@ -2,6 +2,7 @@
 import ./color {
   Channel, Color, Light, blue, density, dye_densities, green, mean, per_channel, red,
 }
+import ./middle { measure_lines, middle_cells }
 import ./preview { Cell, Preview }
 import ./ranks
 
@@ -77,13 +78,6 @@ fn Tones.of(cells: [Cell], percent: Int) -> Tones {
   }
 }
 
-// The middle two thirds of a scan's rows or columns, which are clear of the holder and the sprocket
-// holes.
-pub fn middle(count: Int) -> List<Int> {
-  margin = count / 6
-  List.filled_by(count - 2 * margin, at => margin + at)
-}
-
 fn is_no_denser(color: Color, other: Color) -> Bool {
   [0, 1, 2].all(channel => density(color[channel]) <= density(other[channel]) + strip_tolerance)
 }
@@ -141,15 +135,8 @@ fn strips_among(lines: [Color?]) -> List<Color> {
 
 // Unexposed film is as clear as the picture's shadows at least, which an even sky isn't.
 fn find_clear_strip(preview: Preview, shadows: Color) -> Color? {
-  columns = List.filled_by(preview.columns, x => {
-    even_film(middle(preview.rows).map(y => preview.cell(x, y)))
-  })
-
-  rows = List.filled_by(preview.rows, y => {
-    even_film(middle(preview.columns).map(x => preview.cell(x, y)))
-  })
-
-  strips = strips_among(columns) + strips_among(rows)
+  lines = measure_lines(preview, even_film)
+  strips = strips_among(lines.columns) + strips_among(lines.rows)
   clear = strips.filter(strip => is_no_denser(strip, shadows))
   clearest = try clear.max_by(strip => strip.sum())
   if orange_of(clearest) >= mask_orange { return clearest }
@@ -162,8 +149,6 @@ fn find_clear_strip(preview: Preview, shadows: Color) -> Color? {
 }
 
 pub fn Reading.of(preview: Preview) -> Reading {
-  columns = middle(preview.columns)
-  cells = middle(preview.rows).flat_map(y => columns.map(x => preview.cell(x, y)))
-  tones = Tones.of(cells, percent: 1)
+  tones = Tones.of(middle_cells(preview), percent: 1)
   Reading { tones, clear_strip: find_clear_strip(preview, tones.shadows) }
 }
