@@ -1,8 +1,9 @@
 // The color balance that all of a roll's frames share.
 import ./color { Color, per_channel }
 import ./layers
-import ./reading { Reading, Tones }
+import ./reading { Reading }
 import ./recipe { Contrast, Stops }
+import ./tones { Tones }
 
 pub data Balance { base: Color, contrast: [Contrast; 3], filters: [Stops; 3] }
 

@@ -2,8 +2,9 @@
 import ./balance { Balance }
 import ./color { Color, dye_densities, mean, per_channel }
 import ./locks { Lock }
-import ./reading { Reading, Tones }
+import ./reading { Reading }
 import ./recipe { Correction, Recipe, Stops, float_of, stops_over_gray, stops_within }
+import ./tones { Tones }
 
 pub type Verdict = ok | blank | thin | overexposed
 

@@ -4,8 +4,8 @@
 // with it, over tones from every frame. The fit is a vote, so that the tones which really
 // were neutral decide it by agreeing, and a sunset or a blue sky doesn't.
 import ./color { Channel, Color, dye_densities, green, per_channel }
-import ./reading { Tones }
 import ./recipe { Contrast, Stops, stops_over_gray, stops_within }
+import ./tones { Tones }
 
 pub data Layer { contrast: Contrast, filter: Stops }
 

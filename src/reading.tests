@@ -1,4 +1,4 @@
-import ./color { full_light }
+import ./color { Light, full_light, per_channel }
 import ./film { Film, preview_by, stripes }
 import ./preview { cell_of }
 
