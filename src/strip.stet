@@ -13,6 +13,9 @@ const min_orange = 0.12
 // Film's base adds at least this much orange to the lamp's own color. It's usually about 0.6.
 const mask_orange = 0.35
 
+// A lamp may be uneven, so a cell that passes this much of its light in every layer is lit by it.
+const min_lit_percent = 60
+
 // A 12-bit scanner's samples go no higher, so film that's this clear may have been clipped.
 const clipped_light = 0xfff0
 
@@ -21,32 +24,6 @@ fn is_no_denser(color: Color, other: Color) -> Bool {
 }
 
 fn orange_of(color: Color) -> F64 { density(color[blue]) - density(color[red]) }
-
-// A warm lamp is orange too, but only a little, and the film in the same scan is far more so.
-fn is_bare_light(color: Color, others: [Color]) -> Bool {
-  orange_of(color) < mask_orange
-    and others.any(other => orange_of(other) - orange_of(color) >= mask_orange)
-}
-
-// If `light` is a lamp's, these are the shadows of the film beside it, anywhere in the scan. They
-// leave out the light itself, even where it's two fifths dimmer, and the cells that it blurs into.
-fn shadows_beside(preview: Preview, light: Color) -> Color? {
-  is_lit = preview.cells.map(cell => [0, 1, 2].all(at => 5 * Int(cell[at]) >= 3 * light[at]))
-  var film = List<Cell>()
-  for at, cell in preview.cells {
-    (x, y) = (at % preview.columns, at / preview.columns)
-    var touches_light = false
-    for row in max(y - 1, 0)..min(y + 2, preview.rows) {
-      for column in max(x - 1, 0)..min(x + 2, preview.columns) {
-        if is_lit[row * preview.columns + column] { touches_light = true }
-      }
-    }
-
-    if not touches_light { film.push(cell) }
-  }
-
-  if film.is_empty() { none } else { Tones.of(film, percent: 5).shadows }
-}
 
 // The color of a line of cells, if it's even, orange and within the scanner's range.
 fn even_film(line: [Cell]) -> Color? {
@@ -72,16 +49,63 @@ fn strips_among(lines: [Color?]) -> List<Color> {
 }
 
 // Unexposed film is as clear as the picture's shadows at least, which an even sky isn't.
+fn as_clear_as(strips: [Color], shadows: Color) -> List<Color> {
+  strips.filter(strip => is_no_denser(strip, shadows))
+}
+
+// A warm lamp is orange too, but only a little.
+fn may_be_bare_light(color: Color) -> Bool { orange_of(color) < mask_orange }
+
+// The film in the same scan is then far more so.
+fn is_bare_light(color: Color, film_orange: F64) -> Bool {
+  may_be_bare_light(color) and film_orange - orange_of(color) >= mask_orange
+}
+
+// If `light` is a lamp's, these are the shadows of the film beside it, anywhere in the scan. They
+// leave out the cells that it lights, and those that it blurs into.
+fn shadows_beside(preview: Preview, light: Color) -> Color? {
+  is_lit = preview.cells.map(
+    cell => [0, 1, 2].all(at => 100 * Int(cell[at]) >= min_lit_percent * light[at])
+  )
+  var film = List<Cell>()
+  for at, cell in preview.cells {
+    (x, y) = (at % preview.columns, at / preview.columns)
+    var touches_light = false
+    for row in max(y - 1, 0)..min(y + 2, preview.rows) {
+      for column in max(x - 1, 0)..min(x + 2, preview.columns) {
+        if is_lit[row * preview.columns + column] { touches_light = true }
+      }
+    }
+
+    if not touches_light { film.push(cell) }
+  }
+
+  if film.is_empty() { none } else { Tones.of(film, percent: 5).shadows }
+}
+
+// The most orange of these shadows, and of the strips that are as clear. Denser film doesn't count,
+// since a blue sky is far more orange than any base.
+fn orange_near(shadows: Color, strips: [Color]) -> F64 {
+  var most = orange_of(shadows)
+  for strip in as_clear_as(strips, shadows) { most = max(most, orange_of(strip)) }
+  most
+}
+
+// How orange the clearest film in a scan is, which is what tells bare light from its base.
+fn orange_of_film(preview: Preview, shadows: Color, strips: [Color], clearest: Color) -> F64 {
+  if not may_be_bare_light(clearest) { return orange_of(clearest) }
+
+  // If a lamp's light reaches the middle of the scan, it's taken for the picture's shadows. So they
+  // are measured again without it.
+  unlit_shadows = shadows_beside(preview, clearest) else shadows
+  max(orange_near(shadows, strips), orange_near(unlit_shadows, strips))
+}
+
+// The clearest strip that's as clear as the picture's shadows, and isn't bare light.
 pub fn find_clear_strip(preview: Preview, shadows: Color) -> Color? {
   lines = measure_lines(preview, even_film)
   strips = strips_among(lines.columns) + strips_among(lines.rows)
-  clear = strips.filter(strip => is_no_denser(strip, shadows))
-  clearest = try clear.max_by(strip => strip.sum())
-  if orange_of(clearest) >= mask_orange { return clearest }
-
-  // It may be a lamp's light, and so may the shadows if it reaches the middle of the scan. Only the
-  // clearest film is compared with it, since a blue sky is far more orange than any base.
-  beside = shadows_beside(preview, clearest) else shadows
-  film = clear + strips.filter(strip => is_no_denser(strip, beside)) + [shadows, beside]
-  clear.filter(strip => not is_bare_light(strip, film)).max_by(strip => strip.sum())
+  clearest_first = as_clear_as(strips, shadows).sorted_by(strip => -strip.sum())
+  film_orange = orange_of_film(preview, shadows, strips, try clearest_first.first())
+  clearest_first.first_where(strip => not is_bare_light(strip, film_orange))
 }
