@@ -100,6 +100,22 @@ fn unsigned(bytes: [u8], is_big_endian: Bool) -> u32 {
   number
 }
 
+// What a directory says about one tag. `field` holds the values if they fit in it, and otherwise
+// where they are in the file.
+data Entry { code: u32, field_type: u32, count: Int, field: [u8] }
+
+fn Entry.of(stored: [u8], is_big_endian: Bool) -> Entry {
+  Entry {
+    code: unsigned(stored[0..2], is_big_endian),
+    field_type: unsigned(stored[2..4], is_big_endian),
+    count: unsigned(stored[4..8], is_big_endian),
+    field: stored[8..entry_size],
+  }
+}
+
+// The entry's values, each of this size, if its field holds them.
+fn Entry.own_values(self, size: Int) -> [u8]? { @field.slice(0, size * @count) }
+
 // A part of the file.
 data Span { start: Int, end: Int }
 
@@ -128,15 +144,14 @@ fn Directory.read<E>(fetch: fn(Int, Int) -> List<u8> fails E) -> Directory {
   start = Int(unsigned(header[4..8], is_big_endian))
   listed = read_entries(start, is_big_endian, fetch)
   var entries = Map<Tag, List<u32>>()
-  for entry in listed.chunks(entry_size) {
-    code = unsigned(entry[0..2], is_big_endian)
-    tag = Tag.all.first_where(known => known.code == code) else continue
-    size = value_size(unsigned(entry[2..4], is_big_endian)) else fail Problem.damaged
-    total = size * Int(unsigned(entry[4..8], is_big_endian))
-    values = if total <= 4 {
-      copy entry[8..8 + total]
+  for stored in listed.chunks(entry_size) {
+    entry = Entry.of(stored, is_big_endian)
+    tag = Tag.all.first_where(known => known.code == entry.code) else continue
+    size = value_size(entry.field_type) else fail Problem.damaged
+    values = if entry.own_values(size) is some(own) {
+      copy own
     } else {
-      fetch(unsigned(entry[8..12], is_big_endian), total)
+      fetch(unsigned(entry.field, is_big_endian), size * entry.count)
     }
 
     if entries.has(tag) { fail Problem.damaged }
@@ -226,12 +241,12 @@ fn check_apart(directory: Span, strips: [Strip]) {
 // The number that a tag's own entry holds. Unlike `Directory.read`, this refuses nothing, since an
 // image that isn't printed may be stored in any way.
 fn number_among(listed: [u8], tag: Tag, is_big_endian: Bool) -> u32? {
-  for entry in listed.chunks(entry_size) {
-    if unsigned(entry[0..2], is_big_endian) != tag.code { continue }
-    field_type = unsigned(entry[2..4], is_big_endian)
-    size = try (value_size(field_type) else signed_value_size(field_type))
-    total = size * Int(unsigned(entry[4..8], is_big_endian))
-    return if 0 < total <= 4 { unsigned(entry[8..8 + size], is_big_endian) } else { none }
+  for stored in listed.chunks(entry_size) {
+    entry = Entry.of(stored, is_big_endian)
+    if entry.code != tag.code { continue }
+    size = try (value_size(entry.field_type) else signed_value_size(entry.field_type))
+    first = try entry.own_values(size)?.slice(0, size)
+    return unsigned(first, is_big_endian)
   }
 
   none
@@ -266,16 +281,25 @@ fn Layout.check_later_images<E>(
   }
 }
 
+// Reads a part of the file, and fails with `past_end` for one that the file doesn't have.
+fn read_part<E>(
+  at: Int,
+  size: Int,
+  file_size: Size,
+  past_end: Problem,
+  read_exact: fn(Int, Int) -> List<u8>? fails E,
+) -> List<u8> {
+  if at + size > file_size { fail past_end }
+  read_exact(at, size) else fail Problem.cut_short  // The file has shrunk since it was opened.
+}
+
 // Reads the layout of a file's first picture. `read_exact(at, size)` returns that part of the file,
 // and is never asked for more than the file holds.
 pub fn Layout.read<E>(file_size: Size, read_exact: fn(Int, Int) -> List<u8>? fails E) -> Layout {
   claim if succeeds { result.strips.sum(strip => strip.rows) == result.height }
 
-  directory = Directory.read((at, size) => {
-    if at + size > file_size { fail Problem.cut_short }
-    read_exact(at, size) else fail Problem.cut_short
-  })
-
+  // The directory often comes last, so it's the first thing that a copy which was broken off lacks.
+  directory = Directory.read((at, size) => read_part(at, size, file_size, :cut_short, read_exact))
   if directory.is_thumbnail() { fail Problem.thumbnail }
   directory.check_pixel_format()
   height = directory.extent(:height)
@@ -292,9 +316,10 @@ pub fn Layout.read<E>(file_size: Size, read_exact: fn(Int, Int) -> List<u8>? fai
 
   for strip in layout.strips { layout.check_strip(strip, file_size) }
   check_apart(directory.span, layout.strips)
+
+  // All of the first image is there by now, so a list that leads outside the file counts as damage.
   layout.check_later_images(directory.span, file_size, (at, size) => {
-    if at + size > file_size { fail Problem.damaged }
-    read_exact(at, size) else fail Problem.cut_short
+    read_part(at, size, file_size, :damaged, read_exact)
   })
 
   layout
