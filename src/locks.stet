@@ -49,7 +49,7 @@ pub data Row {
 Row is csv.Csv
 
 // Spreadsheets save such rows.
-pub fn Row.is_blank(self) -> Bool {
+pub fn Row.is_empty(self) -> Bool {
   // Skipping such a row never drops a value.
   claim if result { @lock() == Lock {} }
 
@@ -128,7 +128,7 @@ pub fn Locks.for_scan(self, file_name: Str) -> Lock { @by_scan.get(file_name) el
 // Each row is the lock of the scan that it names, which is one of `scans`.
 pub spec fn Locks.has_rows(self, rows: [Row], scans: [Text]) -> Bool {
   every row in rows {
-    row.is_blank() or (scans.has(row.scan) and @by_scan.get(row.scan) == row.lock())
+    row.is_empty() or (scans.has(row.scan) and @by_scan.get(row.scan) == row.lock())
   }
 }
 
@@ -145,7 +145,7 @@ pub fn Locks.of(rows: [Row], scans: [Text]) -> Locks {
 
   var locks = Locks { by_scan: Map() }
   for row in rows {
-    if row.is_blank() { continue }
+    if row.is_empty() { continue }
     if not scans.has(row.scan) {
       fail Failure { message: "locks.csv: the roll has no scan named \"{row.scan}\"" }
     }

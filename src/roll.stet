@@ -135,7 +135,7 @@ fn Roll.of(take surveys: List<Survey>, choices: Choices, roll_locks: Locks) -> R
 // no value at all may have its frame skipped.
 spec fn Roll.honors(self, rows: [Row]) -> Bool {
   every row in rows {
-    row.is_blank() or any frame in @frames {
+    row.is_empty() or any frame in @frames {
       frame.survey.file_name == row.scan
         and row.is_honored_by(frame.grade.recipe.correction)
         and row.is_cut_by(frame.crop)
