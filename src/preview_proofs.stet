@@ -1,8 +1,9 @@
 // Why the sums in preview.stet are those in preview_rules.stet.
 part of preview
 
-// The most that one row adds to a lane.
-const max_lane_gain = 103 * 65_535
+// The most that one row adds to a lane, which gets a sample from each vector across the widest
+// cell.
+const max_lane_gain = max_vector_side.ceil_div(vector_pixels) * 65_535
 
 spec fn lane_total(sums: LaneSums, channel: Channel) -> Int {
   sums[channel] + sums[3 + channel] + sums[6 + channel] + sums[9 + channel] + sums[12 + channel]
