@@ -77,8 +77,7 @@ pub fn Listing.read_locks(self) -> Locks {
 
   check_no_misnamed_locks(@folder, @file_names)
   var all_rows = List<Row>()
-  for at, file_name in @file_names {
-    invariant has_read_locks(@folder, @file_names[..at])
+  for file_name in @file_names {
     invariant every read_lock_rows(_, _) returned rows {
       every row in rows { all_rows.has(row) }
     }

@@ -68,12 +68,6 @@ pub fn Decoder.new() -> Decoder {
   var table = Box.of(Table { entries: [undefined; code_count + 1], pages: [0; code_count + 1] })
   var window = List.filled(page_bytes + short_bytes, u8(0))
   for byte in 0..literal_count {
-    invariant window.size == page_bytes + short_bytes and table.pages == [0; code_count + 1]
-    invariant every code in 0..=code_count {
-      table.entries[code]
-        == if code < byte { Entry { offset: u16(code), prefix: 0 } } else { undefined }
-    }
-
     invariant every at in 0..byte { window[at] == at }
 
     table.entries[byte] = Entry { offset: u16(byte), prefix: 0 }
@@ -297,7 +291,6 @@ fn Decoder.copy_code(edit self, code: Int) {
     @table.pages[@next_code] = u8(@end / page_bytes)
     @table_end = @end + size
     @next_code += 1
-    proof locates_new_code(old @table, @table, @run.strings, @run.made, code)
   } else {
     proof locates_in_other(@table, @run.strings, @run.made, @run.next().made, top)
   }
@@ -343,8 +336,6 @@ fn Decoder.fill_window(edit self, packed: [u8], edit bit: Size) -> (Size, Size) 
   @run = proof_only(Run { packed, bit, strings: @run.strings, made: @window[..start] })
   spec first = @run
   loop {
-    invariant first.leads_to(@run) and @run.bit == bit and @left == old @left
-
     if @end < page_bytes and @next_code < code_count { @copy_short_codes(packed, edit bit) }
     spec run = @run
     proof has_made(first, run)
