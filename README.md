@@ -1,46 +1,76 @@
 # unmask
 
-Turns raw scans of a roll of color negatives into positive pictures. It finds a clear strip of film,
-measures the orange base there, and estimates each dye layer's contrast from the whole roll. A SIMD
-loop then takes every pixel to density, subtracts the base and applies a print curve. All frames
-share one color balance, and each gets its own exposure.
+unmask is a command that turns raw scans of a roll of color negatives into positive pictures. It's
+made for a lab that scans whole rolls, and wants natural colors without correcting each frame by
+hand.
+
+A negative is reversed, and tinted orange by the film itself. unmask measures that tint, which is
+called the base, on a clear strip of film beside the pictures. It estimates each dye layer's
+contrast from the whole roll, and then prints every frame, which here means saving it as a PNG. All
+frames share one color balance, and each gets its own exposure.
+
+## Printing a roll
+Run these commands from the top of the project. They build the program, make up a roll of eight
+scans, and print it.
 
     stet build -o tmp/unmask
-    python3 demo/make_roll.py tmp/roll    # makes up eight scans
+    python3 demo/make_roll.py tmp/roll
     tmp/unmask tmp/roll tmp/pictures
 
-That writes a PNG for each scan, and sheet.html, a contact sheet that marks the blank, thin and
-overexposed frames. It also prints the sheet as text. It exits with 1 if it can't read the roll or
-write the pictures, and with 2 for a wrong option.
+The folder tmp/pictures now has a PNG for each scan. It also has sheet.html, a contact sheet with a
+thumbnail of each frame. The last command shows the same sheet as text:
 
-Give each roll a folder of its own. The run stops and changes nothing if the output folder holds a
-name ending in .png, in any case, that isn't exactly one of this roll's pictures. Hidden files and
-the contents of subfolders don't count.
+    scan    verdict      exposure  red    green  blue
+    01.tif  ok           -1.11     +0.37  +0.00  -0.44
+    02.tif  ok           -1.83     +0.37  +0.00  -0.44
+    03.tif  blank        +0.00     +0.37  +0.00  -0.44
+    04.tif  thin         +2.99     +0.37  +0.00  -0.44
+    05.tif  ok           -0.90     +0.37  +0.00  -0.44
+    06.tif  overexposed  -5.10     +0.37  +0.00  -0.44
+    07.tif  ok           -2.19     +0.37  +0.00  -0.44
+    08.tif  ok           -0.08     +0.37  +0.00  -0.44
 
-If the output folder is moved, replaced or relinked before the run has begun to print, the run stops
-and changes nothing. After that, it finishes in the folder that it began in, sheet and all, or stops
-if that was removed. Either way it leaves alone the folder that took the name.
+    8 frames: 5 ok, 1 blank, 1 thin, 1 overexposed.
+    Base 38048 15502 8803, contrast 0.45 0.50 0.57 (red, green, blue).
 
-On four cores, a roll of 36 grainy scans of 6000 by 4000 pixels (5 GB, in the disk cache) takes
-about 1.4 seconds, most of it to get 2.6 GB of pictures onto the disk. Saved with LZW, it takes 2.5
-to 4 seconds, since each scan is decoded once to measure it and again to print it. Either way it
-takes about 32 MB, of which half a megabyte for each frame is its preview. With `--plain`, which
-uses the plain version of the loop, it takes about 50 seconds.
+The numbers in each row are the corrections that the frame was printed with: its exposure and three
+color filters. They're in stops, and one stop doubles the light. More exposure is lighter, and more
+red is redder.
 
-## Scans
+The verdict says which frames to look at. It goes by density, which is how dark the negative is:
+each 0.3 of density halves the light that gets through.
+- A **blank** frame has no picture, since it got no light or was fogged all over. No layer's density
+  ranges over more than 0.08.
+- A **thin** frame got too little light in the camera, by about three stops or more. Its highlights
+  are under 0.65 denser than the base, on average over the layers.
+- An **overexposed** frame got far too much. Its middle tones are over 1.1 denser than the base, and
+  even its shadows are over 0.5 denser.
+- Any other frame is **ok**.
+
+The command has four options:
+- `--base R G B` gives the raw samples of clear film, in place of finding a strip.
+- `--crop` cuts the film's edge and the scanner's holder from each picture.
+- `--skip-blank` saves no picture of a blank frame.
+- `--plain` prints with the plain version of the loop, and not the fast one that uses SIMD. It's far
+  slower, and is there to check the fast one.
+
+It exits with 1 if it can't read the roll or write the pictures, and with 2 for a wrong option.
+
+## What a scan must be
 Put one roll in a folder, with a frame in each .tif or .tiff file.
-- Save them as linear 16-bit RGB, uncompressed or LZW. An infrared channel is ignored.
-- A file's later images, such as thumbnails and infrared, are skipped. But one with three or more
-  channels and over half as many pixels as the first is another frame, and stops the run. A list of
-  images that loops or leads outside the file is damage.
+- Save the scans as linear 16-bit RGB, uncompressed or LZW. An infrared channel is ignored.
 - Use the same scanner exposure for the whole roll, low enough that clear film isn't clipped.
 - Let the picture cover the middle two thirds of the scan, which is the part that's measured.
 - Leave some clear film beside the pictures, at least 1% of the scan's length and 12 pixels. If
   there's none, or the scanner has already made it gray, give its raw samples, as in
-  `--base 38000 15500 8800`. Without that, a roll with no real strip at all can still be misjudged,
-  since an even shadow may be taken for clear film.
-- If bare light shows beside the film, its blue has to be at least half as bright as its red. If it
-  reaches the middle, as when the film ends inside a frame, the base has to come from another frame.
+  `--base 38000 15500 8800`.
+- If the lamp's bare light shows beside the film, its blue has to be at least half as bright as its
+  red. If it reaches the middle, as when the film ends inside a frame, the base has to come from
+  another frame or from `--base`.
+
+A file's later images, such as thumbnails and infrared, are skipped. But one with three or more
+channels and over half as many pixels as the first is another frame, and stops the run. A damaged
+scan stops it too, and a list of images that loops or leads outside the file counts as damage.
 
 Without `--base`, the run stops if any picture's strip is clearer than the roll's base by more than
 0.1 in density, on average over the layers. Shadows may have outvoted the real strip, or one scan
@@ -50,13 +80,33 @@ its samples for `--base`. Blank frames have no say in this.
 ## Exposure and color
 A scan can't tell a light from a subject. So automatic exposure darkens a frame no further than puts
 its middle tones half a stop under middle gray, on average over the layers. If they're already
-darker at an exposure of 0, it doesn't darken. The sun or a window then leaves the picture visible,
-but a bright subject on a dark ground may print too light, and needs a lock.
+darker at an exposure of 0, it doesn't darken. The sun or a window then leaves the picture visible.
 
 A frame is green if its highlights' density above the base is over 0.1 more in green than the mean
 of red and blue. Green frames have no say in the roll's contrast and filters, unless all the frames
-that would count are green. So a roll that's all foliage, or mostly one other color, such as sea or
-sand, can still get a cast.
+that would count are green. That keeps foliage from tinting the roll's other pictures.
+
+## Locking a correction
+To correct a frame by hand, put a file named locks.csv beside the scans, with a row for that frame.
+Every run reads it, so the correction stays locked.
+
+    scan,exposure,red,green,blue
+    05.tif,-1.5,,,
+    07.tif,,0.5,,-0.75
+
+Values are in stops, from -16 to 16 with up to two decimals. A value replaces the one that the sheet
+shows, and an empty cell stays automatic. A row that can't be honored, such as one that names a
+missing scan, stops the run. So does anything in another column, such as cyan, unless that column's
+heading starts with "note".
+
+The file may also have any of the columns left, top, right and bottom, which lock the margins that
+are cut from a picture. A value is a whole number of pixels from 0 up, and replaces that margin
+alone. It applies without `--crop` too, and the margins that aren't locked are then 0. A bad value,
+or margins that leave no pixel, stop the run before it changes anything.
+
+If the roll has no locks.csv, a file whose name begins with "lock" or "locks", in any case, and then
+no letter stops the run. So lock.csv, locks.csv.txt and locks.xlsx do, and Lockwood.txt doesn't. Nor
+does a .tif, .tiff or .png file.
 
 ## Cropping
 `--crop` cuts the film's edge and the holder from each picture and its thumbnail, and takes no extra
@@ -75,10 +125,6 @@ total. A frame whose total is more than two cells over theirs gets them instead,
 neither exceeds its own. A blank frame gets them too. Top and bottom go likewise, and all this is
 worked out as the scans are stored. The sheet marks such margins "guessed", so look at those frames.
 
-It has two limits, and a locked margin mends either:
-- A roll of nearly all dark scenes can lose their edges, since its usual margins are then too large.
-- A guess, or crooked film, can leave a sliver of the border.
-
 ## Skipping blank frames
 With `--skip-blank`, a frame whose verdict is blank gets no picture unless it's locked, and any
 picture of its name in the output folder is removed. Thin and overexposed frames are printed as
@@ -88,37 +134,78 @@ skipped:
 
     4 frames: 1 ok, 2 blank, 1 thin, 0 overexposed. Pictures saved: 2.
 
-A small subject on clear film, such as the moon, can be judged blank. So can an even sky over a low
-horizon, or a night skyline, so look at the skipped thumbnails. To keep one, lock it. A blank frame
-with any locked value or margin, even 0, is printed and counted among the pictures saved. It reads
-"blank", has its link, and still has no say in the balance or the usual margins. A row that locks
-nothing doesn't keep it.
+Look at the skipped thumbnails, since a real picture can be judged blank. To keep one, lock it. A
+blank frame with any locked value or margin, even 0, is printed and counted among the pictures
+saved. It reads "blank", has its link, and still has no say in the balance or the usual margins. A
+row that locks nothing doesn't keep it.
 
-## Locking a correction
-Put a locks.csv beside the scans. Every run reads it.
+## The output folder
+Give each roll an output folder of its own, which the run makes if it isn't there. A run replaces
+the roll's old pictures, and leaves other files. The run stops and changes nothing if the output
+folder holds a name ending in .png, in any case, that isn't exactly one of this roll's pictures.
+Hidden files and the contents of subfolders don't count.
 
-    scan,exposure,red,green,blue
-    05.tif,-1.5,,,
-    07.tif,,0.5,,-0.75
+A run removes the old sheet first and saves the new one last, so a folder with no sheet holds an
+unfinished run. Two runs into one folder take turns.
 
-Values are in stops, from -16 to 16 with up to two decimals. More exposure is lighter, and more red
-is redder. A value replaces the one that the sheet shows, and an empty cell stays automatic. A row
-that can't be honored, such as one that names a missing scan, stops the run. So does anything in
-another column, such as cyan, unless that column's heading starts with "note".
+If the output folder is moved, replaced or relinked before the run has begun to print, the run stops
+and changes nothing. After that, it finishes in the folder that it began in, sheet and all, or stops
+if that was removed. Either way it leaves alone the folder that took the name.
 
-The file may also have any of the columns left, top, right and bottom. A value is a whole number of
-pixels from 0 up, and replaces that margin alone. It applies without `--crop` too, and the margins
-that aren't locked are then 0. A bad value, or margins that leave no pixel, stop the run before it
-changes anything.
+## Speed
+On four cores, a roll of 36 grainy scans of 6000 by 4000 pixels (5 GB, in the disk cache) takes
+about 1.4 seconds, most of it to get 2.6 GB of pictures onto the disk. Saved with LZW, it takes 2.5
+to 4 seconds, since each scan is decoded once to measure it and again to print it. Either way it
+takes about 32 MB, of which half a megabyte for each frame is its preview. With `--plain`, it takes
+about 50 seconds.
 
-If the roll has no locks.csv, a file whose name begins with "lock" or "locks", in any case, and then
-no letter stops the run. So lock.csv, locks.csv.txt and locks.xlsx do, and Lockwood.txt doesn't. Nor
-does a .tif, .tiff or .png file.
+## Limits
+The colors have only been tried on simulated film, and not on real scans.
+
+**Scans**
+- A frame that isn't named .tif or .tiff is left out without a word.
+- The sheet goes by the text of the names, so it lists 10.tif before 2.tif.
+- Partly zeroed scans and scans that aren't linear go unnoticed. TIFF has no checksum, so any damage
+  that leaves the data its right size does too, and most single flipped bits are of that kind.
+
+**The base**
+- Nothing checks for a base that's too clear. One scan in three at a higher exposure can become the
+  base.
+- Without `--base`, a roll with no real strip at all can be misjudged, since an even shadow may be
+  taken for clear film.
+- An 8-bit `--base`, such as 148 60 34, goes unnoticed.
+
+**Verdicts, exposure and color**
+- A small subject on clear film, such as the moon, can be judged blank. So can an even sky over a
+  low horizon, or a night skyline.
+- A bright subject on a dark ground may print too light, and needs a lock.
+- A sunlit frame still counts toward the roll's contrast.
+- A roll that's all foliage, or mostly one other color, such as sea or sand, can get a cast.
+
+**Locks**
+- A lock is lost without a word if its row lies between two ditto marks (") in notes, or is joined
+  to a heading that ends in "note", or if locks.csv is saved in the output folder and not beside the
+  scans.
+- locks.csv needs its five usual columns, even to lock only margins. They're scan, exposure, red,
+  green and blue.
+- A lock that's saved once printing has begun takes another run.
+
+**Cropping**
+- A roll of nearly all dark scenes can lose their edges, since its usual margins are then too large.
+- A night scene whose scan has a size of its own is cut without being marked "guessed".
+- A guess, or crooked film, can leave a sliver of the border. A locked margin mends any of these.
+
+**The output folder**
+- Pictures are told apart by their names alone, so another roll's 01.png is replaced or removed if
+  this roll has a 01.tif.
+- A PNG that another program adds while a run is printing isn't noticed.
+- A killed run's hidden drafts stay if the next roll has other names.
+- A link or subfolder in a picture's place is refused only after the old sheet has gone.
 
 ## What's proved
-These hold for every run that doesn't panic, and each says where its proof stops. They're about the
-scans and locks that the run read, so a lock that's saved once printing has begun takes another run.
-A frame's settings are the base, contrast, filters and exposure that it's printed with.
+`stet prove` shows that these rules hold for any scans and locks that a run reads, unless the run
+panics, which means that it stops on a bug. Each paragraph says where its proof ends. A frame's
+settings are the base, contrast, filters and exposure that it's printed with.
 
 **Blank frames and order.** Adding or removing a frame that's marked blank, or reordering the
 frames, leaves the roll's balance and the other frames' settings exactly the same. That whole
@@ -131,13 +218,12 @@ Working out the balance is only tested.
 
 **What's blank.** A frame is always blank if its measured shadows and highlights are the same. It
 never is if, in any layer, its shadows pass at least a quarter more light than its highlights. This
-doesn't prove that a blank frame has no picture on it. Only the middle two thirds of a scan are
-measured, less the lightest and darkest 1%, so an even sky over a low horizon is blank too.
+doesn't prove that a blank frame has no picture on it, since only the middle two thirds of a scan
+are measured, less the lightest and darkest 1%.
 
 **The base.** Without `--base`, no roll is printed if a strip that was found beside a picture is
 over 0.1 clearer than the roll's base. A run with `--base` never stops for this. Working out the
-densities, which scan is named, and that no other roll is stopped for it are only tested. Nothing
-checks for a base that's too clear, which a few scans made at a higher exposure can give.
+densities, which scan is named, and that no other roll is stopped for it are only tested.
 
 **Locks.** Every locks.csv in the folder is read. Each value in its rows is in the settings or the
 margins of the frame that the row names, and that frame isn't skipped, or else the run stops.
@@ -194,28 +280,23 @@ the same folder when it's moved, are only tested.
 
 **Other rolls' pictures.** A run saves or removes nothing until it has its turn at the output
 folder, and has then found that every visible PNG there has the name of one of this roll's pictures.
-A folder where that's so always passes this check. It goes by names alone, so another roll's 01.png
-is replaced or removed if this roll has a 01.tif. That two runs really take turns is only tested,
-and a PNG that another program adds after the check isn't noticed.
+A folder where that's so always passes this check. That two runs really take turns is only tested.
 
 ## What's only tested
-Beside what's named above:
-- That the rows which are read reach the preview and the printing unchanged. Only their number is
-  proved.
-- That every way of storing a scan gives the same picture and thumbnail in the built program, on the
+`stet test --scripts` checks the following, along with what's named above, but no proof covers them.
+- The rows that are read reach the preview and the printing unchanged. Only their number is proved.
+- Every way of storing a scan gives the same picture and thumbnail in the built program, on the
   vector instructions of the machine that runs the tests.
-- That the SIMD version passes its check, on 5,000 generated settings that include the extremes, and
-  that its table of the print curve gives its formula's level on every finite F32.
-- That a picture is saved whole or not at all, on a simulated disk that fails and loses power.
-- That a run stops if a scan changes under it, and never undoes a later run whose locks or scans
-  differ.
-- Writing PNG, the sheet and its thumbnails, finding the strip, and the verdicts thin and
-  overexposed.
-- The limit on automatic exposure, that green frames are left out of the balance, and that bare
-  light isn't taken for a strip.
-- That a damaged scan is noticed. TIFF has no checksum, so damage that leaves each strip its size
-  isn't, and most single flipped bits are of that kind.
-- That colors come out natural. This has only been tried on simulated film, and not on real scans.
+- The fast version passes its check, on 5,000 generated settings that include the extremes. Its
+  table of the print curve gives its formula's level on every finite 32-bit float.
+- A picture is saved whole or not at all, on a simulated disk that fails and loses power.
+- A run stops if a scan changes under it, and never undoes a later run whose locks or scans differ.
+- The PNG files, the sheet and its thumbnails are written correctly.
+- The clear strip is found, and bare light isn't taken for it.
+- Thin and overexposed frames get those verdicts.
+- Automatic exposure keeps to its limit, and green frames are left out of the balance.
+- A scan is refused if it's cut short, or if its data doesn't fit its stated size.
+- Colors come out natural on simulated film.
 
 Indexes and arithmetic that aren't proved safe are checked at run time, as is the limit that the
 program writes only in its output folder.
