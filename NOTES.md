@@ -16,37 +16,30 @@
    picture that's saved is, byte for byte, what it is without `--skip-blank`.
 
 ## Other rules
-- A frame is blank if, in the middle of its scan, no layer's density ranges over more than 0.08,
-  leaving out 1% at each end. So a fogged frame is blank too, and no other frame has a say in it. A
-  half-fogged leader counts as a picture, and so has a say in the balance.
+- Whether a frame is blank depends on its own scan alone. A half-fogged leader counts as a picture,
+  and so has a say in the balance.
 - The base is never measured on a blank frame, though that's the clearest film there is.
-- A frame is thin if its highlights are under 0.65 above the base, on average over the layers. It's
-  overexposed if its middle tones are over 1.1 above the base and its shadows over 0.5.
 - A strip isn't used if it has a sample of 65,520 or more, which may be clipped. Nor is a faintly
   orange one beside film that's far more orange, since that's taken for a warm lamp's bare light,
   wherever in the scan it shows. It's the clearest film that's compared, so a blue sky doesn't count
   unless there's next to nothing else.
-- A scan with bare light in its middle, as where the film ends, gives no strip at all. The base then
-  comes from the roll's other pictures, or from `--base`.
 - Blank frames that aren't skipped are printed at an exposure of 0. If the whole roll is blank, it
   has a contrast of 0.6 and no filters, and without `--base` each frame is its own base.
 - Automatic exposure lightens by at most 3 stops, and automatic filters stay within 3 stops.
 - Thin frames count toward contrast and filters only if every picture on the roll is thin. Green
-  frames are left out after that, so a well exposed green frame counts before a thin gray one. A
-  green frame's strip and margins count like any other's.
-- A locked frame still counts toward the balance as it was scanned, so a lock changes no other
-  frame.
+  frames are left out after that, so a well exposed green frame counts before a thin gray one.
+- A frame counts toward the balance as it was scanned, and toward the usual margins with its own
+  edges, even if a lock or a guess then replaces its values. So a lock changes no other frame.
 - The columns of locks.csv may come in any order. If a folder has several such files, whose names
   differ in case, all are read as one.
 - A subfolder is never taken for misnamed locks. A letter after "lock" or "locks" may be of any
-  alphabet. A misnamed file that's saved while a run waits for its turn stops that run too.
+  alphabet.
 - A picture has its scan's orientation tag, and its size less any margins. It isn't compressed.
 - Cells are counted from the top left of the scan as it's stored, so those at its right and bottom
   may be smaller. Each still counts as a line. A thumbnail starts at the cell that holds its
   picture's first pixel, and has as many cells as it takes to match the picture's size.
-- A frame's own margins count toward the usual pair even if they're then replaced by a guess or a
-  lock. Both margins of a guessed pair are marked, even one that equals the frame's own. The 0 and 0
-  of a blank frame with no usual pair aren't marked.
+- Both margins of a guessed pair are marked, even one that equals the frame's own. The 0 and 0 of a
+  blank frame with no usual pair aren't marked.
 - A locked margin may be more than a quarter of the scan, and 20.0 is read as 20. If several scans
   have no pixel left, the first by name is the one that's named.
 - A scan is damaged if its strips overlap each other or its directory, or if one holds less than its
@@ -57,18 +50,15 @@
 - A TIFF's later images are those in its main list, and not in a SubIFD. One that doesn't give its
   size and channels as whole numbers is skipped. The list is damaged if the file ends before it
   does, or if its directories add up to more than the file.
-- A run replaces the pictures of the same names, and leaves other files. It removes the old sheet
-  first and saves the new one last, so a folder with no sheet holds an unfinished run. It stops if
-  one of those files is also a scan, through a link. A run that's killed can leave hidden drafts,
-  which the next run removes as it saves or skips the same pictures.
-- A skipped frame's old picture is removed after the old sheet, and only if a run could have
-  replaced it. So a scan, a link, a subfolder or a write-protected file of that name stops the run.
+- A run stops if a picture or the sheet that it would replace or remove is also a scan, through a
+  link, or if a skipped frame's old picture is write-protected.
+- A run that's killed can leave hidden drafts, which the next run removes as it saves or skips the
+  same pictures.
 - A scan that changes after it was measured stops the run, and its picture isn't saved or removed. A
   change is told by the file's size, time and identity. If printing has begun, the run is left
   unfinished, even if the new file is refused for holding several frames.
-- Two runs into one folder take turns. If a run's scans or locks have changed by the time that its
-  turn comes, it stops and leaves the folder as it is.
-- A run's output folder is the one that has the name when it starts. If none has, it's the one that
-  the run makes or finds once the roll has been read.
-- A run looks for other PNGs once, when its turn comes, so it misses one that another program adds
-  while it prints. A link or a subfolder whose own name ends in .png counts as one.
+- If a run's scans or locks have changed by the time that its turn at the output folder comes, or a
+  file of misnamed locks has been saved, it stops and leaves the folder as it is.
+- If there's no output folder when a run starts, it uses the one that it makes or finds once the
+  roll has been read.
+- A link or a subfolder whose own name ends in .png counts as a PNG in the output folder.
