@@ -56,17 +56,19 @@ fn as_clear_as(strips: [Color], shadows: Color) -> List<Color> {
 // A warm lamp is orange too, but only a little.
 fn may_be_bare_light(color: Color) -> Bool { orange_of(color) < mask_orange }
 
-// The film in the same scan is then far more so.
+// Bare light is far less orange than the film in the same scan.
 fn is_bare_light(color: Color, film_orange: F64) -> Bool {
   may_be_bare_light(color) and film_orange - orange_of(color) >= mask_orange
+}
+
+fn is_lit_by(cell: Cell, light: Color) -> Bool {
+  [0, 1, 2].all(channel => 100 * Int(cell[channel]) >= min_lit_percent * light[channel])
 }
 
 // If `light` is a lamp's, these are the shadows of the film beside it, anywhere in the scan. They
 // leave out the cells that it lights, and those that it blurs into.
 fn shadows_beside(preview: Preview, light: Color) -> Color? {
-  is_lit = preview.cells.map(
-    cell => [0, 1, 2].all(at => 100 * Int(cell[at]) >= min_lit_percent * light[at])
-  )
+  is_lit = preview.cells.map(cell => is_lit_by(cell, light))
   var film = List<Cell>()
   for at, cell in preview.cells {
     (x, y) = (at % preview.columns, at / preview.columns)
