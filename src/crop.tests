@@ -1,11 +1,14 @@
-import arrays
-
 const scan = Dimensions { width: 40, height: 30 }
 const unlocked = LockedMargins {}
 
 fn own(pixels: [Pixels; 4]) -> StoredMargins {
-  [left, top, right, bottom] = arrays.map(pixels, count => Margin { pixels: count })
-  StoredMargins { left, top, right, bottom }
+  [left, top, right, bottom] = pixels
+  StoredMargins {
+    left: Margin { pixels: left },
+    top: Margin { pixels: top },
+    right: Margin { pixels: right },
+    bottom: Margin { pixels: bottom },
+  }
 }
 
 fn crop_of(orientation: Orientation, locked: LockedMargins) -> Crop {
